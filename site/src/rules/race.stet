@@ -1,0 +1,166 @@
+// One run of the tumbler, from the rough stone until the lid opens.
+import random { Rng }
+import ./agate { Agate, eye_count }
+import ./grain { Controls, Grain }
+import ./knock { Knock }
+import ./racer { Racer }
+import ./sphere { Vec, distance, unit, vec }
+import ./stone { Stone, is_worn_from }
+
+pub const race_seconds = 180.0
+
+// A grain has to dive this near to an open pupil to claim its eye.
+const claiming_reach = 0.07
+
+const seconds_between_knocks = 1.5
+
+// These are for the sounds and sparks, and the rules don't depend on them.
+pub type Event = knocked(place: Vec) | flung(racer: Racer) | claimed(eye: Int, finder: Racer)
+
+pub type Race {
+  pub readonly stone: Stone,
+
+  // There's a grain for each racer, in the order of `Racer.all`.
+  pub readonly grains: List<Grain>,
+
+  // There's an item for each of the agate's eyes.
+  pub readonly finders: List<Racer?>,
+  pub readonly knocks: List<Knock> = [],
+  pub readonly seconds: F64 = 0.0,
+
+  // These happened in the latest step.
+  pub readonly events: List<Event> = [],
+  knocks_sent: Int = 0,
+  rng: Rng,
+}
+
+pub fn Race.new(seed: Int, detail: Int) -> Race {
+  var rng = random.stream(seed, 1), stone = Stone(Agate(seed, detail))
+
+  // The stone is chipped as it's dropped in the barrel.
+  for _ in 0..7 {
+    knock.strike(edit stone, knock.peak_near(stone, sphere.random_place(edit rng)))
+  }
+
+  Race { stone, grains: Racer.all.map(starting_grain), finders: List.filled(eye_count, none), rng }
+}
+
+// The grains start side by side, and fan out.
+fn starting_grain(racer: Racer) -> Grain {
+  lane = [0.0, -1.0, 1.0, 2.0][Int(racer)]
+  Grain(unit(vec(0.16 * lane, 0.0, 1.0)), vec(lane, 1.0, 0.0))
+}
+
+pub fn Race.is_over(self) -> Bool { @seconds >= race_seconds }
+
+pub fn Race.progress(self) -> F64 { min(@seconds / race_seconds, 1.0) }
+
+pub fn Race.grain(self, racer: Racer) -> Grain { @grains[Int(racer)] }
+
+// An eye keeps its first finder, and is never claimed while its pupil is buried.
+pub spec fn are_claims_fair(later: Race, earlier: Race) -> Bool {
+  later.finders.size == earlier.finders.size and every eye in 0..later.finders.size {
+    later.finders[eye] == earlier.finders[eye]
+      or (earlier.finders[eye] is none and later.stone.is_eye_open(eye))
+  }
+}
+
+// A step should be short, such as one frame.
+pub fn Race.step(edit self, controls: Controls, seconds: F64) {
+  // Rock only ever wears away, and the bands inside it never move.
+  claim is_worn_from(@stone, old @stone)
+  claim are_claims_fair(self, old self)
+
+  // Nothing changes once the lid is open, so the pebble is the very one that was flown over.
+  claim if old @is_over() { identical(self, old self) }
+
+  if @is_over() { return }
+  @events.clear()
+  @seconds += seconds
+  @grains[Int(Racer.you)].fly(controls, seconds)
+  @send_knocks()
+  @land_knocks()
+  @grind(seconds)
+  @settle_claims()
+}
+
+// Most knocks fall anywhere, but some fall in a grain's path, and the player gets more of those.
+fn Race.send_knocks(edit self) {
+  lands_at = @seconds + knock.warning_seconds
+  if @seconds < F64(@knocks_sent) * seconds_between_knocks or lands_at > race_seconds - 15.0 {
+    return
+  }
+
+  aim = match @knocks_sent % 6 {
+    2 => ahead_of(@grain(:you))
+    5 => ahead_of(@grains[@rng.below(@grains.size)])
+    else => sphere.random_place(edit @rng)
+  }
+
+  @knocks.push(Knock { number: @knocks_sent, place: knock.peak_near(@stone, aim), lands_at })
+  @knocks_sent += 1
+}
+
+fn ahead_of(grain: Grain) -> Vec { unit(grain.place + grain.velocity * 2.6) }
+
+// A knock is kept for a while after it lands, as its stone flies off.
+fn Race.land_knocks(edit self) {
+  claim is_worn_from(@stone, old @stone) and identical(@finders, old @finders)
+
+  now = @seconds
+  @knocks.retain(each_knock => now < each_knock.lands_at + knock.warning_seconds)
+  at = @knocks.find_where(due => not due.has_landed and now >= due.lands_at) else return
+  @knocks[at].has_landed = true
+  landing = @knocks[at]
+  knock.strike(edit @stone, landing.place)
+  @events.push(:knocked(landing.place))
+  for racer in Racer.all {
+    if not landing.covers(@grain(racer).place) { continue }
+    @grains[Int(racer)].fling_away_from(landing.place)
+    @events.push(:flung(racer))
+  }
+}
+
+// The slurry does little at first, so the crags last long enough to be flown through.
+fn Race.grind(edit self, seconds: F64) {
+  claim is_worn_from(@stone, old @stone) and identical(@finders, old @finders)
+
+  for grain in @grains {
+    if grain.is_diving() { @stone.scour(grain.place, 6.0 * seconds) }
+  }
+
+  // Polishing visits every spot, so it's only done ten times a second.
+  if (@seconds * 10.0).floor() > ((@seconds - seconds) * 10.0).floor() {
+    @stone.polish(0.006 * @progress().powi(3), 0.6 * @progress().powi(4))
+  }
+}
+
+fn Race.settle_claims(edit self) {
+  claim is_worn_from(@stone, old @stone) and are_claims_fair(self, old self)
+
+  for eye in 0..@finders.size {
+    invariant is_worn_from(@stone, old @stone) and are_claims_fair(self, old self)
+
+    if @finders[eye] is not none or not @stone.is_eye_open(eye) { continue }
+    place = @stone.agate.eye_place(eye)
+    finder = nearest_diver(@grains, place) else continue
+    @finders[eye] = finder
+    @events.push(:claimed(eye, finder))
+
+    // The last thin cap flakes off, and shows the whole eye.
+    @stone.shear(place, 0.2, 0.0)
+  }
+}
+
+// It doesn't matter who did the digging.
+fn nearest_diver(grains: [Grain], pupil: Vec) -> Racer? {
+  claim if result is some(finder) { can_claim(grains[Int(finder)], pupil) }
+
+  Racer.all
+    .filter(racer => can_claim(grains[Int(racer)], pupil))
+    .min_by(racer => distance(grains[Int(racer)].place, pupil))
+}
+
+fn can_claim(grain: Grain, pupil: Vec) -> Bool {
+  grain.is_diving() and distance(grain.place, pupil) <= claiming_reach
+}

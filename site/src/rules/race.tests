@@ -1,0 +1,76 @@
+const dive = Controls { dive: true }
+const hover = Controls { steer: sphere.zero }
+
+fn run(edit race: Race, controls: Controls, seconds: Int) {
+  for _ in 0..seconds * 10 { race.step(controls, 0.1) }
+}
+
+// No more knocks will fall in this race.
+fn calm_race() -> Race { Race { ..Race(5, 4), knocks_sent: 1000 } }
+
+fn put_near_eye(edit race: Race, racer: Racer, offset: F64) {
+  eye = race.stone.agate.eye_place(0)
+  race.grains[Int(racer)] = Grain(unit(eye + sphere.bearing(eye, sphere.north) * offset), eye)
+}
+
+fn open_eye(edit race: Race) { race.stone.shear(race.stone.agate.eye_place(0), 0.1, 0.0) }
+
+test "drilling over an eye takes more than one dive, and then claims it" {
+  var race = calm_race()
+  put_near_eye(edit race, :you, 0.0)
+  run(edit race, Controls { ..hover, dive: true }, 5)
+  expect race.finders[0] is none
+  run(edit race, Controls { ..hover, dive: true }, 10)
+  expect race.finders[0] == Racer.you
+}
+
+test "an open eye is only claimed by diving on it" {
+  var race = calm_race()
+  open_eye(edit race)
+  put_near_eye(edit race, :you, 0.09)
+  race.step(dive, 0.01)
+  put_near_eye(edit race, :you, 0.05)
+  race.step(hover, 0.01)
+  expect race.finders[0] is none
+  race.step(dive, 0.01)
+  expect race.finders[0] == Racer.you and race.events == [:claimed(0, :you)]
+  race.step(dive, 0.01)
+  expect race.events.is_empty()
+}
+
+test "of two divers the nearer one claims the eye, and a nearer skimmer doesn't count" {
+  var race = calm_race()
+  put_near_eye(edit race, :you, 0.05)
+  put_near_eye(edit race, :emery, 0.0)
+  put_near_eye(edit race, :flint, 0.02)
+  for racer in [Racer.you, Racer.flint] { race.grains[Int(racer)].fly(dive, 0.01) }
+  expect nearest_diver(race.grains, race.stone.agate.eye_place(0)) == Racer.flint
+}
+
+test "a knock gives three seconds' warning, cuts its peak, and flings only a grain that's under it" {
+  is_under = each(true, false)
+  var race = Race(5, 4)
+  race.step(hover, 0.1)
+  place = race.knocks[0].place
+  before = race.stone.radius_under(place)
+  offset = sphere.bearing(place, sphere.north) * (if is_under { 0.22 } else { 0.25 })
+  race.grains[0] = Grain(unit(place + offset), place)
+  for _ in 0..29 { race.step(hover, 0.1) }
+  expect not race.knocks[0].has_landed and race.stone.radius_under(place) > before - 0.001
+  race.step(hover, 0.11)
+  expect race.events.has(:knocked(place)) and race.stone.radius_under(place) < before - 0.04
+  expect race.events.has(:flung(:you)) == is_under
+  expect (race.grain(:you).motion is :dazed(_)) == is_under
+}
+
+test "the lid opens after three minutes, on a stone that's smooth and has no rind left" {
+  var race = Race(each(1, 2), 4)
+  run(edit race, Controls {}, 179)
+  expect not race.is_over()
+  run(edit race, Controls {}, 2)
+  expect race.is_over() and race.knocks.is_empty()
+  for spot, height in race.stone.heights {
+    expect race.stone.exposed_band(spot) is not none
+    expect height - race.stone.height_around(spot) < 0.002
+  }
+}
