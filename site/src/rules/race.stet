@@ -4,6 +4,8 @@ import ./agate { Agate, eye_count }
 import ./grain { Controls, Grain }
 import ./knock { Knock }
 import ./racer { Racer }
+import ./rival { Rival, Temper }
+import ./sight { Sight }
 import ./sphere { Vec, distance, unit, vec }
 import ./stone { Stone, is_worn_from }
 
@@ -14,8 +16,17 @@ const claiming_reach = 0.07
 
 const seconds_between_knocks = 1.5
 
+// Emery keeps to herself, Garnet is a claim jumper, and Flint seldom looks up.
+const tempers = [
+  (Racer.emery, Temper { greed: 0.05, alertness: 0.8 }),
+  (Racer.garnet, Temper { greed: 0.9, alertness: 0.6 }),
+  (Racer.flint, Temper { greed: 0.3, alertness: 0.25 }),
+]
+
 // These are for the sounds and sparks, and the rules don't depend on them.
 pub type Event = knocked(place: Vec) | flung(racer: Racer) | claimed(eye: Int, finder: Racer)
+
+pub data Flag { eye: Int, place: Vec, finder: Racer }
 
 pub type Race {
   pub readonly stone: Stone,
@@ -31,6 +42,7 @@ pub type Race {
   // These happened in the latest step.
   pub readonly events: List<Event> = [],
   knocks_sent: Int = 0,
+  rivals: List<(Racer, Rival)>,
   rng: Rng,
 }
 
@@ -42,7 +54,12 @@ pub fn Race.new(seed: Int, detail: Int) -> Race {
     knock.strike(edit stone, knock.peak_near(stone, sphere.random_place(edit rng)))
   }
 
-  Race { stone, grains: Racer.all.map(starting_grain), finders: List.filled(eye_count, none), rng }
+  rivals = tempers.map(((racer, temper)) => {
+    (racer, Rival(temper, starting_grain(racer), random.stream(seed, 1 + Int(racer))))
+  })
+
+  grains = Racer.all.map(starting_grain)
+  Race { stone, grains, finders: List.filled(eye_count, none), rivals, rng }
 }
 
 // The grains start side by side, and fan out.
@@ -56,6 +73,17 @@ pub fn Race.is_over(self) -> Bool { @seconds >= race_seconds }
 pub fn Race.progress(self) -> F64 { min(@seconds / race_seconds, 1.0) }
 
 pub fn Race.grain(self, racer: Racer) -> Grain { @grains[Int(racer)] }
+
+pub fn Race.flags(self) -> List<Flag> {
+  var flags = List<Flag>()
+  for eye, found_by in @finders {
+    if found_by is some(finder) {
+      flags.push(Flag { eye, place: @stone.agate.eye_place(eye), finder })
+    }
+  }
+
+  flags
+}
 
 // An eye keeps its first finder, and is never claimed while its pupil is buried.
 pub spec fn are_claims_fair(later: Race, earlier: Race) -> Bool {
@@ -78,10 +106,48 @@ pub fn Race.step(edit self, controls: Controls, seconds: F64) {
   @events.clear()
   @seconds += seconds
   @grains[Int(Racer.you)].fly(controls, seconds)
+  @fly_rivals(seconds)
   @send_knocks()
   @land_knocks()
   @grind(seconds)
   @settle_claims()
+}
+
+fn Race.fly_rivals(edit self, seconds: F64) {
+  claim identical(@stone, old @stone) and identical(@finders, old @finders)
+
+  for at in 0..@rivals.size {
+    racer = @rivals[at].0
+    if @has_ticked(rival.looks_a_second, seconds) {
+      (own_grain, seen) = (@grain(racer), @sight_of(racer))
+      @rivals[at].1.think(own_grain, seen)
+    }
+
+    controls = @rivals[at].1.controls(@grain(racer))
+    @grains[Int(racer)].fly(controls, seconds)
+  }
+}
+
+// A flag stands tall, so it shows from twice as far as anything else.
+fn Race.sight_of(self, racer: Racer) -> Sight {
+  here = @grain(racer).place
+  divers = Racer.all.filter(other => other != racer and @grain(other).is_diving())
+  falling = @knocks.filter(each_knock => not each_knock.has_landed)
+  Sight {
+    patches: sight.exposed_patches(@stone, here),
+    shadows: within(sight.range, here, falling.map(each_knock => each_knock.place)),
+    divers: within(sight.range, here, divers.map(other => @grain(other).place)),
+    flags: within(2.0 * sight.range, here, @flags().map(flag => flag.place)),
+  }
+}
+
+fn within(reach: F64, center: Vec, places: [Vec]) -> List<Vec> {
+  places.filter(place => distance(place, center) <= reach)
+}
+
+// Whether a clock that ticks at this rate has ticked in the last `seconds`.
+fn Race.has_ticked(self, times_a_second: F64, seconds: F64) -> Bool {
+  (@seconds * times_a_second).floor() > ((@seconds - seconds) * times_a_second).floor()
 }
 
 // Most knocks fall anywhere, but some fall in a grain's path, and the player gets more of those.
@@ -130,7 +196,7 @@ fn Race.grind(edit self, seconds: F64) {
   }
 
   // Polishing visits every spot, so it's only done ten times a second.
-  if (@seconds * 10.0).floor() > ((@seconds - seconds) * 10.0).floor() {
+  if @has_ticked(10.0, seconds) {
     @stone.polish(0.006 * @progress().powi(3), 0.6 * @progress().powi(4))
   }
 }

@@ -5,8 +5,8 @@ fn run(edit race: Race, controls: Controls, seconds: Int) {
   for _ in 0..seconds * 10 { race.step(controls, 0.1) }
 }
 
-// No more knocks will fall in this race.
-fn calm_race() -> Race { Race { ..Race(5, 4), knocks_sent: 1000 } }
+// No knocks fall in this race, and the rivals' grains stay where they are.
+fn calm_race() -> Race { Race { ..Race(5, 4), knocks_sent: 1000, rivals: [] } }
 
 fn put_near_eye(edit race: Race, racer: Racer, offset: F64) {
   eye = race.stone.agate.eye_place(0)
@@ -22,6 +22,24 @@ test "drilling over an eye takes more than one dive, and then claims it" {
   expect race.finders[0] is none
   run(edit race, Controls { ..hover, dive: true }, 10)
   expect race.finders[0] == Racer.you
+}
+
+test "a rival finishes a dig that the player has left, and the eye is the rival's" {
+  var race = Race { ..Race(5, 5), knocks_sent: 1000 }
+  race.rivals.retain(((racer, _)) => racer == :garnet)
+  race.stone.scour(race.stone.agate.eye_place(0), 25.0)
+  put_near_eye(edit race, :garnet, 0.3)
+  run(edit race, hover, 15)
+  expect race.finders[0] == Racer.garnet
+}
+
+test "a rival sees a cut that's near it, and not one that's far off" {
+  var race = Race { ..calm_race(), stone: Stone(Agate(5, 4)) }
+  open_eye(edit race)
+  put_near_eye(edit race, :flint, 0.4)
+  put_near_eye(edit race, :emery, 0.8)
+  expect race.sight_of(:flint).patches.any(patch => patch.band == 27)
+  expect race.sight_of(:emery) == Sight {}
 }
 
 test "an open eye is only claimed by diving on it" {

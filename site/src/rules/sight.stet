@@ -1,0 +1,45 @@
+// All that a rival is ever told. A Sight holds nothing of the agate, so there's no way to peek.
+import ./bands { Band }
+import ./globe { Globe }
+import ./sphere { Vec }
+import ./stone { Stone }
+
+// The player's camera shows about this far in each direction.
+pub const range = 0.45
+
+pub data Patch { place: Vec, band: Band }
+
+pub data Sight {
+  patches: List<Patch> = [],
+
+  // These are the places of the knocks' shadows, the other grains that are diving, and the flags on
+  // claimed eyes.
+  shadows: List<Vec> = [],
+  divers: List<Vec> = [],
+  flags: List<Vec> = [],
+}
+
+pub fn exposed_patches(stone: Stone, from: Vec) -> List<Patch> {
+  spots = stone.agate.globe.spots_within(range, from)
+  patches_of(stone.agate.globe, spots.map(spot => (spot, stone.exposed_band(spot))))
+}
+
+fn patches_of(globe: Globe, surface: [(Int, Band?)]) -> List<Patch> {
+  surface.filter_map(((spot, exposed)) => exposed.map(band => Patch {
+    place: globe.places[spot],
+    band,
+  }))
+}
+
+// Two stones that look alike give the same patches, whatever is buried in each.
+pub proof fn buried_rock_is_unseen(one: Stone, other: Stone, from: Vec) {
+  require identical(one.agate.globe, other.agate.globe)
+  require every spot in one.agate.globe.spots_within(range, from) {
+    one.exposed_band(spot) == other.exposed_band(spot)
+  }
+
+  claim if exposed_patches(one, from) returns first
+      and exposed_patches(other, from) returns second {
+    identical(first, second)
+  }
+}
