@@ -1,0 +1,85 @@
+// Where the stone is seen from, and where a point in space lands on the screen.
+import vectors { vec2 }
+import extra/space { Quat }
+import ../rules/sphere { Vec, bearing, ease, unit, vec }
+
+// A position or a size on the screen, with y pointing down.
+pub type Point = vectors.Vec2<F64>
+
+pub data Camera {
+  // The camera hangs over this place, with the direction `ahead` at the top of the screen.
+  place: Vec = sphere.north,
+  ahead: Vec = vec(0.0, 1.0, 0.0),
+  ground_radius: F64 = 1.0,
+
+  // At 0 it frames the whole stone, and at 1 it flies just behind a grain.
+  closeness: F64 = 0.0,
+}
+
+// The camera slides over the stone and never spins, so a key always steers the same way on screen.
+pub fn Camera.move_toward(edit self, place: Vec, fraction: F64) {
+  angle = space.angle_between(@place, place) * fraction
+  axis = @place.cross(bearing(@place, place))
+  turn = Quat.from_rotation_vector(axis * angle)
+  @place = unit(turn.rotate(@place))
+  @ahead = bearing(@place, turn.rotate(@ahead))
+}
+
+// Turns a direction on the screen into one along the ground.
+pub fn Camera.on_ground(self, way: Point) -> Vec { @ahead.cross(@place) * way.x - @ahead * way.y }
+
+pub data Lens {
+  position: Vec,
+  right: Vec,
+  up: Vec,
+  forward: Vec,
+  center: Point,
+
+  // Something of size 1 at distance 1 spans this many pixels.
+  focal_length: F64,
+}
+
+// `nearness` is 1 over the distance in front of the lens.
+pub data Projected { at: Point, nearness: F64 }
+
+pub fn Camera.lens(self, screen: Point) -> Lens {
+  near = ease(0.0, 1.0, @closeness)
+  tilt = 0.56 * near
+  back = @place * tilt.cos() - @ahead * tilt.sin()
+  right = @ahead.cross(@place)
+  (whole_center, whole_radius) = whole_stone_on(screen)
+  flying_focal_length = 0.78 * (screen.x * screen.y).sqrt()
+  Lens {
+    position: @place * (@ground_radius * near) + back * (4.5 - 3.55 * near),
+    right,
+    up: back.cross(right),
+    forward: back * -1.0,
+    center: whole_center.mix(screen.times(vec2(0.5, 0.6)), near),
+    focal_length: 4.4 * whole_radius * (1.0 - near) + flying_focal_length * near,
+  }
+}
+
+// Gives the whole stone's center and radius. It leaves room for the panel in style.css, which is at
+// the left of a wide screen and the bottom of a tall one.
+pub fn whole_stone_on(screen: Point) -> (Point, F64) {
+  if screen.x > screen.y {
+    (screen.times(vec2(0.66, 0.52)), min(0.34 * screen.y, 0.23 * screen.x))
+  } else {
+    (screen.times(vec2(0.5, 0.25)), min(0.18 * screen.y, 0.38 * screen.x))
+  }
+}
+
+// Returns none for a point that's behind the lens, or almost touching it.
+pub fn Lens.project(self, point: Vec) -> Projected? {
+  offset = point - @position
+  depth = offset.dot(@forward)
+  if depth < 0.08 { return none }
+  nearness = 1.0 / depth
+  across = vec2(offset.dot(@right), -offset.dot(@up))
+  Projected { at: @center + across * (@focal_length * nearness), nearness }
+}
+
+// The same view, on a screen with `factor` times as many pixels across.
+pub fn Lens.scaled(self, factor: F64) -> Lens {
+  Lens { ..self, center: @center * factor, focal_length: @focal_length * factor }
+}
