@@ -1,0 +1,71 @@
+// The colors of the paper that a stone seems to be cut from.
+import ../rules/bands
+
+// A pixel's bytes are red, green, blue and alpha, from the lowest up.
+pub type Pixel = u32
+
+// The rind is the top sheet, and band n is sheet n + 1.
+pub const rind_sheet = 0
+pub const last_sheet = bands.pupil + 1
+
+const rind = 0x8f9196
+
+// The walls are lined with rust, cream and smoky blue.
+const wall_colors = [
+  0xe9dcc3, 0xc9703f, 0xa5472a, 0xf3e7cd, 0x9fb6c4, 0x6b8aa3, 0x48627e, 0xeddfc4, 0xd98f62,
+  0xb5532f, 0x843423, 0xf1e4cb, 0x8ca7ba, 0x587692, 0x384e6a, 0xdfd2bb, 0xad4c2d, 0x6d2c22,
+]
+
+// No wall is gold, so gold always means an eye.
+const ring_colors = [
+  0xd9961c, 0xffd45e, 0xe8a722, 0xffe48f, 0xf5b82e, 0xfff1bd, 0xd98414, 0x8a4410, 0xfffaf0,
+  0x15161f,
+]
+
+const shades = 256
+
+// A sheet has its own color at this shade, and is brighter above it.
+const full_light = 200.0
+
+// It holds every sheet's color in every light, so that painting a pixel is one lookup.
+pub type Palette { pixels: List<Pixel> }
+
+pub fn Palette.of_agate() -> Palette { Palette.of([rind] + wall_colors + ring_colors) }
+
+// The colors are written as in CSS, and repeat if there are fewer of them than sheets.
+pub fn Palette.of(colors: [Int]) -> Palette {
+  Palette {
+    pixels: List.filled_by((last_sheet + 1) * shades, at => {
+      in_light(colors[at / shades % colors.size], F64(at % shades) / full_light)
+    }),
+  }
+}
+
+pub inline fn Palette.pixel(self, sheet: Int, light: F64) -> Pixel {
+  @pixels[sheet * shades + (light * full_light).to_int_clamped(0, shades - 1)]
+}
+
+// Red fades first and blue last, so shadows are cool and highlights are warm.
+fn in_light(color: Int, light: F64) -> Pixel {
+  red = channel(color >> 16, light * 1.02, 14.0 * (1.0 - light))
+  green = channel(color >> 8, light, 16.0 * (1.0 - light))
+  blue = channel(color, 0.06 + light * 0.91, 34.0 * (1.0 - light))
+  red | (green << 8) | (blue << 16) | 0xff000000
+}
+
+fn channel(bits: Int, gain: F64, glow: F64) -> u32 {
+  u32((F64(bits & 0xff) * gain + glow).to_int_clamped(0, 255))
+}
+
+// Mixes two channels at a time, which have room between them for the products.
+pub inline fn mix(from: Pixel, to: Pixel, fraction: F64) -> Pixel {
+  part = u32((fraction * 256.0).to_int_clamped(0, 256))
+  rest = 256 - part
+  red_blue = (from & 0x00ff00ff) *% rest +% (to & 0x00ff00ff) *% part
+  green_alpha = ((from >> 8) & 0x00ff00ff) *% rest +% ((to >> 8) & 0x00ff00ff) *% part
+  ((red_blue >> 8) & 0x00ff00ff) | (green_alpha & 0xff00ff00)
+}
+
+expect wall_colors.size == bands.first_ring and wall_colors.size + ring_colors.size == last_sheet
+expect mix(0xff204060, 0x01a04000, 0.5) == 0x80604030
+expect mix(0xffffffff, 0, 0.0) == 0xffffffff and mix(0, 0xffffffff, 1.0) == 0xffffffff
