@@ -44,13 +44,13 @@ pub data Projected { at: Point, nearness: F64 }
 
 pub fn Camera.lens(self, screen: Point) -> Lens {
   near = ease(0.0, 1.0, @closeness)
-  tilt = 0.56 * near
+  tilt = 0.5 * near
   back = @place * tilt.cos() - @ahead * tilt.sin()
   right = @ahead.cross(@place)
   (whole_center, whole_radius) = whole_stone_on(screen)
-  flying_focal_length = 0.78 * (screen.x * screen.y).sqrt()
+  flying_focal_length = 0.86 * (screen.x * screen.y).sqrt()
   Lens {
-    position: @place * (@ground_radius * near) + back * (4.5 - 3.55 * near),
+    position: @place * (@ground_radius * near) + back * (4.5 - 3.62 * near),
     right,
     up: back.cross(right),
     forward: back * -1.0,

@@ -8,18 +8,18 @@ pub type Pixel = u32
 pub const rind_sheet = 0
 pub const last_sheet = bands.pupil + 1
 
-const rind = 0x8f9196
+const rind = 0xb9b8b8
+const smoke = 0xb8b4ac
 
-// The walls are lined with rust, cream and smoky blue.
+// The walls are lined with rust, cream and smoky blue, over and over.
 const wall_colors = [
-  0xe9dcc3, 0xc9703f, 0xa5472a, 0xf3e7cd, 0x9fb6c4, 0x6b8aa3, 0x48627e, 0xeddfc4, 0xd98f62,
-  0xb5532f, 0x843423, 0xf1e4cb, 0x8ca7ba, 0x587692, 0x384e6a, 0xdfd2bb, 0xad4c2d, 0x6d2c22,
+  0xeadfc8, 0x9fb6c4, 0x6b8aa3, 0x48627e, 0xf3e7cd, 0xe2b48a, 0xc9703f, 0xa5472a, 0xc35f35,
+  0x7d3122, 0xf1e4cb, 0xc3d0d4, 0x8ca7ba, 0x587692, 0x384e6a, 0x7f9bb0, 0xf7efdc, 0xbd5c34,
 ]
 
 // No wall is gold, so gold always means an eye.
 const ring_colors = [
-  0xd9961c, 0xffd45e, 0xe8a722, 0xffe48f, 0xf5b82e, 0xfff1bd, 0xd98414, 0x8a4410, 0xfffaf0,
-  0x15161f,
+  0xd9961c, 0xfbd168, 0xe3a227, 0xffe49a, 0xf0b636, 0xcf8016, 0x8a4410, 0xfffaf0, 0x15161f,
 ]
 
 const shades = 256
@@ -30,7 +30,16 @@ const full_light = 200.0
 // It holds every sheet's color in every light, so that painting a pixel is one lookup.
 pub type Palette { pixels: List<Pixel> }
 
-pub fn Palette.of_agate() -> Palette { Palette.of([rind] + wall_colors + ring_colors) }
+pub fn Palette.of_agate() -> Palette {
+  walls = List.filled_by(bands.first_ring, wall_color)
+  Palette.of([rind] + walls + ring_colors)
+}
+
+// The colors get richer toward the inside, so no two bands look just alike.
+fn wall_color(band: Int) -> Int {
+  haze = 0.6 * F64(bands.first_ring - band) / F64(bands.first_ring)
+  Int(mix(u32(wall_colors[band % wall_colors.size]), smoke, haze))
+}
 
 // The colors are written as in CSS, and repeat if there are fewer of them than sheets.
 pub fn Palette.of(colors: [Int]) -> Palette {
@@ -66,6 +75,6 @@ pub inline fn mix(from: Pixel, to: Pixel, fraction: F64) -> Pixel {
   ((red_blue >> 8) & 0x00ff00ff) | (green_alpha & 0xff00ff00)
 }
 
-expect wall_colors.size == bands.first_ring and wall_colors.size + ring_colors.size == last_sheet
+expect bands.first_ring + ring_colors.size == last_sheet
 expect mix(0xff204060, 0x01a04000, 0.5) == 0x80604030
 expect mix(0xffffffff, 0, 0.0) == 0xffffffff and mix(0, 0xffffffff, 1.0) == 0xffffffff

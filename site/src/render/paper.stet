@@ -1,5 +1,6 @@
 // Colors a pixel as if each band were a sheet of cut paper, lying on the next one in.
 import vectors { vec2 }
+import ../rules/sphere { Vec }
 import ./camera { Point }
 import ./palette { Palette, Pixel, last_sheet, mix, rind_sheet }
 
@@ -9,7 +10,16 @@ const white: Pixel = 0xfff4fcff
 const shadow_direction = vec2(0.55, 0.83)
 
 // What the stone is like at one point of the picture. These all vary evenly across a triangle.
-pub data Sample { nearness: F64, level: F64, depth_under_rind: F64, light: F64, shine: F64 }
+// `light` comes from the way the ground faces, and `shade` dims it under a shadow.
+pub data Sample {
+  nearness: F64,
+  level: F64,
+  depth_under_rind: F64,
+  light: F64,
+  shade: F64,
+  shine: F64,
+}
+
 pub Sample is vector
 
 // How the sheets' edges lie within one triangle.
@@ -33,10 +43,11 @@ fn slope(inward: Point, shadow_length: F64) -> Slope {
   Slope { pixels_per_unit, shadow_fade_per_pixel: 1.0 / width }
 }
 
-pub inline fn color(sample: Sample, edges: Edges, colors: Palette) -> Pixel {
+// The rind is lit a whole triangle at a time, by `facet_light`, which makes it look chipped.
+pub inline fn color(sample: Sample, edges: Edges, facet_light: F64, colors: Palette) -> Pixel {
   past_rind = sample.depth_under_rind * edges.rind.pixels_per_unit
   matte = if past_rind <= 0.0 {
-    colors.pixel(rind_sheet, sample.light * rim_light(-past_rind))
+    colors.pixel(rind_sheet, facet_light * sample.shade * rim_light(-past_rind))
   } else {
     band_color(sample, past_rind, edges, colors)
   }
@@ -45,6 +56,7 @@ pub inline fn color(sample: Sample, edges: Edges, colors: Palette) -> Pixel {
 }
 
 inline fn band_color(sample: Sample, past_rind: F64, edges: Edges, colors: Palette) -> Pixel {
+  light = sample.light * sample.shade
   band = sample.level.to_int_clamped(0, last_sheet - 1)
   past_edge = (sample.level - F64(band)) * edges.bands.pixels_per_unit
   rim = if band + 1 == last_sheet {
@@ -54,19 +66,21 @@ inline fn band_color(sample: Sample, past_rind: F64, edges: Edges, colors: Palet
   }
 
   shade = shadow(past_edge, edges.bands) * shadow(past_rind, edges.rind)
-  own = colors.pixel(band + 1, sample.light * rim * shade)
+  own = colors.pixel(band + 1, light * rim * shade)
 
   // A pixel that an edge runs through takes some of the upper sheet's color.
   if past_rind < 1.0 {
-    return mix(colors.pixel(rind_sheet, sample.light * rim_light(0.0)), own, past_rind)
+    return mix(colors.pixel(rind_sheet, light * rim_light(0.0)), own, past_rind)
   }
 
   if past_edge < 1.0 {
-    return mix(colors.pixel(band, sample.light * rim_light(0.0)), own, past_edge)
+    return mix(colors.pixel(band, light * rim_light(0.0)), own, past_edge)
   }
 
   own
 }
+
+pub fn sunlight(normal: Vec, sun: Vec) -> F64 { 0.52 + 0.58 * max(normal.dot(sun), -0.25) }
 
 // A sheet's cut edge catches the light.
 inline fn rim_light(pixels_from_edge: F64) -> F64 {

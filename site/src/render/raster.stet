@@ -1,9 +1,10 @@
 // A picture that triangles are painted into a pixel at a time, the nearer ones hiding the rest.
+import ../rules/sphere { Vec, unit }
 import ./camera { Point }
 import ./palette { Palette, Pixel, mix }
 import ./paper { Edges, Sample }
 
-pub data Corner { at: Point, sample: Sample }
+pub data Corner { point: Vec, height: F64, at: Point, sample: Sample }
 
 pub type Raster {
   pub readonly width: Int = 0,
@@ -42,6 +43,7 @@ pub fn Raster.paint(
   b: Corner,
   c: Corner,
   colors: Palette,
+  sun: Vec,
   shadow_length: F64,
 ) {
   (ab, ac) = (b.at - a.at, c.at - a.at)
@@ -54,6 +56,7 @@ pub fn Raster.paint(
   across = to_b * ac.y - to_c * ab.y
   down = to_c * ab.x - to_b * ac.x
   edges = Edges(across, down, shadow_length * a.sample.nearness)
+  facet_light = light_on_facet(a, b, c, sun)
   sides = [side(a.at, b.at), side(b.at, c.at), side(c.at, a.at)]
   for y in top..bottom {
     (left, right) = span(sides, F64(y), low.x, high.x)
@@ -62,12 +65,18 @@ pub fn Raster.paint(
     for at in y * @width + first..y * @width + end {
       if F32(sample.nearness) > @nearness[at] {
         @nearness[at] = F32(sample.nearness)
-        @bytes.store_le32(at * 4, paper.color(sample, edges, colors))
+        @bytes.store_le32(at * 4, paper.color(sample, edges, facet_light, colors))
       }
 
       sample += across
     }
   }
+}
+
+// Peaks are paler than the cracks between them, which helps the eye to make out the land.
+fn light_on_facet(a: Corner, b: Corner, c: Corner, sun: Vec) -> F64 {
+  normal = unit((b.point - a.point).cross(c.point - a.point))
+  paper.sunlight(normal, sun) * (0.42 + 0.85 * (a.height + b.height + c.height))
 }
 
 inline fn first_pixel_from(position: F64, limit: Int) -> Int {

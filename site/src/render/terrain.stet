@@ -50,14 +50,14 @@ pub fn Painter.paint(
       a = @corners[triangle.a] else continue
       b = @corners[triangle.b] else continue
       c = @corners[triangle.c] else continue
-      picture.paint(a, b, c, colors, sheet_shadow * lens.focal_length)
+      picture.paint(a, b, c, colors, lamps.sun, sheet_shadow * lens.focal_length)
     }
   }
 }
 
 fn lamps_for(lens: Lens) -> Lamps {
   Lamps {
-    sun: unit(lens.up * 0.62 - lens.right * 0.5 - lens.forward * 0.6),
+    sun: unit(lens.up * 0.55 - lens.right * 0.6 - lens.forward * 0.58),
     glint: unit(lens.up * 0.75 - lens.right * 0.55 - lens.forward * 0.45),
     second_glint: unit(lens.right * 0.9 - lens.up * 0.35 + lens.forward * 0.1),
   }
@@ -67,17 +67,16 @@ fn corner_at(stone: Stone, spot: Int, lens: Lens, lamps: Lamps, lighting: Lighti
   point = stone.point(spot)
   seen = try lens.project(point)
   normal = normal_at(stone, spot)
-  sunlight = 0.5 + 0.58 * max(normal.dot(lamps.sun), -0.15)
   sample = Sample {
     nearness: seen.nearness,
     level: stone.level(spot),
     depth_under_rind: stone.depth_under_rind(spot),
-    light: sunlight * lighting.brightness
-      * shade_at(stone.agate.globe.places[spot], lighting.shadows),
+    light: paper.sunlight(normal, lamps.sun),
+    shade: lighting.brightness * shade_at(stone.agate.globe.places[spot], lighting.shadows),
     shine: lighting.gloss * reflection(normal, unit(lens.position - point), lamps),
   }
 
-  Corner { at: seen.at, sample }
+  Corner { point, height: stone.heights[spot], at: seen.at, sample }
 }
 
 // The ground leans away from whichever neighbors are higher.

@@ -14,6 +14,10 @@ const eye_flattening = 1.6
 // An eye's pupil shows once the rock over its center is this low.
 pub const pupil_height = 0.018
 
+// An eye bends the bands for this far around it.
+const halo_width = 0.3
+
+const wall_band_thickness = 0.01
 const lowland_height = 0.11
 
 pub type Height = F64 where 0.0 <= it <= 1.0
@@ -22,8 +26,8 @@ type Column {
   heart_radius: F64,
   skin: Height,
 
-  // This many bands lie between the skin and the heart, where no eye disturbs them.
-  wall_bands: F64,
+  // This would be the level at the heart, if there were no eyes.
+  wall_level: F64,
   distance_to_eye: F64,
 }
 
@@ -45,19 +49,23 @@ pub fn Agate.new(seed: Int, detail: Int) -> Agate {
   columns = globe.places.map(place => Column {
     heart_radius: heart_radius_at(place, long_axis, pattern),
     skin: skin_at(place, pattern),
-    wall_bands: wall_bands_at(place, pattern),
+    wall_level: wall_level_at(place, pattern),
     distance_to_eye: distance_to_nearest(place, eye_places),
   })
 
   Agate { globe, eyes, columns }
 }
 
-// The bands echo the skin's shape, except where an eye's rings push through them.
+// Far from an eye the bands lie in gentle folds. Nearer in, they bend more and more to wrap it.
 pub fn Agate.level(self, spot: Int, height: F64) -> F64 {
   column = @columns[spot]
   (across, up) = (column.distance_to_eye, height * eye_flattening)
-  wall_level = column.wall_bands * (1.0 - height / column.skin)
-  max(wall_level, bands.level_around_eye((across * across + up * up).sqrt()))
+  gap = (across * across + up * up).sqrt() - bands.eye_radius
+  if gap < 0.0 { return F64(bands.first_ring) - gap / bands.ring_width }
+
+  wall_level = column.wall_level - height / wall_band_thickness
+  closeness = max(1.0 - gap / halo_width, 0.0)
+  wall_level + (F64(bands.first_ring) - wall_level) * closeness * (0.6 + 0.4 * closeness)
 }
 
 pub fn Agate.skin(self, spot: Int) -> Height { @columns[spot].skin }
@@ -88,21 +96,27 @@ fn heart_radius_at(place: Vec, long_axis: Vec, pattern: u64) -> F64 {
   0.84 + 0.17 * place.dot(long_axis).powi(2) + 0.045 * noise(place, 1.9, pattern)
 }
 
-// Each cell of the noise is a crag, whose sides slope down to the cracks between cells.
 fn skin_at(place: Vec, pattern: u64) -> Height {
-  ranges = ease(-0.6, 0.4, noise(place, 0.9, pattern +% 1))
-  mountains = 0.2 * ranges * crags(place, 0.36, pattern +% 2)
-  rubble = 0.035 * crags(place, 0.12, pattern +% 3)
-  lowland_height + mountains + rubble
+  rubble = 0.05 * crags(place, 0.14, pattern +% 3)
+  lowland_height + mountains_at(place, pattern) + rubble
 }
 
-// This stays under `bands.first_ring`, so that a ring's color always means an eye.
-fn wall_bands_at(place: Vec, pattern: u64) -> F64 { 13.5 + 4.4 * noise(place, 0.8, pattern +% 4) }
+fn mountains_at(place: Vec, pattern: u64) -> F64 {
+  ranges = ease(-0.9, 0.4, noise(place, 0.9, pattern +% 1))
+  0.21 * ranges * crags(place, 0.33, pattern +% 2)
+}
+
+// The bands arch up inside each mountain, so shearing one off shows rings. This stays under
+// `bands.first_ring`, which only an eye reaches.
+fn wall_level_at(place: Vec, pattern: u64) -> F64 {
+  47.0 + 11.0 * noise(place, 1.5, pattern +% 4) + 24.0 * mountains_at(place, pattern)
+}
 
 fn noise(place: Vec, size: F64, seed: u64) -> F64 {
   perlin.Noise { grid_spacing: size, seed }.sample_3d(place.x, place.y, place.z)
 }
 
+// Each cell of the noise is a crag, whose sides slope down to the cracks between cells.
 fn crags(place: Vec, size: F64, seed: u64) -> F64 {
   cell = perlin.CellularNoise { grid_spacing: size, seed }.sample_3d(place.x, place.y, place.z)
   min((cell.second_distance - cell.distance) / size, 1.0)

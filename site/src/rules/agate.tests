@@ -23,7 +23,7 @@ test "going down never returns to an outer band, and rings only lie around eyes"
     levels = List.filled_by(6, step => agate.level(spot, agate.skin(spot) * F64(5 - step) / 5.0))
     for step in 1..6 { expect levels[step - 1] < levels[step] }
     if bands.at_level(levels[5]) >= bands.first_ring {
-      expect eyes.any(eye => distance(eye, place) < 0.18)
+      expect eyes.any(eye => distance(eye, place) <= 0.16)
     }
   }
 }

@@ -1,3 +1,5 @@
+import ./bands
+
 const dive = Controls { dive: true }
 const hover = Controls { steer: sphere.zero }
 
@@ -38,7 +40,7 @@ test "a rival sees a cut that's near it, and not one that's far off" {
   open_eye(edit race)
   put_near_eye(edit race, :flint, 0.4)
   put_near_eye(edit race, :emery, 0.8)
-  expect race.sight_of(:flint).patches.any(patch => patch.band == 27)
+  expect race.sight_of(:flint).patches.any(patch => patch.band == bands.pupil)
   expect race.sight_of(:emery) == Sight {}
 }
 

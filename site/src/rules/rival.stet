@@ -71,7 +71,7 @@ fn Rival.best_lead(self, seen: Sight) -> Lead? {
   clues = seen.patches.filter(patch => @is_clue(patch, seen.flags))
   innermost = try clues.max_by(patch => patch.band)
   typical = seen.patches.sum(patch => Int(patch.band)) / seen.patches.size
-  if innermost.band < min(typical + 7, bands.first_ring) { return none }
+  if innermost.band < min(typical + 10, bands.first_ring) { return none }
 
   pattern = clues.filter(patch => distance(patch.place, innermost.place) < pattern_size)
   Lead { site: inside_of_curve(pattern, innermost.band), band: innermost.band }
@@ -86,7 +86,7 @@ fn Rival.is_clue(self, patch: Patch, flags: [Vec]) -> Bool {
 // Bands curve around an eye, so it lies on past the innermost one, as seen from those outside it.
 fn inside_of_curve(pattern: [Patch], innermost: Int) -> Vec {
   inner = middle(pattern.filter(patch => patch.band == innermost).map(patch => patch.place))
-  outer = middle(pattern.filter(patch => patch.band >= innermost - 3).map(patch => patch.place))
+  outer = middle(pattern.filter(patch => patch.band >= innermost - 5).map(patch => patch.place))
   unit(inner + (inner - outer) * (F64(bands.pupil - innermost) / 3.0))
 }
 

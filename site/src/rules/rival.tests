@@ -4,7 +4,7 @@ import ./stone { Stone }
 
 const east = vec(1.0, 0.0, 0.0)
 const keen = Temper { greed: 1.0, alertness: 1.0 }
-const ring = Patch { place: north, band: 22 }
+const ring = Patch { place: north, band: 68 }
 
 fn after_a_look(temper: Temper, seen: Sight) -> Rival {
   var rival = Rival(temper, Grain(north, east), random.new(1))
@@ -41,7 +41,7 @@ test "the rings around a flag are left alone" {
 }
 
 test "a dig that shows no rings is given up" {
-  seen = Sight { patches: [Patch { place: north, band: 16 }, Patch { place: east, band: 0 }] }
+  seen = Sight { patches: [Patch { place: north, band: 56 }, Patch { place: east, band: 30 }] }
   var rival = after_a_look(keen, seen)
   expect rival.plan is :dig(_, _)
   for _ in 0..10 { rival.think(Grain(north, east), seen) }

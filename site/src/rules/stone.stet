@@ -5,7 +5,7 @@ import ./bands { Band }
 import ./sphere { Vec, distance, ease }
 
 // The gray rind hides the bands until this much has been worn off.
-const rind_thickness = 0.012
+const rind_thickness = 0.016
 
 pub const valley_radius = 0.1
 
