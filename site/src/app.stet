@@ -1,5 +1,7 @@
 import browser
 import site
+import vectors { vec2 }
+import ./show/show { Input }
 import ./tumbler { Tumbler }
 
 const config = site.Config { wasm: ["site/src/tumbler"] }
@@ -9,8 +11,8 @@ fn animate(canvas: HTMLCanvasElement) {
   var machine = Tumbler(1)
   loop {
     _ = await Window.next_frame()
-    machine.advance(1.0 / 60.0)
-    pen.put_image_data(ImageData(machine.paint(1280, 800), 1280, 800), 0, 0)
+    machine.advance(Input {}, 1.0 / 60.0, vec2(1280.0, 800.0))
+    pen.put_image_data(ImageData(machine.frame(vec2(1280.0, 800.0), 1.0).pixels, 1280, 800), 0, 0)
   }
 }
 

@@ -1,40 +1,36 @@
 // The page's one handle on the race and its picture. All that's behind it runs as Wasm.
-import vectors { vec2 }
-import ./render/camera { Camera }
-import ./render/palette { Palette }
-import ./render/raster { Raster }
-import ./render/terrain { Lighting, Painter }
+import ./render/camera { Point }
 import ./rules/race { Race }
+import ./show/marks { Marks }
+import ./show/scenery { Scenery }
+import ./show/show { Input, Show }
 
 // The stone has 40,962 spots at this detail.
 const detail = 6
 
-pub unique type Tumbler {
-  race: Race,
-  camera: Camera,
-  painter: Painter,
-  picture: Raster,
-  colors: Palette,
-}
+pub unique type Tumbler { show: Show, scenery: Scenery }
+
+// The rock is painted in `pixels`, which are clear everywhere else.
+pub data Frame { pixels: List<u8>, width: Int, height: Int, marks: Marks }
 
 export fn Tumbler.new(seed: Int) -> Tumbler {
-  Tumbler {
-    race: Race(seed, detail),
-    camera: Camera {},
-    painter: Painter(),
-    picture: Raster(),
-    colors: Palette.of_agate(),
+  Tumbler { show: Show(Race(seed, detail)), scenery: Scenery() }
+}
+
+export fn Tumbler.start(edit self) { @show.start() }
+
+export fn Tumbler.advance(edit self, input: Input, seconds: F64, screen: Point) {
+  @show.advance(input, seconds, screen)
+}
+
+// The picture gets `sharpness` pixels across for each of the screen's.
+export fn Tumbler.frame(edit self, screen: Point, sharpness: F64) -> Frame {
+  @scenery.paint(@show, screen, sharpness)
+  picture = @scenery.picture
+  Frame {
+    pixels: picture.bytes,
+    width: picture.width,
+    height: picture.height,
+    marks: marks.marks_of(@show, screen, picture),
   }
-}
-
-export fn Tumbler.advance(edit self, seconds: F64) {
-  @camera.move_toward(@camera.on_ground(vec2(1.0, 0.0)), 0.1 * seconds)
-}
-
-export fn Tumbler.paint(edit self, width: Int, height: Int) -> List<u8> {
-  lens = @camera.lens(vec2(F64(width), F64(height)))
-  @picture.wipe(width, height)
-  @painter.paint(edit @picture, @race.stone, lens, @colors, Lighting { gloss: @race.progress() })
-  @picture.soften_outlines()
-  @picture.bytes
 }

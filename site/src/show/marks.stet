@@ -1,0 +1,42 @@
+// The things that are drawn over the stone with a pen, and where on the screen each one goes.
+import ../render/camera { Lens, Point, Projected }
+import ../render/raster { Raster }
+import ../rules/grain { Motion }
+import ../rules/racer { Racer }
+import ../rules/sphere { Vec }
+import ./show { Show }
+
+// In each of these, `scale` is how many pixels a stone's radius would span at that distance.
+pub data GrainMark { racer: Racer, at: Point, shadow: Point, scale: F64, motion: Motion, bite: F64 }
+
+pub data Marks { grains: List<GrainMark> = [] }
+
+// The picture may have more or fewer pixels than the screen that the lens is for.
+type Viewer { lens: Lens, picture: read Raster, picture_scale: F64 }
+
+pub fn marks_of(show: Show, screen: Point, picture: Raster) -> Marks {
+  viewer = Viewer {
+    lens: show.camera.lens(screen),
+    picture,
+    picture_scale: F64(picture.width) / screen.x,
+  }
+
+  racers = if show.phase() is :racing { Racer.all.reversed() } else { [] }
+  Marks { grains: racers.filter_map(racer => grain_mark(show, racer, viewer)) }
+}
+
+// Returns none if rock is in the way.
+fn Viewer.see(self, point: Vec) -> Projected? {
+  seen = try @lens.project(point)
+  if 1.0 / seen.nearness > @picture.distance_at(seen.at * @picture_scale) + 0.12 { return none }
+  seen
+}
+
+// The player's own grain shows even from behind a crag.
+fn grain_mark(show: Show, racer: Racer, viewer: Viewer) -> GrainMark? {
+  (grain, point) = (show.race.grain(racer), show.grain_point(racer))
+  seen = try (if racer == :you { viewer.lens.project(point) } else { viewer.see(point) })
+  ground = try viewer.lens.project(grain.place * show.race.stone.radius_under(grain.place))
+  scale = viewer.lens.focal_length * seen.nearness
+  GrainMark { racer, at: seen.at, shadow: ground.at, scale, motion: grain.motion, bite: grain.bite }
+}

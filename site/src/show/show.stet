@@ -1,0 +1,110 @@
+// The race as it's presented: its beginning and end, the camera, and how high each grain is drawn.
+// Nothing here can change the race, except by stepping it with the player's controls.
+import vectors { vec2 }
+import ../render/camera { Camera, Point }
+import ../rules/grain { Controls, Grain }
+import ../rules/race { Race }
+import ../rules/racer { Racer }
+import ../rules/sphere { Vec }
+
+const longest_step = 1.0 / 30.0
+
+// The camera takes this long to swoop down to the grain, or back out.
+const swoop_seconds = 2.0
+
+pub type Phase = waiting | racing | finished
+
+// Keys and thumbs give a direction on the screen, and a mouse gives a point to fly toward.
+pub type Aim = nowhere | along(Point) | toward(Point)
+
+pub data Input { aim: Aim = :nowhere, dive: Bool = false }
+
+pub type Show {
+  pub readonly race: Race,
+  pub readonly camera: Camera = Camera {},
+  has_started: Bool = false,
+
+  // How far each grain is from the stone's center.
+  altitudes: List<F64>,
+}
+
+pub fn Show.new(take race: Race) -> Show {
+  Show { altitudes: race.grains.map(grain => race.stone.radius_under(grain.place)), race }
+}
+
+pub fn Show.start(edit self) { @has_started = true }
+
+pub fn Show.phase(self) -> Phase {
+  if not @has_started { :waiting } else if @race.is_over() { :finished } else { :racing }
+}
+
+pub fn Show.grain_point(self, racer: Racer) -> Vec {
+  @race.grain(racer).place * @altitudes[Int(racer)]
+}
+
+pub fn Show.advance(edit self, input: Input, seconds: F64, screen: Point) {
+  steps = (seconds / longest_step).ceil().to_int_clamped(1, 1000)
+  for _ in 0..steps { @step(input, seconds / F64(steps), screen) }
+}
+
+fn Show.step(edit self, input: Input, seconds: F64, screen: Point) {
+  match @phase() {
+    :racing => {
+      // The clock waits for the camera, so that the rivals get no head start.
+      if @camera.closeness > 0.8 { @race.step(@controls(input, screen), seconds) }
+      @hover(seconds)
+      @follow_player(seconds)
+    }
+    :waiting | :finished => @stand_back(seconds)
+  }
+}
+
+fn Show.controls(self, input: Input, screen: Point) -> Controls {
+  way: Point? = match input.aim {
+    :nowhere => none
+    :along(direction) => direction
+    :toward(pointer) => @throttle_toward(pointer, screen)
+  }
+
+  Controls { steer: way.map(direction => @camera.on_ground(direction)), dive: input.dive }
+}
+
+// The grain slows as the pointer comes near it, and stops when the pointer is on it.
+fn Show.throttle_toward(self, pointer: Point, screen: Point) -> Point? {
+  lens = @camera.lens(screen)
+  offset = pointer - (try lens.project(@grain_point(:you))).at
+  offset.normalize_or_zero() * sphere.ease(0.03, 0.2, offset.length() / lens.focal_length)
+}
+
+fn Show.hover(edit self, seconds: F64) {
+  for at, grain in @race.grains {
+    ground = @race.stone.radius_under(grain.place)
+    wanted = ground + clearance(grain)
+    @altitudes[at] =
+      max(@altitudes[at] + (wanted - @altitudes[at]) * approach(9.0, seconds), ground)
+  }
+}
+
+fn clearance(grain: Grain) -> F64 {
+  match grain.motion {
+    :diving => 0.006
+    :skimming | :blunt => 0.055
+    :dazed(seconds_left) => 0.055 + 0.07 * seconds_left
+  }
+}
+
+fn Show.follow_player(edit self, seconds: F64) {
+  player = @race.grain(:you)
+  @camera.move_toward(sphere.unit(player.place + player.velocity * 0.55), approach(3.0, seconds))
+  ground = @race.stone.radius_under(player.place)
+  @camera.ground_radius += (ground - @camera.ground_radius) * approach(1.2, seconds)
+  @camera.closeness = min(@camera.closeness + seconds / swoop_seconds, 1.0)
+}
+
+fn Show.stand_back(edit self, seconds: F64) {
+  @camera.closeness = max(@camera.closeness - seconds / swoop_seconds, 0.0)
+  @camera.move_toward(@camera.on_ground(vec2(-1.0, 0.0)), 0.1 * seconds)
+}
+
+// The fraction of a gap that closes in this time, whatever the frame rate.
+fn approach(rate: F64, seconds: F64) -> F64 { 1.0 - (-rate * seconds).exp() }
