@@ -4,6 +4,7 @@ import ./rules/race { Race }
 import ./show/marks { Marks }
 import ./show/scenery { Scenery }
 import ./show/show { Input, Show }
+import ./show/status { Status }
 
 // The stone has 40,962 spots at this detail.
 const detail = 6
@@ -34,3 +35,5 @@ export fn Tumbler.frame(edit self, screen: Point, sharpness: F64) -> Frame {
     marks: marks.marks_of(@show, screen, picture),
   }
 }
+
+export fn Tumbler.status(self) -> Status { status.status_of(@show) }

@@ -1,0 +1,86 @@
+// What the player is holding down, and where they're pointing.
+import vectors { vec2 }
+import ./render/camera { Point }
+import ./show/show { Aim, Input }
+
+type Command = left | right | up | down | dive
+
+// Keys are named by position, so WASD is the same shape on every keyboard.
+table command_for(code: Str) -> Command? {
+  "ArrowLeft" or "KeyA"  => :left
+  "ArrowRight" or "KeyD" => :right
+  "ArrowUp" or "KeyW"    => :up
+  "ArrowDown" or "KeyS"  => :down
+  "Space"                => :dive
+  else                   => none
+}
+
+// A thumb is at full throttle once it has slid this many pixels from where it landed.
+const thumb_travel = 48.0
+
+type Thumb { id: Int, start: Point }
+
+var held_keys = Set<Text>()
+var pointer_aim = Aim.nowhere
+var thumb: Thumb? = none
+var is_dive_pressed = false
+
+pub fn current() -> Input {
+  keys = vec2(strength(:right) - strength(:left), strength(:down) - strength(:up))
+  aim = if keys.normalize() is some(direction) { Aim.along(direction) } else { @pointer_aim }
+  Input { aim, dive: @is_dive_pressed or is_held(:dive) }
+}
+
+fn is_held(command: Command) -> Bool { @held_keys.any(code => command_for(code) == command) }
+
+fn strength(command: Command) -> F64 {
+  if is_held(command) { 1.0 } else { 0.0 }
+}
+
+// Steering by the keys takes over from the mouse, until that moves again.
+pub fn press_key(event: KeyEvent) {
+  command = command_for(event.code) else return
+  if event.ctrl or event.meta or event.alt { return }
+  event.prevent_default()
+  @held_keys.add(event.code)
+  if command != :dive { @pointer_aim = :nowhere }
+}
+
+pub fn release_key(event: KeyEvent) { @held_keys.swap_remove(event.code) }
+
+pub fn press_pointer(event: PointerEvent) {
+  if not event.touch {
+    @is_dive_pressed = event.button == 0
+  } else if @thumb is none {
+    @thumb = Thumb { id: event.id, start: vec2(event.x, event.y) }
+  }
+
+  move_pointer(event)
+}
+
+pub fn move_pointer(event: PointerEvent) {
+  at = vec2(event.x, event.y)
+  if not event.touch {
+    @pointer_aim = :toward(at)
+  } else if @thumb is some(thumb) and thumb.id == event.id {
+    @pointer_aim = :along((at - thumb.start) / thumb_travel)
+  }
+}
+
+pub fn release_pointer(event: PointerEvent) {
+  if not event.touch {
+    @is_dive_pressed = false
+  } else if @thumb?.id == event.id {
+    @thumb = none
+    @pointer_aim = :nowhere
+  }
+}
+
+pub fn set_diving(is_pressed: Bool) { @is_dive_pressed = is_pressed }
+
+pub fn release_all() {
+  @held_keys = Set()
+  @pointer_aim = :nowhere
+  @thumb = none
+  @is_dive_pressed = false
+}

@@ -1,0 +1,81 @@
+// The canvas, and the loop that advances and draws the tumbler on it.
+import browser
+import vectors { vec2 }
+import ./draw/grains
+import ./draw/shapes { Pen }
+import ./game
+import ./input
+import ./render/camera { Point }
+import ./tumbler { Frame, Tumbler }
+
+// A hidden tab gets no frames, so a long gap counts as a short one.
+const longest_frame_ms = 250.0
+
+pub view Stage() {
+  <canvas
+    role="img"
+    aria-label={description()}
+    on.mount={await run(element)}
+    on.pointerdown={input.press_pointer(event)}
+    on.pointermove={input.move_pointer(event)}
+    on.pointerup={input.release_pointer(event)}
+    on.pointercancel={input.release_pointer(event)}
+  ></canvas>
+}
+
+fn description() -> Text {
+  match game.latest.phase {
+    :waiting => "A rough gray agate in a tumbler"
+    :racing if game.latest.is_diving => "Your grain diving into the agate"
+    :racing => "Your grain skimming the agate"
+    :finished => "Your polished agate on the workbench"
+  }
+}
+
+fn run(canvas: HTMLCanvasElement) {
+  pen = canvas.get_context("2d", alpha: false) else return
+  rock_layer = OffscreenCanvas(1, 1)
+  var machine = Tumbler(game.stone_number)
+  var last_frame = await Window.next_frame()
+  loop {
+    now = await Window.next_frame()
+    seconds = min(now - last_frame, longest_frame_ms) / 1000.0
+    last_frame = now
+    screen = fit_to_window(canvas, pen)
+    if game.has_started { machine.start() }
+    machine.advance(input.current(), seconds, screen)
+    game.report(machine.status())
+    draw(pen, machine.frame(screen, 1.0), rock_layer, screen, now / 1000.0)
+  }
+}
+
+// Returns the canvas's size in CSS pixels, and sets the pen to draw in those.
+fn fit_to_window(canvas: HTMLCanvasElement, pen: Pen) -> Point {
+  screen = vec2(F64(max(canvas.client_width, 1)), F64(max(canvas.client_height, 1)))
+  density = min(window.device_pixel_ratio, 2.0)
+  (width, height) = ((screen.x * density).to_int_clamped(), (screen.y * density).to_int_clamped())
+  if canvas.width != width or canvas.height != height {
+    canvas.width = width
+    canvas.height = height
+  }
+
+  pen.set_transform(density, 0, 0, density, 0, 0)
+  screen
+}
+
+fn draw(pen: Pen, frame: Frame, rock_layer: OffscreenCanvas, screen: Point, seconds: F64) {
+  pen.clear_rect(0, 0, screen.x, screen.y)
+  draw_rock(pen, frame, rock_layer, screen)
+  for grain in frame.marks.grains { grains.draw(pen, grain, seconds) }
+}
+
+fn draw_rock(pen: Pen, frame: Frame, layer: OffscreenCanvas, screen: Point) {
+  if layer.width != frame.width or layer.height != frame.height {
+    layer.width = frame.width
+    layer.height = frame.height
+  }
+
+  layer_pen = layer.get_context("2d") else return
+  layer_pen.put_image_data(ImageData(frame.pixels, frame.width, frame.height), 0, 0)
+  pen.draw_image(layer, 0, 0, screen.x, screen.y)
+}

@@ -1,0 +1,30 @@
+import ./game
+
+pub view Welcome() {
+  <section class="sheet">
+    <p class="kicker">"Stone no. {game.stone_number}"</p>
+    <h1>"Grit Over Agate Country"</h1>
+    <p>
+      "You're a speck of grit in a garage tumbler, and this agate is your planet. Nine eyes are buried in it. Claim more than your three rivals before the lid opens."
+    </p>
+    <ol class="steps">
+      <li><strong>"Dive"</strong>" to scour a valley through the layers."</li>
+      <li>
+        <strong>"Read the bands."</strong>
+        " They crowd and curve around an eye, then turn gold. Drill there."
+      </li>
+      <li><strong>"Swerve"</strong>" when a shadow spreads."</li>
+    </ol>
+    <button class="primary" autofocus on.click={game.start()}>"Start the tumbler"</button>
+    <ControlsHelp/>
+  </section>
+}
+
+pub view ControlsHelp() {
+  <p class="help mouse-only">
+    "Steer with the mouse, the arrows or WASD. Hold the mouse button or Space to dive, and stop steering to drill."
+  </p>
+  <p class="help touch-only">
+    "Drag anywhere to steer. Hold Dive to dig, and stop steering to drill."
+  </p>
+}
