@@ -1,6 +1,7 @@
 // The canvas, and the loop that advances and draws the tumbler on it.
 import browser
 import vectors { vec2 }
+import ./draw/barrel
 import ./draw/grains
 import ./draw/shapes { Pen }
 import ./game
@@ -45,7 +46,7 @@ fn run(canvas: HTMLCanvasElement) {
     if game.has_started { machine.start() }
     machine.advance(input.current(), seconds, screen)
     game.report(machine.status())
-    draw(pen, machine.frame(screen, 1.0), rock_layer, screen, now / 1000.0)
+    draw(pen, machine.frame(screen, 1.0), rock_layer, screen)
   }
 }
 
@@ -63,10 +64,11 @@ fn fit_to_window(canvas: HTMLCanvasElement, pen: Pen) -> Point {
   screen
 }
 
-fn draw(pen: Pen, frame: Frame, rock_layer: OffscreenCanvas, screen: Point, seconds: F64) {
-  pen.clear_rect(0, 0, screen.x, screen.y)
+fn draw(pen: Pen, frame: Frame, rock_layer: OffscreenCanvas, screen: Point) {
+  marks = frame.marks
+  barrel.draw(pen, screen, marks.seconds)
   draw_rock(pen, frame, rock_layer, screen)
-  for grain in frame.marks.grains { grains.draw(pen, grain, seconds) }
+  for grain in marks.grains { grains.draw(pen, grain, marks.seconds) }
 }
 
 fn draw_rock(pen: Pen, frame: Frame, layer: OffscreenCanvas, screen: Point) {

@@ -37,6 +37,9 @@ pub data Lens {
 
   // Something of size 1 at distance 1 spans this many pixels.
   focal_length: F64,
+
+  // Each stone is painted in its own radii. This is that unit, in the radii of ours.
+  unit_length: F64 = 1.0,
 }
 
 // `nearness` is 1 over the distance in front of the lens.
@@ -50,7 +53,7 @@ pub fn Camera.lens(self, screen: Point) -> Lens {
   (whole_center, whole_radius) = whole_stone_on(screen)
   flying_focal_length = 0.86 * (screen.x * screen.y).sqrt()
   Lens {
-    position: @place * (@ground_radius * near) + back * (4.5 - 3.62 * near),
+    position: @place * (@ground_radius * near) + back * (4.5 - 3.52 * near),
     right,
     up: back.cross(right),
     forward: back * -1.0,
@@ -74,9 +77,11 @@ pub fn Lens.project(self, point: Vec) -> Projected? {
   offset = point - @position
   depth = offset.dot(@forward)
   if depth < 0.08 { return none }
-  nearness = 1.0 / depth
   across = vec2(offset.dot(@right), -offset.dot(@up))
-  Projected { at: @center + across * (@focal_length * nearness), nearness }
+  Projected {
+    at: @center + across * (@focal_length / depth),
+    nearness: 1.0 / (depth * @unit_length),
+  }
 }
 
 // The same view, on a screen with `factor` times as many pixels across.

@@ -8,7 +8,7 @@ pub type Pixel = u32
 pub const rind_sheet = 0
 pub const last_sheet = bands.pupil + 1
 
-const rind = 0xb9b8b8
+const rind = 0xa7a8ad
 const smoke = 0xb8b4ac
 
 // The walls are lined with rust, cream and smoky blue, over and over.

@@ -158,8 +158,8 @@ fn Race.send_knocks(edit self) {
   }
 
   aim = match @knocks_sent % 6 {
-    2 => ahead_of(@grain(:you))
-    5 => ahead_of(@grains[@rng.below(@grains.size)])
+    2 => ahead_of(@grains[1 + @rng.below(@grains.size - 1)])
+    5 => ahead_of(@grain(:you))
     else => sphere.random_place(edit @rng)
   }
 

@@ -9,7 +9,7 @@ import ./show { Show }
 // In each of these, `scale` is how many pixels a stone's radius would span at that distance.
 pub data GrainMark { racer: Racer, at: Point, shadow: Point, scale: F64, motion: Motion, bite: F64 }
 
-pub data Marks { grains: List<GrainMark> = [] }
+pub data Marks { seconds: F64, grains: List<GrainMark> = [] }
 
 // The picture may have more or fewer pixels than the screen that the lens is for.
 type Viewer { lens: Lens, picture: read Raster, picture_scale: F64 }
@@ -22,7 +22,10 @@ pub fn marks_of(show: Show, screen: Point, picture: Raster) -> Marks {
   }
 
   racers = if show.phase() is :racing { Racer.all.reversed() } else { [] }
-  Marks { grains: racers.filter_map(racer => grain_mark(show, racer, viewer)) }
+  Marks {
+    seconds: show.seconds,
+    grains: racers.filter_map(racer => grain_mark(show, racer, viewer)),
+  }
 }
 
 // Returns none if rock is in the way.

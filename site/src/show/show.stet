@@ -22,6 +22,9 @@ pub data Input { aim: Aim = :nowhere, dive: Bool = false }
 pub type Show {
   pub readonly race: Race,
   pub readonly camera: Camera = Camera {},
+
+  // Unlike the race's clock, this one runs before the start and after the end.
+  pub readonly seconds: F64 = 0.0,
   has_started: Bool = false,
 
   // How far each grain is from the stone's center.
@@ -48,6 +51,7 @@ pub fn Show.advance(edit self, input: Input, seconds: F64, screen: Point) {
 }
 
 fn Show.step(edit self, input: Input, seconds: F64, screen: Point) {
+  @seconds += seconds
   match @phase() {
     :racing => {
       // The clock waits for the camera, so that the rivals get no head start.
