@@ -55,6 +55,29 @@ button.primary:hover { background: #ffd679 }
 .help { color: var(--faded-cream); font-size: 0.85em }
 .steps { display: grid; gap: 0.4em; padding-left: 1.3em }
 .steps strong, .steps ::marker { color: var(--gold) }
+
+/* The pointer steers through everything here but the buttons. */
+.dashboard { position: absolute; inset: 0.9rem; pointer-events: none; user-select: none; -webkit-user-select: none }
+.dashboard > * { position: absolute; margin: 0 }
+.dashboard button { pointer-events: auto; background: var(--glass); color: var(--cream); border: 0 }
+.tally { width: 12.5rem; padding: 0.6rem 0.9rem; border-radius: 12px; background: var(--glass) }
+.tally header { display: flex; justify-content: space-between; align-items: baseline }
+.tally p { margin: 0 0 0.2rem }
+[role="timer"] { font: 700 1.8em / 1.2 var(--font-heading); font-variant-numeric: lining-nums tabular-nums }
+.unclaimed { color: var(--gold) }
+.switches { right: 0; display: flex; gap: 0.4rem }
+.advice { inset: auto 0 1rem; text-align: center; font-size: 1.1rem }
+.advice span { display: inline-block; padding: 0.45em 1.1em; border-radius: 1.2em; background: var(--glass) }
+.advice .urgent { background: #9c3420 }
+.dashboard .dive { right: 0.5rem; bottom: 0.5rem; width: 6rem; height: 6rem; border: 3px solid var(--gold); border-radius: 50%; font-size: 1.2rem; touch-action: none }
+.toasts { --toasts-inset: 4rem 0.9rem auto auto; max-width: 15rem }
+.paused { max-width: min(24rem, 90vw) }
+
+.scoreboard { display: grid; gap: 0.15em; margin: 0; padding: 0; list-style: none }
+.scoreboard li { display: grid; grid-template-columns: 3.8em 1fr auto; gap: 0.3em; align-items: center; margin: 0 }
+.pips { display: flex; flex-wrap: wrap; gap: 2px }
+.pips i { width: 0.9em; height: 0.9em; border-radius: 50%; background: radial-gradient(var(--ink) 22%, #fff 26% 38%, var(--gold) 42%) }
+
 .touch-only { display: none }
 
 @media (pointer: coarse) {
@@ -69,4 +92,7 @@ button.primary:hover { background: #ffd679 }
 
 @media (orientation: portrait) {
   .sheet { inset: auto 1.5rem 1.5rem 0.75rem; translate: none; width: auto; max-height: 50% }
+  .switches { flex-direction: column }
+  .advice { bottom: 7.5rem; font-size: 0.95rem }
+  .toasts { --toasts-inset: 11rem 0.9rem auto auto }
 }

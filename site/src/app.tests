@@ -1,5 +1,5 @@
 import test_tabs { css, wait }
-import ./helpers { is_diving, open_game, start_race }
+import ./helpers { clock, is_diving, open_game, start_race }
 
 with test_tabs
 
@@ -30,5 +30,53 @@ test "the mouse button dives for as long as it's held" {
   tab.pointer_down()
   expect is_diving(tab)
   tab.pointer_up()
+  expect not is_diving(tab)
+}
+
+test "a race begins with three minutes, nine eyes and no score, and the clock counts down" {
+  tab = start_race()
+  expect clock(tab) == "3:00" and tab.is_visible("9 eyes left")
+  expect tab.texts(css(".scoreboard li")) == ["You 0", "Emery 0", "Garnet 0", "Flint 0"]
+  wait(2s)
+  expect clock(tab) == "2:58"
+}
+
+test "a pause stops the clock and lets go of the keys" {
+  tab = start_race()
+  tab.key_down("space")
+  match each("button", "key", "away") {
+    "button" => tab.click("Pause")
+    "key" => tab.press("escape")
+    else => {
+      tab.hide()
+      tab.show()
+    }
+  }
+
+  wait(3s)
+  expect tab.is_visible("The tumbler is paused")
+  tab.click("Resume")
+  expect clock(tab) == "3:00" and not is_diving(tab)
+  wait(1s)
+  expect clock(tab) == "2:59"
+}
+
+test "Space dives, and doesn't press the Pause button that was last clicked" {
+  tab = start_race()
+  tab.click("Pause")
+  tab.press("escape")
+  tab.key_down("space")
+  expect is_diving(tab)
+  tab.key_up("space")
+  expect not tab.is_visible("The tumbler is paused")
+}
+
+test "on a touch screen only the Dive button dives, and an interrupted touch lets go of it" {
+  tab = start_race(has_touch: true)
+  tab.finger_down(css("canvas"), 300.0, 300.0)
+  expect not is_diving(tab)
+  tab.finger_down("Dive", 40.0, 40.0, finger: 2)
+  expect is_diving(tab)
+  tab.cancel_touch()
   expect not is_diving(tab)
 }

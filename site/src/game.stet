@@ -1,11 +1,15 @@
 // What the page knows about the game. The race itself lives in the Tumbler, which reports here.
 import router
+import widgets/toasts
+import ./input
+import ./rules/race { Event }
 import ./show/status { Status }
 
 const stone_count = 99_999
 
 pub var stone_number = requested_stone() else random_stone()
 pub var has_started = false
+pub var is_paused = false
 pub var latest = Status {}
 
 fn random_stone() -> Int { 1 + Random.below(stone_count) }
@@ -18,4 +22,30 @@ fn requested_stone() -> Int? {
 
 pub fn start() { @has_started = true }
 
-pub fn report(news: Status) { @latest = news }
+// The page doesn't hear of a key that's let go during a pause, so a pause lets go of them all.
+pub fn pause() {
+  input.release_all()
+  @is_paused = @latest.phase == :racing
+}
+
+pub fn resume() { @is_paused = false }
+
+task pause_when_away {
+  loop {
+    await Window.wait_for(["blur", "visibilitychange"])
+    pause()
+  }
+}
+
+pub fn report(news: Status, events: [Event]) {
+  @latest = news
+  for event in events {
+    if event is :claimed(_, finder) {
+      toasts.show(
+        "{finder.label} claimed an eye.",
+        kind: if finder == :you { :success } else { :info },
+        duration: 3s,
+      )
+    }
+  }
+}

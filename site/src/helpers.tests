@@ -19,6 +19,8 @@ pub fn start_race(has_touch: Bool = false) -> BrowserTab {
   tab
 }
 
+pub fn clock(tab: BrowserTab) -> Text { tab.texts(css("[role=timer]"))[0] }
+
 pub fn is_diving(tab: BrowserTab) -> Bool {
   wait(250ms)
   tab.name_of(css("canvas")) == "Your grain diving into the agate"

@@ -2,6 +2,7 @@
 import browser
 import vectors { vec2 }
 import ./draw/barrel
+import ./draw/flags
 import ./draw/grains
 import ./draw/shapes { Pen }
 import ./game
@@ -44,8 +45,11 @@ fn run(canvas: HTMLCanvasElement) {
     last_frame = now
     screen = fit_to_window(canvas, pen)
     if game.has_started { machine.start() }
-    machine.advance(input.current(), seconds, screen)
-    game.report(machine.status())
+    if not game.is_paused {
+      events = machine.advance(input.current(), seconds, screen)
+      game.report(machine.status(), events)
+    }
+
     draw(pen, machine.frame(screen, 1.0), rock_layer, screen)
   }
 }
@@ -68,6 +72,7 @@ fn draw(pen: Pen, frame: Frame, rock_layer: OffscreenCanvas, screen: Point) {
   marks = frame.marks
   barrel.draw(pen, screen, marks.seconds)
   draw_rock(pen, frame, rock_layer, screen)
+  for flag in marks.flags { flags.draw(pen, flag) }
   for grain in marks.grains { grains.draw(pen, grain, marks.seconds) }
 }
 

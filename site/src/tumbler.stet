@@ -1,6 +1,6 @@
 // The page's one handle on the race and its picture. All that's behind it runs as Wasm.
 import ./render/camera { Point }
-import ./rules/race { Race }
+import ./rules/race { Event, Race }
 import ./show/marks { Marks }
 import ./show/scenery { Scenery }
 import ./show/show { Input, Show }
@@ -20,8 +20,9 @@ export fn Tumbler.new(seed: Int) -> Tumbler {
 
 export fn Tumbler.start(edit self) { @show.start() }
 
-export fn Tumbler.advance(edit self, input: Input, seconds: F64, screen: Point) {
+export fn Tumbler.advance(edit self, input: Input, seconds: F64, screen: Point) -> List<Event> {
   @show.advance(input, seconds, screen)
+  @show.events
 }
 
 // The picture gets `sharpness` pixels across for each of the screen's.

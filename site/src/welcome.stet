@@ -22,7 +22,7 @@ pub view Welcome() {
 
 pub view ControlsHelp() {
   <p class="help mouse-only">
-    "Steer with the mouse, the arrows or WASD. Hold the mouse button or Space to dive, and stop steering to drill."
+    "Steer with the mouse, the arrows or WASD. Hold the mouse button or Space to dive, and stop steering to drill. Esc pauses."
   </p>
   <p class="help touch-only">
     "Drag anywhere to steer. Hold Dive to dig, and stop steering to drill."

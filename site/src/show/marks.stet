@@ -2,6 +2,7 @@
 import ../render/camera { Lens, Point, Projected }
 import ../render/raster { Raster }
 import ../rules/grain { Motion }
+import ../rules/race { Flag }
 import ../rules/racer { Racer }
 import ../rules/sphere { Vec }
 import ./show { Show }
@@ -9,7 +10,9 @@ import ./show { Show }
 // In each of these, `scale` is how many pixels a stone's radius would span at that distance.
 pub data GrainMark { racer: Racer, at: Point, shadow: Point, scale: F64, motion: Motion, bite: F64 }
 
-pub data Marks { seconds: F64, grains: List<GrainMark> = [] }
+pub data FlagMark { finder: Racer, foot: Point, top: Point }
+
+pub data Marks { seconds: F64, grains: List<GrainMark>, flags: List<FlagMark> }
 
 // The picture may have more or fewer pixels than the screen that the lens is for.
 type Viewer { lens: Lens, picture: read Raster, picture_scale: F64 }
@@ -25,6 +28,7 @@ pub fn marks_of(show: Show, screen: Point, picture: Raster) -> Marks {
   Marks {
     seconds: show.seconds,
     grains: racers.filter_map(racer => grain_mark(show, racer, viewer)),
+    flags: show.race.flags().filter_map(flag => flag_mark(show, flag, viewer)),
   }
 }
 
@@ -33,6 +37,14 @@ fn Viewer.see(self, point: Vec) -> Projected? {
   seen = try @lens.project(point)
   if 1.0 / seen.nearness > @picture.distance_at(seen.at * @picture_scale) + 0.12 { return none }
   seen
+}
+
+fn flag_mark(show: Show, flag: Flag, viewer: Viewer) -> FlagMark? {
+  foot = show.race.stone.point(show.race.stone.agate.eyes[flag.eye])
+
+  // A pole that pointed straight at the camera would look like a dot, so it leans up the screen.
+  top = try viewer.lens.project(foot + flag.place * 0.12 + viewer.lens.up * 0.1)
+  FlagMark { finder: flag.finder, foot: (try viewer.see(foot)).at, top: top.at }
 }
 
 // The player's own grain shows even from behind a crag.

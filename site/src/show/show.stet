@@ -3,7 +3,7 @@
 import vectors { vec2 }
 import ../render/camera { Camera, Point }
 import ../rules/grain { Controls, Grain }
-import ../rules/race { Race }
+import ../rules/race { Event, Race }
 import ../rules/racer { Racer }
 import ../rules/sphere { Vec }
 
@@ -25,6 +25,9 @@ pub type Show {
 
   // Unlike the race's clock, this one runs before the start and after the end.
   pub readonly seconds: F64 = 0.0,
+
+  // These happened in the latest frame.
+  pub readonly events: List<Event> = [],
   has_started: Bool = false,
 
   // How far each grain is from the stone's center.
@@ -46,6 +49,7 @@ pub fn Show.grain_point(self, racer: Racer) -> Vec {
 }
 
 pub fn Show.advance(edit self, input: Input, seconds: F64, screen: Point) {
+  @events.clear()
   steps = (seconds / longest_step).ceil().to_int_clamped(1, 1000)
   for _ in 0..steps { @step(input, seconds / F64(steps), screen) }
 }
@@ -55,12 +59,17 @@ fn Show.step(edit self, input: Input, seconds: F64, screen: Point) {
   match @phase() {
     :racing => {
       // The clock waits for the camera, so that the rivals get no head start.
-      if @camera.closeness > 0.8 { @race.step(@controls(input, screen), seconds) }
+      if @camera.closeness > 0.8 { @step_race(@controls(input, screen), seconds) }
       @hover(seconds)
       @follow_player(seconds)
     }
     :waiting | :finished => @stand_back(seconds)
   }
+}
+
+fn Show.step_race(edit self, controls: Controls, seconds: F64) {
+  @race.step(controls, seconds)
+  @events.extend(@race.events)
 }
 
 fn Show.controls(self, input: Input, screen: Point) -> Controls {

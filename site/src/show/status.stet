@@ -1,8 +1,51 @@
 // What the page says about the race in words and numbers.
+import ../rules/bands
+import ../rules/race { Race, race_seconds }
+import ../rules/racer { Racer }
+import ../rules/sphere { distance }
 import ./show { Phase, Show }
 
-pub data Status { phase: Phase = :waiting, is_diving: Bool = false }
+pub table Advice | words: Str {
+  dazed          | "Knocked flying!"
+  shadow         | "A stone is coming down. Get out of its shadow!"
+  blunt          | "Out of bite. It comes back as you skim."
+  pupil          | "The pupil is open. Dive on it!"
+  gold           | "Gold! Drill the middle of the rings."
+  first_dive     | "Dive to cut through the gray rind."
+}
+
+pub data Status {
+  phase: Phase = :waiting,
+  seconds_left: Int = 0,
+  finders: List<Racer?> = [],
+  is_diving: Bool = false,
+  advice: Advice? = none,
+}
 
 pub fn status_of(show: Show) -> Status {
-  Status { phase: show.phase(), is_diving: show.race.grain(:you).is_diving() }
+  Status {
+    phase: show.phase(),
+    seconds_left: (race_seconds - show.race.seconds).ceil().to_int_clamped(low: 0),
+    finders: show.race.finders,
+    is_diving: show.race.grain(:you).is_diving(),
+    advice: advice_for(show.race),
+  }
+}
+
+// Like a rival, the advice goes only by what's exposed.
+fn advice_for(race: Race) -> Advice? {
+  player = race.grain(:you)
+  if player.motion is :dazed(_) { return :dazed }
+  if race.knocks.any(due => not due.has_landed and due.covers(player.place)) { return :shadow }
+  if player.motion is :blunt { return :blunt }
+  if race.flags().any(flag => distance(flag.place, player.place) < 1.5 * bands.eye_radius) {
+    return none
+  }
+
+  match race.stone.exposed_band(race.stone.agate.globe.nearest_spot(player.place)) {
+    some(band) if band == bands.pupil => :pupil
+    some(band) if band >= bands.first_ring => :gold
+    none if race.seconds < 15.0 and not player.is_diving() => :first_dive
+    else => none
+  }
 }

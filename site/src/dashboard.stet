@@ -1,0 +1,47 @@
+// What lies over the picture during a race.
+import icons { Icon }
+import widgets/dialog
+import ./game
+import ./input
+import ./scoreboard { Scoreboard }
+import ./welcome { ControlsHelp }
+
+pub view Dashboard() {
+  live seconds = game.latest.seconds_left
+  live unclaimed = game.latest.finders.count(finder => finder is none)
+
+  <div class="dashboard">
+    <div class="tally">
+      <header>
+        <p role="timer">"{@seconds / 60}:{(@seconds % 60).zero_pad(2)}"</p>
+        <p class="unclaimed">"{@unclaimed.with_noun("eye", "eyes")} left"</p>
+      </header>
+      <Scoreboard/>
+    </div>
+    <div class="switches">
+      <button on.click={game.pause()}><Icon name={icons.pause}/>"Pause"</button>
+    </div>
+    <p class="advice" role="status">
+      if game.latest.advice is some(advice) {
+        <span class.urgent={advice == :shadow}>{advice.words}</span>
+      }
+    </p>
+    <button
+      class="dive touch-only"
+      on.pointerdown={input.set_diving(true)}
+      on.pointerup={input.set_diving(false)}
+      on.pointerleave={input.set_diving(false)}
+      on.pointercancel={input.set_diving(false)}
+      on.contextmenu={event.prevent_default()}
+    >
+      "Dive"
+    </button>
+  </div>
+  if game.is_paused {
+    <dialog.Dialog class="paused" aria-label="Paused" on.close={game.resume()}>
+      <h2>"The tumbler is paused"</h2>
+      <ControlsHelp/>
+      <button class="primary" autofocus on.click={game.resume()}>"Resume"</button>
+    </dialog.Dialog>
+  }
+}
