@@ -28,6 +28,8 @@ canvas {
   touch-action: none;
 }
 
+.turnable { cursor: grab }
+
 /* A sheet sits beside the whole stone. camera.stet leaves room for it. */
 .sheet {
   position: absolute;
@@ -43,6 +45,7 @@ canvas {
   font-size: 1rem;
   background: #1b1b25;
   border-radius: 14px;
+  outline: none;
   box-shadow: 4px 4px var(--rust), 8px 8px var(--cream), 12px 12px var(--smoky-blue), 16px 20px 24px rgb(0 0 0 / 0.5);
 }
 

@@ -2,9 +2,10 @@
 import site
 import widgets/shortcuts
 import widgets/toasts
-import ./dashboard { Dashboard }
+import ./dashboard { Caption, Dashboard }
 import ./game
 import ./input
+import ./results { Results }
 import ./stage { Stage }
 import ./welcome { Welcome }
 
@@ -15,8 +16,9 @@ type Shortcut = | pause
 live commands = [shortcuts.Command { id: Shortcut.pause, label: "Pause", keys: "escape" }]
 var listener = shortcuts.Listener()
 
-// Outside a race the keys are left alone, so that they can work the buttons.
+// Outside a race Space is left alone, so that it can work the buttons.
 fn press_key(event: KeyEvent) {
+  if game.latest.phase == :finished and event.code != "Space" { input.press_key(event) }
   if game.latest.phase != :racing or game.is_paused { return }
   match @listener.press(event, @commands) {
     some(:pause) => game.pause()
@@ -26,9 +28,14 @@ fn press_key(event: KeyEvent) {
 
 view Page() {
   <main class="dark" on.keydown={press_key(event)} on.keyup={input.release_key(event)}>
-    <Stage/>
-    if not game.has_started { <Welcome/> }
-    if game.latest.phase == :racing { <Dashboard/> }
+    <Stage key={game.round}/>
+    match game.latest.phase {
+      :waiting => if not game.has_started { <Welcome/> }
+      :racing => <Dashboard/>
+      :hurrying => <Caption words="Every eye is claimed. Now for the polish…"/>
+      :opening => <Caption words="The lid opens."/>
+      :finished => <Results/>
+    }
     <toasts.ToastList/>
   </main>
 }

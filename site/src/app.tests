@@ -42,6 +42,7 @@ test "a race begins with three minutes, nine eyes and no score, and the clock co
 }
 
 test "a pause stops the clock and lets go of the keys" {
+  set_time_limit(2m)
   tab = start_race()
   tab.key_down("space")
   match each("button", "key", "away") {

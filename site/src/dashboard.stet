@@ -45,3 +45,7 @@ pub view Dashboard() {
     </dialog.Dialog>
   }
 }
+
+pub view Caption(words: Str) {
+  <div class="dashboard"><p class="advice" role="status"><span>{words}</span></p></div>
+}

@@ -8,6 +8,9 @@ import ./show/status { Status }
 const stone_count = 99_999
 
 pub var stone_number = requested_stone() else random_stone()
+
+// Each round gets a new canvas and a new Tumbler.
+pub var round = 0
 pub var has_started = false
 pub var is_paused = false
 pub var latest = Status {}
@@ -21,6 +24,17 @@ fn requested_stone() -> Int? {
 }
 
 pub fn start() { @has_started = true }
+
+pub fn tumble_another() {
+  @stone_number = random_stone()
+  tumble_again()
+}
+
+pub fn tumble_again() {
+  input.release_all()
+  @latest = Status {}
+  @round += 1
+}
 
 // The page doesn't hear of a key that's let go during a pause, so a pause lets go of them all.
 pub fn pause() {

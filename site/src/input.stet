@@ -1,7 +1,8 @@
 // What the player is holding down, and where they're pointing.
 import vectors { vec2 }
+import extra/gestures
 import ./render/camera { Point }
-import ./show/show { Aim, Input }
+import ./show/show { Aim, Input, Phase }
 
 type Command = left | right | up | down | dive
 
@@ -25,10 +26,16 @@ var pointer_aim = Aim.nowhere
 var thumb: Thumb? = none
 var is_dive_pressed = false
 
-pub fn current() -> Input {
+// These are for turning the finished stone.
+var grip = gestures.Pointers()
+var unused_drag = vec2(0.0, 0.0)
+
+// Each call uses up the dragging that has been done since the last.
+pub fn for_frame() -> Input {
   keys = vec2(strength(:right) - strength(:left), strength(:down) - strength(:up))
   aim = if keys.normalize() is some(direction) { Aim.along(direction) } else { @pointer_aim }
-  Input { aim, dive: @is_dive_pressed or is_held(:dive) }
+  drag = replace(edit @unused_drag, vec2(0.0, 0.0))
+  Input { aim, dive: @is_dive_pressed or is_held(:dive), drag }
 }
 
 fn is_held(command: Command) -> Bool { @held_keys.any(code => command_for(code) == command) }
@@ -48,8 +55,10 @@ pub fn press_key(event: KeyEvent) {
 
 pub fn release_key(event: KeyEvent) { @held_keys.swap_remove(event.code) }
 
-pub fn press_pointer(event: PointerEvent) {
-  if not event.touch {
+pub fn press_pointer(event: PointerEvent, phase: Phase) {
+  if phase == :finished {
+    @grip.press(event)
+  } else if not event.touch {
     @is_dive_pressed = event.button == 0
   } else if @thumb is none {
     @thumb = Thumb { id: event.id, start: vec2(event.x, event.y) }
@@ -59,6 +68,8 @@ pub fn press_pointer(event: PointerEvent) {
 }
 
 pub fn move_pointer(event: PointerEvent) {
+  if @grip.move(event) is some(motion) { @unused_drag += vec2(motion.dx, motion.dy) }
+
   at = vec2(event.x, event.y)
   if not event.touch {
     @pointer_aim = :toward(at)
@@ -68,6 +79,7 @@ pub fn move_pointer(event: PointerEvent) {
 }
 
 pub fn release_pointer(event: PointerEvent) {
+  @grip.cancel(event)
   if not event.touch {
     @is_dive_pressed = false
   } else if @thumb?.id == event.id {
@@ -80,6 +92,7 @@ pub fn set_diving(is_pressed: Bool) { @is_dive_pressed = is_pressed }
 
 pub fn release_all() {
   @held_keys = Set()
+  @grip = gestures.Pointers()
   @pointer_aim = :nowhere
   @thumb = none
   @is_dive_pressed = false

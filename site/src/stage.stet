@@ -5,6 +5,7 @@ import ./draw/barrel
 import ./draw/flags
 import ./draw/grains
 import ./draw/shapes { Pen }
+import ./draw/workbench
 import ./game
 import ./input
 import ./render/camera { Point }
@@ -15,10 +16,11 @@ const longest_frame_ms = 250.0
 
 pub view Stage() {
   <canvas
+    class.turnable={game.latest.phase == :finished}
     role="img"
     aria-label={description()}
     on.mount={await run(element)}
-    on.pointerdown={input.press_pointer(event)}
+    on.pointerdown={input.press_pointer(event, game.latest.phase)}
     on.pointermove={input.move_pointer(event)}
     on.pointerup={input.release_pointer(event)}
     on.pointercancel={input.release_pointer(event)}
@@ -30,7 +32,8 @@ fn description() -> Text {
     :waiting => "A rough gray agate in a tumbler"
     :racing if game.latest.is_diving => "Your grain diving into the agate"
     :racing => "Your grain skimming the agate"
-    :finished => "Your polished agate on the workbench"
+    :hurrying => "Your agate, taking its polish"
+    :opening | :finished => "Your polished agate on the workbench"
   }
 }
 
@@ -46,7 +49,7 @@ fn run(canvas: HTMLCanvasElement) {
     screen = fit_to_window(canvas, pen)
     if game.has_started { machine.start() }
     if not game.is_paused {
-      events = machine.advance(input.current(), seconds, screen)
+      events = machine.advance(input.for_frame(), seconds, screen)
       game.report(machine.status(), events)
     }
 
@@ -70,7 +73,8 @@ fn fit_to_window(canvas: HTMLCanvasElement, pen: Pen) -> Point {
 
 fn draw(pen: Pen, frame: Frame, rock_layer: OffscreenCanvas, screen: Point) {
   marks = frame.marks
-  barrel.draw(pen, screen, marks.seconds)
+  if marks.lid_openness < 1.0 { barrel.draw(pen, screen, marks.seconds) }
+  if marks.lid_openness > 0.0 { workbench.draw(pen, screen, marks.lid_openness) }
   draw_rock(pen, frame, rock_layer, screen)
   for flag in marks.flags { flags.draw(pen, flag) }
   for grain in marks.grains { grains.draw(pen, grain, marks.seconds) }

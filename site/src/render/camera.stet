@@ -1,4 +1,5 @@
 // Where the stone is seen from, and where a point in space lands on the screen.
+import math
 import vectors { vec2 }
 import extra/space { Quat }
 import ../rules/sphere { Vec, bearing, ease, unit, vec }
@@ -23,6 +24,11 @@ pub fn Camera.move_toward(edit self, place: Vec, fraction: F64) {
   turn = Quat.from_rotation_vector(axis * angle)
   @place = unit(turn.rotate(@place))
   @ahead = bearing(@place, turn.rotate(@ahead))
+}
+
+// Makes the whole stone seem to turn this way on the screen, by this many radians.
+pub fn Camera.turn_stone(edit self, way: Point) {
+  @move_toward(unit(@on_ground(way * -1.0)), way.length() / (math.pi / 2.0))
 }
 
 // Turns a direction on the screen into one along the ground.

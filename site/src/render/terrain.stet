@@ -112,8 +112,8 @@ fn reflection(normal: Vec, to_viewer: Vec, lamps: Lamps) -> F64 {
   facing = normal.dot(to_viewer)
   mirrored = normal * (2.0 * facing) - to_viewer
   glint = mirrored.dot(lamps.glint)
-  0.55 * ease(0.975, 0.99, glint)
+  0.66 * ease(0.962, 0.98, glint)
     + 0.2 * ease(0.75, 1.0, glint)
-    + 0.22 * ease(0.88, 0.97, mirrored.dot(lamps.second_glint))
+    + 0.2 * ease(0.9, 0.94, mirrored.dot(lamps.second_glint))
     + 0.2 * ease(0.45, 0.0, facing)
 }

@@ -12,7 +12,7 @@ pub data GrainMark { racer: Racer, at: Point, shadow: Point, scale: F64, motion:
 
 pub data FlagMark { finder: Racer, foot: Point, top: Point }
 
-pub data Marks { seconds: F64, grains: List<GrainMark>, flags: List<FlagMark> }
+pub data Marks { seconds: F64, lid_openness: F64, grains: List<GrainMark>, flags: List<FlagMark> }
 
 // The picture may have more or fewer pixels than the screen that the lens is for.
 type Viewer { lens: Lens, picture: read Raster, picture_scale: F64 }
@@ -27,6 +27,7 @@ pub fn marks_of(show: Show, screen: Point, picture: Raster) -> Marks {
   racers = if show.phase() is :racing { Racer.all.reversed() } else { [] }
   Marks {
     seconds: show.seconds,
+    lid_openness: show.lid_openness,
     grains: racers.filter_map(racer => grain_mark(show, racer, viewer)),
     flags: show.race.flags().filter_map(flag => flag_mark(show, flag, viewer)),
   }
@@ -43,7 +44,8 @@ fn flag_mark(show: Show, flag: Flag, viewer: Viewer) -> FlagMark? {
   foot = show.race.stone.point(show.race.stone.agate.eyes[flag.eye])
 
   // A pole that pointed straight at the camera would look like a dot, so it leans up the screen.
-  top = try viewer.lens.project(foot + flag.place * 0.12 + viewer.lens.up * 0.1)
+  lean = 0.14 * flag.place.dot(viewer.lens.forward).powi(6)
+  top = try viewer.lens.project(foot + flag.place * 0.15 + viewer.lens.up * lean)
   FlagMark { finder: flag.finder, foot: (try viewer.see(foot)).at, top: top.at }
 }
 

@@ -29,21 +29,24 @@ pub data Moon { number: Int, center: Vec, radius: F64 }
 pub fn minerals() -> List<Mineral> {
   List.filled_by(mineral_colors.size, seed => {
     var rng = random.new(seed), stone = Stone(Agate(-1 - seed, 4))
-    for _ in 0..16 { stone.shear(sphere.random_place(edit rng), 0.6, 0.05) }
+    for _ in 0..26 { stone.shear(sphere.random_place(edit rng), 0.6, 0.05) }
     Mineral { stone, colors: Palette.of(mineral_colors[seed]) }
   })
 }
 
-// These go round with the barrel, well behind our stone, so they never hide it.
-pub fn wheeling(lens: Lens, seconds: F64) -> List<Moon> {
+// These go round with the barrel, well behind our stone, so they never hide it. They dwindle away
+// as the lid opens.
+pub fn wheeling(lens: Lens, seconds: F64, lid_openness: F64) -> List<Moon> {
   List.filled_by(wheeling_count, number => {
     lane = F64(number % 3)
-    angle = tau * F64(number) / F64(wheeling_count) - seconds * (0.11 - 0.02 * lane)
+    angle = tau * F64(number) / F64(wheeling_count)
+      - 0.1 * seconds
+      + 0.16 * (0.4 * seconds + 2.0 * lane).sin()
     depth = lens.position.length() + 1.6 + 1.2 * lane
     outward = lens.right * (1.25 * angle.cos()) + lens.up * angle.sin()
-    spread = (1.12 + 0.12 * lane) / lens.position.length()
+    spread = (1.0 + 0.12 * lane) / lens.position.length()
     center = lens.position + (lens.forward + outward * spread) * depth
-    Moon { number, center, radius: 0.42 - 0.03 * lane }
+    Moon { number, center, radius: (0.42 - 0.03 * lane) * ease(0.7, 0.0, lid_openness) }
   })
 }
 

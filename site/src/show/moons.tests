@@ -24,7 +24,7 @@ test "a knocking stone comes down on its shadow at the moment that it lands" {
 
 test "a moon's own lens puts it at the same point and distance as the camera's does" {
   lens = Camera {}.lens(vec2(800.0, 600.0))
-  moon = wheeling(lens, 3.0)[each(0, 4)]
+  moon = wheeling(lens, 3.0, 0.0)[each(0, 4)]
   direct = lens.project(moon.center) else panic("it's in front")
   own = moon.own_lens(lens, 3.0).project(sphere.zero) else panic("it's in front")
   expect (own.at - direct.at).length() < 1e-6 and own.nearness.is_near(direct.nearness, 1e-9)

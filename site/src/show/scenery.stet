@@ -28,13 +28,16 @@ pub fn Scenery.paint(edit self, show: Show, screen: Point, sharpness: F64) {
   lens = show.camera.lens(screen).scaled(sharpness)
   race = show.race
   gloss = race.progress().powi(2)
-  shadows = race.knocks.map(due => moons.shadow_of(due, race.seconds))
+
+  // In a hurry the knocks would only flicker, so they aren't shown.
+  knocks = race.knocks.filter(_ => show.phase() == :racing)
+  shadows = knocks.map(due => moons.shadow_of(due, race.seconds))
   @painter.paint(edit @picture, race.stone, lens, @agate_colors, Lighting { gloss, shadows })
-  for moon in moons.wheeling(lens, show.seconds) {
+  for moon in moons.wheeling(lens, show.seconds, show.lid_openness) {
     @paint_moon(moon, lens, show.seconds, Lighting { gloss, brightness: 0.7 })
   }
 
-  for due in race.knocks {
+  for due in knocks {
     @paint_moon(moons.knocking(due, race, show.camera, lens), lens, show.seconds, Lighting {
       gloss,
     })

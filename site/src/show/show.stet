@@ -12,12 +12,18 @@ const longest_step = 1.0 / 30.0
 // The camera takes this long to swoop down to the grain, or back out.
 const swoop_seconds = 2.0
 
-pub type Phase = waiting | racing | finished
+const lid_seconds = 2.0
+
+// Once every eye is claimed, the rest of the race is run this many times faster.
+const hurry = 14
+
+pub type Phase = waiting | racing | hurrying | opening | finished
 
 // Keys and thumbs give a direction on the screen, and a mouse gives a point to fly toward.
 pub type Aim = nowhere | along(Point) | toward(Point)
 
-pub data Input { aim: Aim = :nowhere, dive: Bool = false }
+// `drag` is how many pixels the pointer has been dragged since the last frame.
+pub data Input { aim: Aim = :nowhere, dive: Bool = false, drag: Point = vec2(0.0, 0.0) }
 
 pub type Show {
   pub readonly race: Race,
@@ -28,7 +34,9 @@ pub type Show {
 
   // These happened in the latest frame.
   pub readonly events: List<Event> = [],
+  pub readonly lid_openness: F64 = 0.0,
   has_started: Bool = false,
+  has_been_handled: Bool = false,
 
   // How far each grain is from the stone's center.
   altitudes: List<F64>,
@@ -41,7 +49,12 @@ pub fn Show.new(take race: Race) -> Show {
 pub fn Show.start(edit self) { @has_started = true }
 
 pub fn Show.phase(self) -> Phase {
-  if not @has_started { :waiting } else if @race.is_over() { :finished } else { :racing }
+  if not @has_started { return :waiting }
+  if @race.is_over() {
+    return if @lid_openness < 1.0 { :opening } else { :finished }
+  }
+
+  if @race.finders.has(none) { :racing } else { :hurrying }
 }
 
 pub fn Show.grain_point(self, racer: Racer) -> Vec {
@@ -50,6 +63,7 @@ pub fn Show.grain_point(self, racer: Racer) -> Vec {
 
 pub fn Show.advance(edit self, input: Input, seconds: F64, screen: Point) {
   @events.clear()
+  if @phase() == :finished { @turn_by_hand(input, seconds, screen) }
   steps = (seconds / longest_step).ceil().to_int_clamped(1, 1000)
   for _ in 0..steps { @step(input, seconds / F64(steps), screen) }
 }
@@ -62,6 +76,14 @@ fn Show.step(edit self, input: Input, seconds: F64, screen: Point) {
       if @camera.closeness > 0.8 { @step_race(@controls(input, screen), seconds) }
       @hover(seconds)
       @follow_player(seconds)
+    }
+    :hurrying => {
+      for _ in 0..hurry { @race.step(Controls {}, seconds) }
+      @stand_back(seconds)
+    }
+    :opening => {
+      @lid_openness = min(@lid_openness + seconds / lid_seconds, 1.0)
+      @stand_back(seconds)
     }
     :waiting | :finished => @stand_back(seconds)
   }
@@ -116,7 +138,16 @@ fn Show.follow_player(edit self, seconds: F64) {
 
 fn Show.stand_back(edit self, seconds: F64) {
   @camera.closeness = max(@camera.closeness - seconds / swoop_seconds, 0.0)
-  @camera.move_toward(@camera.on_ground(vec2(-1.0, 0.0)), 0.1 * seconds)
+  if not @has_been_handled { @camera.turn_stone(vec2(0.2 * seconds, 0.0)) }
+}
+
+// The stone stops turning by itself once someone takes hold of it.
+fn Show.turn_by_hand(edit self, input: Input, seconds: F64, screen: Point) {
+  var turn = input.drag / camera.whole_stone_on(screen).1
+  if input.aim is :along(direction) { turn += direction * (1.4 * seconds) }
+  if turn.length() == 0.0 { return }
+  @camera.turn_stone(turn)
+  @has_been_handled = true
 }
 
 // The fraction of a gap that closes in this time, whatever the frame rate.

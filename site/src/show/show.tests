@@ -35,3 +35,20 @@ test "a fast screen and a slow one fly the same course, and the camera keeps up"
   expect distance(fast.race.grain(:you).place, slow.race.grain(:you).place) < 0.01
   expect distance(slow.camera.place, slow.race.grain(:you).place) < 0.1
 }
+
+test "the stone on the workbench is the one that the race left, and turns as it's dragged" {
+  var show = flying()
+  while not show.race.is_over() { show.advance(Input { dive: true }, 0.25, screen) }
+  pebble = copy show.race.stone
+  expect show.phase() == :opening
+  show.advance(Input { dive: true }, 2.1, screen)
+  expect show.phase() == :finished
+
+  front = copy show.camera.place
+  show.advance(Input { drag: vec2(30.0, 0.0), dive: true }, 0.1, screen)
+  show.advance(Input {}, 5.0, screen)
+  lens = show.camera.lens(screen)
+  moved = (lens.project(front)?.at else panic("it's in view")) - lens.center
+  expect 30.0 < moved.x < 40.0 and moved.y.abs() < 0.01
+  expect show.race.stone == pebble
+}

@@ -1,0 +1,41 @@
+import ./game
+import ./rules/racer { Racer }
+import ./rules/standings
+import ./scoreboard { Scoreboard }
+
+pub view Results() {
+  live unclaimed = game.latest.finders.count(finder => finder is none)
+
+  // The sheet takes the focus, since a button would be pressed by a player who's still diving.
+  <section class="sheet" tabindex="-1" autofocus>
+    <p class="kicker">"Stone no. {game.stone_number}, polished"</p>
+    <h1>{verdict(game.latest.finders)}</h1>
+    <Scoreboard/>
+    if @unclaimed > 0 {
+      <p class="unclaimed">"{@unclaimed.with_noun("eye", "eyes")} went unclaimed."</p>
+    }
+    <p class="help">
+      "This is the very stone that you flew over. Drag it, or use the arrows, to turn it."
+    </p>
+    <button class="primary" on.click={game.tumble_another()}>"Tumble another stone"</button>
+    <button on.click={game.tumble_again()}>"Race this one again"</button>
+  </section>
+}
+
+fn verdict(finders: [Racer?]) -> Text {
+  match Racer.all.filter(racer => standings.is_winner(racer, finders)) {
+    [] => "The agate keeps its eyes"
+    [:you] => "You win!"
+    [winner] => "{winner.label} wins"
+    winners => {
+      names = winners.map(racer => racer.label)
+      "{names[..names.size - 1].join(", ")} and {names[names.size - 1]} tie"
+    }
+  }
+}
+
+expect verdict([none, none]) == "The agate keeps its eyes"
+expect verdict([:you, :flint, :you]) == "You win!"
+expect verdict([:flint, none, none]) == "Flint wins"
+expect verdict([:garnet, :you]) == "You and Garnet tie"
+expect verdict([:garnet, :flint, :emery]) == "Emery, Garnet and Flint tie"

@@ -1,0 +1,51 @@
+import test_tabs { BrowserTab, TestColor, becomes_true, css, wait }
+import ./helpers { clock, start_race }
+
+// These points are all on the whole stone, in a window of 640 by 480.
+fn stone_colors(tab: BrowserTab) -> List<TestColor> {
+  [360.0, 400.0, 440.0, 480.0].map(x => tab.color_at(css("canvas"), x, 250.0))
+}
+
+test "a race ends on the workbench, where the stone can be turned and raced again" with test_tabs {
+  set_time_limit(10m)
+  tab = start_race()
+  tab.key_down("space")
+  tab.resize(320, 200)
+  wait(100s)
+  expect becomes_true(85s, () => tab.is_visible("Stone no. 7, polished"))
+  tab.resize(640, 480)
+
+  // A player who was still diving mustn't press a button by accident.
+  tab.key_up("space")
+  tab.press("space")
+  wait(1s)
+  expect tab.name_of(css("canvas")) == "Your polished agate on the workbench"
+  bench = tab.color_at(css("canvas"), 400.0, 460.0)
+  expect bench.r > bench.g > bench.b
+
+  names = tab.texts(css(".scoreboard li > :first-child"))
+  scores = tab.texts(css(".scoreboard b")).filter_map(text => text.to_int())
+  expect scores.size == 4 and scores == scores.sorted().reversed()
+  expect tab.count(css(".pips i")) == scores.sum()
+  expect tab.has_text(css("h1"), names[0])
+  left = 9 - scores.sum()
+  expect tab.texts(css(".unclaimed")).join("")
+    == (if left == 0 { "" } else { "{left.with_noun("eye", "eyes")} went unclaimed." })
+
+  tab.point_at(css("canvas"), 400.0, 250.0)
+  tab.pointer_down()
+  tab.point_at(css("canvas"), 500.0, 250.0)
+  tab.pointer_up()
+  wait(1s)
+  held = stone_colors(tab)
+  tab.point_at(css("canvas"), 400.0, 100.0)
+  wait(1s)
+  expect stone_colors(tab) == held
+  tab.key_down("left")
+  wait(1s)
+  expect stone_colors(tab) != held
+
+  tab.click("Race this one again")
+  wait(1s)
+  expect clock(tab) == "3:00" and tab.is_visible("9 eyes left")
+}
