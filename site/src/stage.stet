@@ -1,9 +1,11 @@
 // The canvas, and the loop that advances and draws the tumbler on it.
 import browser
 import vectors { vec2 }
+import ./budget { Budget }
 import ./draw/barrel
 import ./draw/flags
 import ./draw/grains
+import ./draw/rock { RockLayer }
 import ./draw/shapes { Pen }
 import ./draw/workbench
 import ./game
@@ -39,8 +41,7 @@ fn description() -> Text {
 
 fn run(canvas: HTMLCanvasElement) {
   pen = canvas.get_context("2d", alpha: false) else return
-  rock_layer = OffscreenCanvas(1, 1)
-  var machine = Tumbler(game.stone_number)
+  var machine = Tumbler(game.stone_number), layer = RockLayer(1, 1), allowance = Budget()
   var last_frame = await Window.next_frame()
   loop {
     now = await Window.next_frame()
@@ -53,14 +54,23 @@ fn run(canvas: HTMLCanvasElement) {
       game.report(machine.status(), events)
     }
 
-    draw(pen, machine.frame(screen, 1.0), rock_layer, screen)
+    began = Clock.monotonic()
+    draw(
+      pen,
+      machine.frame(screen, allowance.sharpness(screen, pixel_density())),
+      edit layer,
+      screen,
+    )
+    allowance.record(Clock.monotonic() - began)
   }
 }
+
+fn pixel_density() -> F64 { min(window.device_pixel_ratio, 2.0) }
 
 // Returns the canvas's size in CSS pixels, and sets the pen to draw in those.
 fn fit_to_window(canvas: HTMLCanvasElement, pen: Pen) -> Point {
   screen = vec2(F64(max(canvas.client_width, 1)), F64(max(canvas.client_height, 1)))
-  density = min(window.device_pixel_ratio, 2.0)
+  density = pixel_density()
   (width, height) = ((screen.x * density).to_int_clamped(), (screen.y * density).to_int_clamped())
   if canvas.width != width or canvas.height != height {
     canvas.width = width
@@ -71,22 +81,11 @@ fn fit_to_window(canvas: HTMLCanvasElement, pen: Pen) -> Point {
   screen
 }
 
-fn draw(pen: Pen, frame: Frame, rock_layer: OffscreenCanvas, screen: Point) {
+fn draw(pen: Pen, frame: Frame, edit layer: RockLayer, screen: Point) {
   marks = frame.marks
   if marks.lid_openness < 1.0 { barrel.draw(pen, screen, marks.seconds) }
   if marks.lid_openness > 0.0 { workbench.draw(pen, screen, marks.lid_openness) }
-  draw_rock(pen, frame, rock_layer, screen)
+  layer.draw(pen, frame, screen)
   for flag in marks.flags { flags.draw(pen, flag) }
   for grain in marks.grains { grains.draw(pen, grain, marks.seconds) }
-}
-
-fn draw_rock(pen: Pen, frame: Frame, layer: OffscreenCanvas, screen: Point) {
-  if layer.width != frame.width or layer.height != frame.height {
-    layer.width = frame.width
-    layer.height = frame.height
-  }
-
-  layer_pen = layer.get_context("2d") else return
-  layer_pen.put_image_data(ImageData(frame.pixels, frame.width, frame.height), 0, 0)
-  pen.draw_image(layer, 0, 0, screen.x, screen.y)
 }

@@ -90,6 +90,21 @@ pub fn Lens.project(self, point: Vec) -> Projected? {
   }
 }
 
+// Returns false only if all of a ball is past one of the screen's edges.
+pub fn Lens.may_see(self, ball: Vec, radius: F64, screen: Point) -> Bool {
+  edges = [
+    (@right, screen.x - @center.x),
+    (@right * -1.0, @center.x),
+    (@up, @center.y),
+    (@up * -1.0, screen.y - @center.y),
+  ]
+
+  edges.all(
+    ((outward, pixels)) => unit(outward * @focal_length - @forward * pixels).dot(ball - @position)
+      < radius
+  )
+}
+
 // The same view, on a screen with `factor` times as many pixels across.
 pub fn Lens.scaled(self, factor: F64) -> Lens {
   Lens { ..self, center: @center * factor, focal_length: @focal_length * factor }

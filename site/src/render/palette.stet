@@ -1,5 +1,6 @@
 // The colors of the paper that a stone seems to be cut from.
 import ../rules/bands
+import ./quick
 
 // A pixel's bytes are red, green, blue and alpha, from the lowest up.
 pub type Pixel = u32
@@ -51,7 +52,7 @@ pub fn Palette.of(colors: [Int]) -> Palette {
 }
 
 pub inline fn Palette.pixel(self, sheet: Int, light: F64) -> Pixel {
-  @pixels[sheet * shades + (light * full_light).to_int_clamped(0, shades - 1)]
+  @pixels[sheet * shades + quick.round_within(light * full_light, shades - 1)]
 }
 
 // Red fades first and blue last, so shadows are cool and highlights are warm.
@@ -68,7 +69,7 @@ fn channel(bits: Int, gain: F64, glow: F64) -> u32 {
 
 // Mixes two channels at a time, which have room between them for the products.
 pub inline fn mix(from: Pixel, to: Pixel, fraction: F64) -> Pixel {
-  part = u32((fraction * 256.0).to_int_clamped(0, 256))
+  part = u32(quick.round_within(fraction * 256.0, 256))
   rest = 256 - part
   red_blue = (from & 0x00ff00ff) *% rest +% (to & 0x00ff00ff) *% part
   green_alpha = ((from >> 8) & 0x00ff00ff) *% rest +% ((to >> 8) & 0x00ff00ff) *% part

@@ -3,6 +3,7 @@ import vectors { vec2 }
 import ../rules/sphere { Vec }
 import ./camera { Point }
 import ./palette { Palette, Pixel, last_sheet, mix, rind_sheet }
+import ./quick
 
 const white: Pixel = 0xfff4fcff
 
@@ -57,7 +58,7 @@ pub inline fn color(sample: Sample, edges: Edges, facet_light: F64, colors: Pale
 
 inline fn band_color(sample: Sample, past_rind: F64, edges: Edges, colors: Palette) -> Pixel {
   light = sample.light * sample.shade
-  band = sample.level.to_int_clamped(0, last_sheet - 1)
+  band = quick.round_within(sample.level.floor(), last_sheet - 1)
   past_edge = (sample.level - F64(band)) * edges.bands.pixels_per_unit
   rim = if band + 1 == last_sheet {
     1.0

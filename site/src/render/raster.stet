@@ -1,8 +1,10 @@
 // A picture that triangles are painted into a pixel at a time, the nearer ones hiding the rest.
+import vectors { vec2 }
 import ../rules/sphere { Vec, unit }
 import ./camera { Point }
 import ./palette { Palette, Pixel, mix }
 import ./paper { Edges, Sample }
+import ./quick
 
 pub data Corner { point: Vec, height: F64, at: Point, sample: Sample }
 
@@ -28,6 +30,8 @@ pub fn Raster.wipe(edit self, width: Int, height: Int) {
   @nearness.grow_by(width * height, 0.0)
 }
 
+pub fn Raster.size(self) -> Point { vec2(F64(@width), F64(@height)) }
+
 pub fn Raster.pixel(self, x: Int, y: Int) -> Pixel { @bytes.load_le32((y * @width + x) * 4) }
 
 // How far off the nearest thing at a point is. That's infinite outside the picture, or in its sky.
@@ -46,23 +50,22 @@ pub fn Raster.paint(
   sun: Vec,
   shadow_length: F64,
 ) {
-  (ab, ac) = (b.at - a.at, c.at - a.at)
-  area = ab.cross(ac)
-  (low, high) = (a.at.min(b.at).min(c.at), a.at.max(b.at).max(c.at))
-  (top, bottom) = (first_pixel_from(low.y, @height), first_pixel_from(high.y, @height))
-  if not (area < 0.0) or top >= bottom or high.x < 0.0 or low.x > F64(@width) { return }
+  if not ((b.at - a.at).cross(c.at - a.at) < 0.0) { return }
+  (top, middle, bottom) = top_to_bottom(a.at, b.at, c.at)
+  (first_row, end_row) = (first_pixel_from(top.y, @height), first_pixel_from(bottom.y, @height))
+  if first_row >= end_row { return }
 
-  (to_b, to_c) = ((b.sample - a.sample) * (1.0 / area), (c.sample - a.sample) * (1.0 / area))
-  across = to_b * ac.y - to_c * ab.y
-  down = to_c * ab.x - to_b * ac.x
+  (across, down) = changes_per_pixel(a, b, c)
   edges = Edges(across, down, shadow_length * a.sample.nearness)
   facet_light = light_on_facet(a, b, c, sun)
-  sides = [side(a.at, b.at), side(b.at, c.at), side(c.at, a.at)]
-  for y in top..bottom {
-    (left, right) = span(sides, F64(y), low.x, high.x)
-    (first, end) = (first_pixel_from(left, @width), first_pixel_from(right, @width))
-    var sample = a.sample + across * (F64(first) - a.at.x) + down * (F64(y) - a.at.y)
-    for at in y * @width + first..y * @width + end {
+  (long, upper, lower) = (side(top, bottom), side(top, middle), side(middle, bottom))
+  for row in first_row..end_row {
+    y = F64(row)
+    one_end = first_pixel_from(long.x_at(y), @width)
+    other_end = first_pixel_from(if y < middle.y { upper.x_at(y) } else { lower.x_at(y) }, @width)
+    (first, end) = (min(one_end, other_end), max(one_end, other_end))
+    var sample = a.sample + across * (F64(first) - a.at.x) + down * (y - a.at.y)
+    for at in row * @width + first..row * @width + end {
       if F32(sample.nearness) > @nearness[at] {
         @nearness[at] = F32(sample.nearness)
         @bytes.store_le32(at * 4, paper.color(sample, edges, facet_light, colors))
@@ -73,6 +76,19 @@ pub fn Raster.paint(
   }
 }
 
+inline fn top_to_bottom(a: Point, b: Point, c: Point) -> (Point, Point, Point) {
+  (high, low) = if a.y < b.y { (a, b) } else { (b, a) }
+  if c.y < high.y { (c, high, low) } else if c.y < low.y { (high, c, low) } else { (high, low, c) }
+}
+
+// How a triangle's Sample changes for a step to the right, and for a step down.
+inline fn changes_per_pixel(a: Corner, b: Corner, c: Corner) -> (Sample, Sample) {
+  (ab, ac) = (b.at - a.at, c.at - a.at)
+  per_area = 1.0 / ab.cross(ac)
+  (to_b, to_c) = ((b.sample - a.sample) * per_area, (c.sample - a.sample) * per_area)
+  (to_b * ac.y - to_c * ab.y, to_c * ab.x - to_b * ac.x)
+}
+
 // Peaks are paler than the cracks between them, which helps the eye to make out the land.
 fn light_on_facet(a: Corner, b: Corner, c: Corner, sun: Vec) -> F64 {
   normal = unit((b.point - a.point).cross(c.point - a.point))
@@ -80,34 +96,18 @@ fn light_on_facet(a: Corner, b: Corner, c: Corner, sun: Vec) -> F64 {
 }
 
 inline fn first_pixel_from(position: F64, limit: Int) -> Int {
-  position.ceil().to_int_clamped(0, limit)
+  quick.round_within(position.ceil(), limit)
 }
 
 // A side is always measured from its upper end, so the two triangles that share it round it the
 // same way, and leave no gap.
-type Side { top: Point, lean: F64, kind: SideKind }
-type SideKind = left | right | flat
+type Side { top: Point, lean: F64 }
 
-inline fn side(from: Point, to: Point) -> Side {
-  if from.y == to.y { return Side { top: from, lean: 0.0, kind: :flat } }
-  lean = (to.x - from.x) / (to.y - from.y)
-  if from.y < to.y {
-    Side { top: from, lean, kind: :left }
-  } else {
-    Side { top: to, lean, kind: :right }
-  }
+inline fn side(top: Point, bottom: Point) -> Side {
+  Side { top, lean: (bottom.x - top.x) / (bottom.y - top.y) }
 }
 
-inline fn span(sides: [Side; 3], y: F64, leftmost: F64, rightmost: F64) -> (F64, F64) {
-  var left = leftmost, right = rightmost
-  for each_side in sides {
-    x = each_side.top.x + (y - each_side.top.y) * each_side.lean
-    if each_side.kind == :left and x > left { left = x }
-    if each_side.kind == :right and x < right { right = x }
-  }
-
-  (left, right)
-}
+inline fn Side.x_at(self, y: F64) -> F64 { @top.x + (y - @top.y) * @lean }
 
 // Smooths the stair steps along each skyline, which is wherever the distance jumps.
 pub fn Raster.soften_outlines(edit self) {

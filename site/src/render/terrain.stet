@@ -34,13 +34,8 @@ pub fn Painter.paint(
   @is_known.clear()
   @is_known.grow_by(stone.heights.size, false)
   lamps = lamps_for(lens)
-  overhead = unit(lens.position)
-
-  // Mountains can show from some way past the horizon.
-  farthest = (min(0.9 / lens.position.length(), 1.0).acos() + 0.55).cos()
-  for region in stone.agate.globe.regions {
-    if region.center.dot(overhead) < farthest { continue }
-    for triangle in region.triangles {
+  for region in regions_in_view(stone, lens, picture) {
+    for triangle in stone.agate.globe.regions[region].triangles {
       for spot in [triangle.a, triangle.b, triangle.c] {
         if @is_known[spot] { continue }
         @is_known[spot] = true
@@ -53,6 +48,23 @@ pub fn Painter.paint(
       picture.paint(a, b, c, colors, lamps.sun, sheet_shadow * lens.focal_length)
     }
   }
+}
+
+// The nearest come first, so that no time goes on coloring pixels that they'll hide.
+fn regions_in_view(stone: Stone, lens: Lens, picture: Raster) -> List<Int> {
+  regions = stone.agate.globe.regions
+  overhead = unit(lens.position)
+
+  // Mountains can show from some way past the horizon.
+  farthest = (min(0.9 / lens.position.length(), 1.0).acos() + 0.55).cos()
+  var found = List<Int>()
+  for at, region in regions {
+    if region.center.dot(overhead) < farthest { continue }
+    middle = region.center * stone.radius(region.triangles[0].a)
+    if lens.may_see(middle, region.reach + 0.25, picture.size()) { found.push(at) }
+  }
+
+  found.sorted_by(at => -regions[at].center.dot(overhead))
 }
 
 fn lamps_for(lens: Lens) -> Lamps {

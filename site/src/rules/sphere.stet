@@ -44,8 +44,8 @@ pub fn random_place_around(edit rng: Rng, center: Vec, reach: F64) -> Vec {
 
 // Eases from 0 to 1 as `x` goes from `from` to `to`.
 pub fn ease(from: F64, to: F64, x: F64) -> F64 {
-  t = ((x - from) / (to - from)).clamp(0.0, 1.0)
-  t * t * (3.0 - 2.0 * t)
+  t = (x - from) / (to - from)
+  if t <= 0.0 { 0.0 } else if t >= 1.0 { 1.0 } else { t * t * (3.0 - 2.0 * t) }
 }
 
 expect bearing(north, vec(0.6, 0.0, 0.8)) == vec(1.0, 0.0, 0.0)

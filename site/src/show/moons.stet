@@ -26,9 +26,9 @@ pub data Mineral { stone: Stone, colors: Palette }
 // A moon's number chooses its mineral and the way that it spins.
 pub data Moon { number: Int, center: Vec, radius: F64 }
 
-pub fn minerals() -> List<Mineral> {
+pub fn minerals(detail: Int) -> List<Mineral> {
   List.filled_by(mineral_colors.size, seed => {
-    var rng = random.new(seed), stone = Stone(Agate(-1 - seed, 4))
+    var rng = random.new(seed), stone = Stone(Agate(-1 - seed, detail))
     for _ in 0..26 { stone.shear(sphere.random_place(edit rng), 0.6, 0.05) }
     Mineral { stone, colors: Palette.of(mineral_colors[seed]) }
   })

@@ -10,15 +10,20 @@ pub type Scenery {
   pub readonly picture: Raster,
   painter: Painter,
   agate_colors: Palette,
-  minerals: List<Mineral>,
+  near_minerals: List<Mineral>,
+  far_minerals: List<Mineral>,
 }
+
+// A far moon is dimmer, and has fewer triangles.
+type Distance = near | far
 
 pub fn Scenery.new() -> Scenery {
   Scenery {
     picture: Raster(),
     painter: Painter(),
     agate_colors: Palette.of_agate(),
-    minerals: moons.minerals(),
+    near_minerals: moons.minerals(4),
+    far_minerals: moons.minerals(3),
   }
 }
 
@@ -27,38 +32,37 @@ pub fn Scenery.paint(edit self, show: Show, screen: Point, sharpness: F64) {
   @picture.wipe(size.x.to_int_clamped(1, 8192), size.y.to_int_clamped(1, 8192))
   lens = show.camera.lens(screen).scaled(sharpness)
   race = show.race
-  gloss = race.progress().powi(2)
 
   // In a hurry the knocks would only flicker, so they aren't shown.
   knocks = race.knocks.filter(_ => show.phase() == :racing)
   shadows = knocks.map(due => moons.shadow_of(due, race.seconds))
-  @painter.paint(edit @picture, race.stone, lens, @agate_colors, Lighting { gloss, shadows })
-  for moon in moons.wheeling(lens, show.seconds, show.lid_openness) {
-    @paint_moon(moon, lens, show.seconds, Lighting { gloss, brightness: 0.7 })
+  lighting = Lighting { gloss: gloss_of(show), shadows }
+  @painter.paint(edit @picture, race.stone, lens, @agate_colors, lighting)
+  for due in knocks {
+    @paint_moon(moons.knocking(due, race, show.camera, lens), :near, show, lens)
   }
 
-  for due in knocks {
-    @paint_moon(moons.knocking(due, race, show.camera, lens), lens, show.seconds, Lighting {
-      gloss,
-    })
+  for moon in moons.wheeling(lens, show.seconds, show.lid_openness) {
+    @paint_moon(moon, :far, show, lens)
   }
 
   @picture.soften_outlines()
 }
 
-fn Scenery.paint_moon(edit self, moon: Moon, lens: Lens, seconds: F64, lighting: Lighting) {
-  seen = lens.project(moon.center) else return
-  margin = 2.0 * moon.radius * lens.focal_length * seen.nearness
-  is_in_view = -margin < seen.at.x < F64(@picture.width) + margin
-    and -margin < seen.at.y < F64(@picture.height) + margin
-  if margin < 2.0 or not is_in_view { return }
+fn Scenery.paint_moon(edit self, moon: Moon, distance: Distance, show: Show, lens: Lens) {
+  if moon.radius < 0.005 or not lens.may_see(moon.center, 1.4 * moon.radius, @picture.size()) {
+    return
+  }
 
-  mineral = @minerals[moon.number % @minerals.size]
-  @painter.paint(
-    edit @picture,
-    mineral.stone,
-    moon.own_lens(lens, seconds),
-    mineral.colors,
-    lighting,
-  )
+  kind = moon.number % @near_minerals.size
+  mineral = if distance == :near { @near_minerals[kind] } else { @far_minerals[kind] }
+  lighting = Lighting {
+    gloss: gloss_of(show),
+    brightness: if distance == :near { 1.0 } else { 0.7 },
+  }
+
+  own_lens = moon.own_lens(lens, show.seconds)
+  @painter.paint(edit @picture, mineral.stone, own_lens, mineral.colors, lighting)
 }
+
+fn gloss_of(show: Show) -> F64 { show.race.progress().powi(2) }
