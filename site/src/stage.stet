@@ -7,6 +7,7 @@ import ./draw/flags
 import ./draw/grains
 import ./draw/rock { RockLayer }
 import ./draw/shapes { Pen }
+import ./draw/specks
 import ./draw/workbench
 import ./game
 import ./input
@@ -86,6 +87,7 @@ fn draw(pen: Pen, frame: Frame, edit layer: RockLayer, screen: Point) {
   if marks.lid_openness < 1.0 { barrel.draw(pen, screen, marks.seconds) }
   if marks.lid_openness > 0.0 { workbench.draw(pen, screen, marks.lid_openness) }
   layer.draw(pen, frame, screen)
+  for speck in marks.specks { specks.draw(pen, speck) }
   for flag in marks.flags { flags.draw(pen, flag) }
   for grain in marks.grains { grains.draw(pen, grain, marks.seconds) }
 }

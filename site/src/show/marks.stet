@@ -5,6 +5,7 @@ import ../rules/grain { Motion }
 import ../rules/race { Flag }
 import ../rules/racer { Racer }
 import ../rules/sphere { Vec }
+import ./dust { Speck, Stuff }
 import ./show { Show }
 
 // In each of these, `scale` is how many pixels a stone's radius would span at that distance.
@@ -12,7 +13,15 @@ pub data GrainMark { racer: Racer, at: Point, shadow: Point, scale: F64, motion:
 
 pub data FlagMark { finder: Racer, foot: Point, top: Point }
 
-pub data Marks { seconds: F64, lid_openness: F64, grains: List<GrainMark>, flags: List<FlagMark> }
+pub data SpeckMark { stuff: Stuff, at: Point, radius: F64 }
+
+pub data Marks {
+  seconds: F64,
+  lid_openness: F64,
+  grains: List<GrainMark>,
+  flags: List<FlagMark>,
+  specks: List<SpeckMark>,
+}
 
 // The picture may have more or fewer pixels than the screen that the lens is for.
 type Viewer { lens: Lens, picture: read Raster, picture_scale: F64 }
@@ -30,6 +39,7 @@ pub fn marks_of(show: Show, screen: Point, picture: Raster) -> Marks {
     lid_openness: show.lid_openness,
     grains: racers.filter_map(racer => grain_mark(show, racer, viewer)),
     flags: show.race.flags().filter_map(flag => flag_mark(show, flag, viewer)),
+    specks: show.dust.specks.filter_map(speck => speck_mark(speck, viewer)),
   }
 }
 
@@ -38,6 +48,12 @@ fn Viewer.see(self, point: Vec) -> Projected? {
   seen = try @lens.project(point)
   if 1.0 / seen.nearness > @picture.distance_at(seen.at * @picture_scale) + 0.12 { return none }
   seen
+}
+
+fn speck_mark(speck: Speck, viewer: Viewer) -> SpeckMark? {
+  seen = try viewer.see(speck.point)
+  radius = speck.size * speck.life * viewer.lens.focal_length * seen.nearness
+  SpeckMark { stuff: speck.stuff, at: seen.at, radius }
 }
 
 fn flag_mark(show: Show, flag: Flag, viewer: Viewer) -> FlagMark? {

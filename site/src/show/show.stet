@@ -6,6 +6,7 @@ import ../rules/grain { Controls, Grain }
 import ../rules/race { Event, Race }
 import ../rules/racer { Racer }
 import ../rules/sphere { Vec }
+import ./dust { Dust }
 
 const longest_step = 1.0 / 30.0
 
@@ -35,6 +36,7 @@ pub type Show {
   // These happened in the latest frame.
   pub readonly events: List<Event> = [],
   pub readonly lid_openness: F64 = 0.0,
+  pub readonly dust: Dust = Dust(),
   has_started: Bool = false,
   has_been_handled: Bool = false,
 
@@ -70,6 +72,7 @@ pub fn Show.advance(edit self, input: Input, seconds: F64, screen: Point) {
 
 fn Show.step(edit self, input: Input, seconds: F64, screen: Point) {
   @seconds += seconds
+  @dust.drift(seconds)
   match @phase() {
     :racing => {
       // The clock waits for the camera, so that the rivals get no head start.
@@ -92,6 +95,10 @@ fn Show.step(edit self, input: Input, seconds: F64, screen: Point) {
 fn Show.step_race(edit self, controls: Controls, seconds: F64) {
   @race.step(controls, seconds)
   @events.extend(@race.events)
+  for event in @race.events { @dust.burst(event, @race.stone) }
+  for racer in Racer.all {
+    @dust.follow_grain(racer, @grain_point(racer), @race.grain(racer).is_diving(), seconds)
+  }
 }
 
 fn Show.controls(self, input: Input, screen: Point) -> Controls {
