@@ -6,14 +6,19 @@ import ./dashboard { Caption, Dashboard }
 import ./game
 import ./input
 import ./results { Results }
+import ./sounds
 import ./stage { Stage }
 import ./welcome { Welcome }
 
 const config = site.Config { wasm: ["site/src/tumbler"] }
 
-type Shortcut = | pause
+type Shortcut = pause | mute
 
-live commands = [shortcuts.Command { id: Shortcut.pause, label: "Pause", keys: "escape" }]
+live commands = [
+  shortcuts.Command { id: Shortcut.pause, label: "Pause", keys: "escape" },
+  shortcuts.Command { id: Shortcut.mute, label: "Sound", keys: "m" },
+]
+
 var listener = shortcuts.Listener()
 
 // Outside a race Space is left alone, so that it can work the buttons.
@@ -22,6 +27,7 @@ fn press_key(event: KeyEvent) {
   if game.latest.phase != :racing or game.is_paused { return }
   match @listener.press(event, @commands) {
     some(:pause) => game.pause()
+    some(:mute) => sounds.toggle()
     none => input.press_key(event)
   }
 }

@@ -81,3 +81,14 @@ test "on a touch screen only the Dive button dives, and an interrupted touch let
   tab.cancel_touch()
   expect not is_diving(tab)
 }
+
+test "the sound is switched by its button or by M, and stays as it was left" {
+  tab = start_race()
+  tab.click("Sound on")
+  tab.reload()
+  tab.click("Start the tumbler")
+  wait(1s)
+  expect tab.is_visible("Sound off")
+  tab.press("m")
+  expect tab.is_visible("Sound on")
+}

@@ -4,6 +4,7 @@ import widgets/dialog
 import ./game
 import ./input
 import ./scoreboard { Scoreboard }
+import ./sounds
 import ./welcome { ControlsHelp }
 
 pub view Dashboard() {
@@ -19,6 +20,13 @@ pub view Dashboard() {
       <Scoreboard/>
     </div>
     <div class="switches">
+      <button on.click={sounds.toggle()}>
+        if sounds.is_on {
+          <Icon name={icons.volume_2}/>"Sound on"
+        } else {
+          <Icon name={icons.volume_x}/>"Sound off"
+        }
+      </button>
       <button on.click={game.pause()}><Icon name={icons.pause}/>"Pause"</button>
     </div>
     <p class="advice" role="status">

@@ -3,7 +3,10 @@ import router
 import widgets/toasts
 import ./input
 import ./rules/race { Event }
+import ./rules/racer { Racer }
+import ./rules/sphere
 import ./show/status { Status }
+import ./sounds
 
 const stone_count = 99_999
 
@@ -23,7 +26,10 @@ fn requested_stone() -> Int? {
   if 1 <= number <= stone_count { number } else { none }
 }
 
-pub fn start() { @has_started = true }
+pub fn start() {
+  sounds.wake()
+  @has_started = true
+}
 
 pub fn tumble_another() {
   @stone_number = random_stone()
@@ -54,12 +60,25 @@ task pause_when_away {
 pub fn report(news: Status, events: [Event]) {
   @latest = news
   for event in events {
-    if event is :claimed(_, finder) {
-      toasts.show(
-        "{finder.label} claimed an eye.",
-        kind: if finder == :you { :success } else { :info },
-        duration: 3s,
-      )
+    match event {
+      :claimed(_, finder) => announce_claim(finder)
+      :knocked(place) =>
+        sounds.knock(sphere.ease(1.2, 0.2, sphere.distance(place, news.player_place)))
+      :flung(_) => {}
     }
   }
+}
+
+fn announce_claim(finder: Racer) {
+  kind: toasts.Kind = if finder == :you { :success } else { :info }
+  toasts.show("{finder.label} claimed an eye.", kind: kind, duration: 3s)
+  sounds.chime(finder == :you)
+}
+
+live is_tumbling = @latest.phase == :racing and not @is_paused
+
+task play_background {
+  restart on @is_tumbling, @latest.is_diving, sounds.is_on
+
+  sounds.set_background(@is_tumbling, @latest.is_diving)
 }

@@ -5,7 +5,7 @@ pub view Welcome() {
     <p class="kicker">"Stone no. {game.stone_number}"</p>
     <h1>"Grit Over Agate Country"</h1>
     <p>
-      "You're a speck of grit in a garage tumbler, and this agate is your planet. Nine eyes are buried in it. Claim more than your three rivals before the lid opens."
+      "You're a speck of grit in a garage tumbler, and this agate is your planet. Nine eyes are buried in it. Claim the most before the lid opens, and beware: three rivals will happily finish your digging."
     </p>
     <ol class="steps">
       <li><strong>"Dive"</strong>" to scour a valley through the layers."</li>
@@ -22,7 +22,7 @@ pub view Welcome() {
 
 pub view ControlsHelp() {
   <p class="help mouse-only">
-    "Steer with the mouse, the arrows or WASD. Hold the mouse button or Space to dive, and stop steering to drill. Esc pauses."
+    "Steer with the mouse, the arrows or WASD. Hold the mouse button or Space to dive. To drill, let go of the arrows or point at your grain. Esc pauses, and M mutes."
   </p>
   <p class="help touch-only">
     "Drag anywhere to steer. Hold Dive to dig, and stop steering to drill."

@@ -2,7 +2,7 @@
 import ../rules/bands
 import ../rules/race { Race, race_seconds }
 import ../rules/racer { Racer }
-import ../rules/sphere { distance }
+import ../rules/sphere { Vec, distance }
 import ./show { Phase, Show }
 
 pub table Advice | words: Str {
@@ -18,6 +18,7 @@ pub data Status {
   phase: Phase = :waiting,
   seconds_left: Int = 0,
   finders: List<Racer?> = [],
+  player_place: Vec = sphere.north,
   is_diving: Bool = false,
   advice: Advice? = none,
 }
@@ -27,6 +28,7 @@ pub fn status_of(show: Show) -> Status {
     phase: show.phase(),
     seconds_left: (race_seconds - show.race.seconds).ceil().to_int_clamped(low: 0),
     finders: show.race.finders,
+    player_place: show.race.grain(:you).place,
     is_diving: show.race.grain(:you).is_diving(),
     advice: advice_for(show.race),
   }
