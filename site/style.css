@@ -54,6 +54,9 @@ canvas {
 .sheet button { min-height: 2.75em; font-size: 1em }
 button.primary { background: var(--gold); color: var(--ink); font-weight: 700 }
 button.primary:hover { background: #ffd679 }
+
+/* On the smallest screens the words scroll, and the button stays in view. */
+.sheet .primary { position: sticky; bottom: 0 }
 .kicker { color: var(--gold); font: italic 1.1em var(--font-heading) }
 .help { color: var(--faded-cream); font-size: 0.85em }
 .steps { display: grid; gap: 0.4em; padding-left: 1.3em }
@@ -91,6 +94,11 @@ button.primary:hover { background: #ffd679 }
 @media (max-width: 900px), (max-height: 640px) {
   .sheet { gap: 0.6em; padding: 1.1em; font-size: 0.85rem }
   .sheet h1 { font-size: 1.9em }
+}
+
+@media (max-height: 480px) {
+  .sheet { left: 2vw; width: min(27rem, 44vw); gap: 0.5em; font-size: 0.78rem }
+  .tally { font-size: 0.78rem }
 }
 
 @media (orientation: portrait) {

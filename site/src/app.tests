@@ -92,3 +92,12 @@ test "the sound is switched by its button or by M, and stays as it was left" {
   tab.press("m")
   expect tab.is_visible("Sound on")
 }
+
+test "the Start button is in view on a small phone, either way up" {
+  tab = open_game(has_touch: true)
+  for (width, height) in [(320, 568), (568, 320)] {
+    tab.resize(width, height)
+    (button, sheet) = (tab.bounding_box("Start the tumbler"), tab.bounding_box(css(".sheet")))
+    expect sheet.y <= button.y and button.y + button.height <= sheet.y + sheet.height <= F64(height)
+  }
+}

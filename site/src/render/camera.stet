@@ -74,7 +74,7 @@ pub fn whole_stone_on(screen: Point) -> (Point, F64) {
   if screen.x > screen.y {
     (screen.times(vec2(0.66, 0.52)), min(0.34 * screen.y, 0.23 * screen.x))
   } else {
-    (screen.times(vec2(0.5, 0.25)), min(0.18 * screen.y, 0.38 * screen.x))
+    (screen.times(vec2(0.5, 0.25)), min(0.18 * screen.y, 0.31 * screen.x))
   }
 }
 
