@@ -12,7 +12,7 @@ pub const eye_count = 9
 const eye_flattening = 1.6
 
 // An eye's pupil shows once the rock over its center is this low.
-pub const pupil_height = 0.018
+pub const pupil_height = 0.01999
 
 // An eye bends the bands for this far around it.
 const halo_width = 0.3

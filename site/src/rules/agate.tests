@@ -8,7 +8,7 @@ test "nine eyes lie apart, each with its pupil buried under the skin" (seed: u32
   expect agate.eyes.size == 9
   for eye, spot in agate.eyes {
     expect bands.at_level(agate.level(spot, pupil_height)) == bands.pupil
-    expect bands.at_level(agate.level(spot, pupil_height + 0.003)) < bands.pupil
+    expect bands.at_level(agate.level(spot, pupil_height + 0.0001)) < bands.pupil
     expect agate.skin(spot) > 5.0 * pupil_height
     for other in 0..eye {
       expect distance(agate.eye_place(eye), agate.eye_place(other)) > 0.4

@@ -157,9 +157,9 @@ fn Race.send_knocks(edit self) {
     return
   }
 
-  aim = match @knocks_sent % 6 {
+  aim = match @knocks_sent % 8 {
     2 => ahead_of(@grains[1 + @rng.below(@grains.size - 1)])
-    5 => ahead_of(@grain(:you))
+    6 => ahead_of(@grain(:you))
     else => sphere.random_place(edit @rng)
   }
 

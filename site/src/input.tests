@@ -1,0 +1,55 @@
+import test_tabs { BrowserTab, css, wait }
+import ./helpers { start_race }
+
+with test_tabs
+
+// The player's ring and wake are pure white, and trail behind the camera, which aims at (320, 288).
+// So this looks for white all round that point, and says which way the grain must be flying.
+fn course(tab: BrowserTab) -> Text {
+  wait(1500ms)
+  tab.press("escape")
+  var behind = vec2(0.0, 0.0)
+  for row in -10..=10 {
+    for column in -10..=10 {
+      offset = vec2(F64(column), F64(row)) * 5.0
+      color = tab.color_at(css("canvas"), 320.0 + offset.x, 280.0 + offset.y)
+      if color.r > 240 and color.b > 240 { behind += offset }
+    }
+  }
+
+  if behind.length() == 0.0 { return "nowhere" }
+  if behind.x.abs() > behind.y.abs() {
+    if behind.x < 0.0 { "right" } else { "left" }
+  } else {
+    if behind.y < 0.0 { "down" } else { "up" }
+  }
+}
+
+test "each key flies the grain its own way" {
+  set_time_limit(3m)
+  (key, way) = each(("left", "left"), ("d", "right"), ("w", "up"), ("down", "down"))
+  tab = start_race()
+  tab.key_down(key)
+  expect course(tab) == way
+}
+
+test "the grain follows the mouse, until a key takes over" {
+  set_time_limit(2m)
+  tab = start_race()
+  tab.point_at(css("canvas"), 600.0, 280.0)
+  expect course(tab) == "right"
+  tab.press("escape")
+  tab.point_at(css("canvas"), 610.0, 280.0)
+  tab.key_down("left")
+  wait(1s)
+  tab.key_up("left")
+  expect course(tab) == "left"
+}
+
+test "a thumb steers by the way that it slides, and not by where it is" {
+  set_time_limit(2m)
+  tab = start_race(has_touch: true)
+  tab.finger_down(css("canvas"), 500.0, 280.0)
+  tab.finger_move(css("canvas"), 430.0, 280.0)
+  expect course(tab) == "left"
+}
