@@ -1,4 +1,4 @@
-import test_tabs { css, wait }
+import test_tabs { becomes_true, css, wait }
 import ./helpers { clock, is_diving, open_game, start_race }
 
 with test_tabs
@@ -100,4 +100,18 @@ test "the Start button is in view on a small phone, either way up" {
     (button, sheet) = (tab.bounding_box("Start the tumbler"), tab.bounding_box(css(".sheet")))
     expect sheet.y <= button.y and button.y + button.height <= sheet.y + sheet.height <= F64(height)
   }
+}
+
+test "a claim is announced, and counted for its finder" {
+  set_time_limit(2m)
+  tab = start_race()
+  expect becomes_true(40s, () => tab.is_visible("8 eyes left"))
+  (leader, score) = tab.texts(css(".scoreboard li"))[0].cut(' ')
+  expect score == "1" and tab.count(css(".pips i")) == 1
+  expect tab.is_visible("{leader} claimed an eye.")
+}
+
+test "a random session doesn't break the page" {
+  set_time_limit(5m)
+  open_game().run_random_steps(30)
 }

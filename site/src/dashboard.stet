@@ -48,6 +48,7 @@ pub view Dashboard() {
   if game.is_paused {
     <dialog.Dialog class="paused" aria-label="Paused" on.close={game.resume()}>
       <h2>"The tumbler is paused"</h2>
+      <p class="kicker">"Stone no. {game.stone_number}"</p>
       <ControlsHelp/>
       <button class="primary" autofocus on.click={game.resume()}>"Resume"</button>
     </dialog.Dialog>

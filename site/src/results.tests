@@ -45,7 +45,10 @@ test "a race ends on the workbench, where the stone can be turned and raced agai
   wait(1s)
   expect stone_colors(tab) != held
 
-  tab.click("Race this one again")
+  is_same_stone = each(true, false)
+  tab.click(if is_same_stone { "Race this one again" } else { "Tumble another stone" })
   wait(1s)
   expect clock(tab) == "3:00" and tab.is_visible("9 eyes left")
+  tab.press("escape")
+  expect (tab.texts(css("dialog .kicker"))[0] == "Stone no. 7") == is_same_stone
 }

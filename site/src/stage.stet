@@ -48,7 +48,11 @@ fn run(canvas: HTMLCanvasElement) {
     now = await Window.next_frame()
     seconds = min(now - last_frame, longest_frame_ms) / 1000.0
     last_frame = now
+    size_before = (canvas.width, canvas.height)
     screen = fit_to_window(canvas, pen)
+
+    // A paused picture only has to be drawn again if a new size has wiped it.
+    if game.is_paused and (canvas.width, canvas.height) == size_before { continue }
     if game.has_started { machine.start() }
     if not game.is_paused {
       events = machine.advance(input.for_frame(), seconds, screen)
