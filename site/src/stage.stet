@@ -60,12 +60,8 @@ fn run(canvas: HTMLCanvasElement) {
     }
 
     began = Clock.monotonic()
-    draw(
-      pen,
-      machine.frame(screen, allowance.sharpness(screen, pixel_density())),
-      edit layer,
-      screen,
-    )
+    frame = machine.frame(screen, allowance.sharpness(screen, pixel_density()))
+    draw(pen, frame, edit layer, screen)
     allowance.record(Clock.monotonic() - began)
   }
 }

@@ -4,7 +4,7 @@ import ./globe { Globe }
 import ./sphere { Vec }
 import ./stone { Stone }
 
-// The player's camera shows about this far in each direction.
+// This is about as far as the player's camera shows on a wide screen.
 pub const range = 0.45
 
 pub data Patch { place: Vec, band: Band }

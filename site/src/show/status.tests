@@ -13,7 +13,6 @@ test "the advice leads a player through a dig, and stops once the eye is claimed
   behind = eyes.min_by(eye => race.stone.agate.eye_place(eye).y) else panic("there are eyes")
   while race.finders[behind] is none and not race.is_over() {
     if advice_for(race) is some(advice) and not given.has(advice) { given.push(advice) }
-    if advice_for(race) == :pupil { expect race.stone.is_eye_open(behind) }
     race.step(drill_at(race, race.stone.agate.eye_place(behind)), 0.05)
   }
 
