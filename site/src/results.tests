@@ -6,6 +6,19 @@ fn stone_colors(tab: BrowserTab) -> List<TestColor> {
   [360.0, 400.0, 440.0, 480.0].map(x => tab.color_at(css("canvas"), x, 250.0))
 }
 
+// Only a flag has exactly a rival's color.
+fn shows_a_flag(tab: BrowserTab) -> Bool {
+  for y in 80..420 by 9 {
+    for x in 270..600 by 20 {
+      color = tab.color_at(css("canvas"), F64(x), F64(y))
+      written = "#{color.r.hex(2)}{color.g.hex(2)}{color.b.hex(2)}"
+      if Racer.all.any(racer => racer != :you and written == "{racer.color}") { return true }
+    }
+  }
+
+  false
+}
+
 test "a race ends on the workbench, where the stone can be turned and raced again" with test_tabs {
   set_time_limit(10m)
   tab = start_race()
@@ -22,6 +35,7 @@ test "a race ends on the workbench, where the stone can be turned and raced agai
   expect tab.name_of(css("canvas")) == "Your polished agate on the workbench"
   bench = tab.color_at(css("canvas"), 400.0, 460.0)
   expect bench.r > bench.g > bench.b
+  expect shows_a_flag(tab)
 
   names = tab.texts(css(".scoreboard li > :first-child"))
   scores = tab.texts(css(".scoreboard b")).filter_map(text => text.to_int())

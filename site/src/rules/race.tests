@@ -94,3 +94,12 @@ test "the lid opens after three minutes, on a stone that's smooth and has no rin
     expect height - race.stone.height_around(spot) < 0.002
   }
 }
+
+test "a rival sees a knock's shadow until it lands" {
+  var race = calm_race()
+  place = copy race.grain(:flint).place
+  race.knocks.push(Knock { number: 0, place, lands_at: 0.5 })
+  expect race.sight_of(:flint).shadows == [place]
+  run(edit race, hover, 1)
+  expect race.sight_of(:flint).shadows.is_empty()
+}

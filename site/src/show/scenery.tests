@@ -1,0 +1,30 @@
+import vectors { vec2 }
+import ../rules/race { Race }
+import ./show { Input }
+
+const screen = vec2(400.0, 300.0)
+const hover = Input { aim: :along(vec2(0.0, 0.0)) }
+
+fn red_under_player(show: Show) -> u32 {
+  var painted = Scenery()
+  painted.paint(show, screen, 1.0)
+  painted.picture.pixel(200, 180) & 0xff
+}
+
+test "the ground darkens before a knock lands on the player" {
+  var show = Show(Race(5, 4))
+  show.start()
+  show.advance(hover, 10.0, screen)
+  in_the_open = red_under_player(show)
+  show.advance(hover, 2.7, screen)
+  expect show.race.knocks.any(due => not due.has_landed and due.covers(show.race.grain(:you).place))
+  expect red_under_player(show) < in_the_open * 6 / 10
+}
+
+test "the stone starts out matte, and ends with its full gloss" {
+  var show = Show(Race(5, 3))
+  show.start()
+  expect gloss_of(show) == 0.0
+  while show.phase() != :finished { show.advance(hover, 0.25, screen) }
+  expect gloss_of(show) == 1.0
+}
