@@ -48,18 +48,23 @@ pub type Race {
 
 pub fn Race.new(seed: Int, detail: Int) -> Race {
   var rng = random.stream(seed, 1), stone = Stone(Agate(seed, detail))
-
-  // The stone is chipped as it's dropped in the barrel.
-  for _ in 0..7 {
-    knock.strike(edit stone, knock.peak_near(stone, sphere.random_place(edit rng)))
-  }
-
+  chip(edit stone, edit rng)
   rivals = tempers.map(((racer, temper)) => {
     (racer, Rival(temper, starting_grain(racer), random.stream(seed, 1 + Int(racer))))
   })
 
   grains = Racer.all.map(starting_grain)
   Race { stone, grains, finders: List.filled(eye_count, none), rivals, rng }
+}
+
+// The stone is chipped as it's dropped in the barrel. Three of the chips are around the start, so
+// that the first view always has some bands in it.
+fn chip(edit stone: Stone, edit rng: Rng) {
+  for count in 0..7 {
+    anywhere = sphere.random_place(edit rng)
+    near_start = unit(vec((2.1 * F64(count)).cos(), (2.1 * F64(count)).sin(), 1.4))
+    knock.strike(edit stone, knock.peak_near(stone, if count < 3 { near_start } else { anywhere }))
+  }
 }
 
 // The grains start side by side, and fan out.

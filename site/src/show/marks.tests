@@ -15,11 +15,9 @@ test "at the start the player is in the middle, with Emery to the left and Garne
   expect grains[1].at.x.is_near(400.0, 1.0) and grains[1].at.y < grains[1].shadow.y
 }
 
-test "on the workbench each flag stands on a pupil, names its finder, and hides behind the stone" {
-  set_time_limit(3m)
-  var show = Show(Race(5, 5)), painted = Scenery()
-  show.start()
-  while show.phase() != :finished { show.advance(Input {}, 0.25, screen) }
+// Returns how many flags face the camera.
+fn check_flags(show: Show) -> Int {
+  var painted = Scenery()
   painted.paint(show, screen, 2.0)
   shown = marks_of(show, screen, painted.picture).flags
   var in_front = 0
@@ -36,5 +34,19 @@ test "on the workbench each flag stands on a pupil, names its finder, and hides 
     expect (pixel & 0xff) < 110
   }
 
-  expect in_front >= 2
+  in_front
+}
+
+test "on the workbench each flag stands on a pupil, names its finder, and hides behind the stone" {
+  set_time_limit(3m)
+  var show = Show(Race(5, 5))
+  show.start()
+  while show.phase() != :finished { show.advance(Input {}, 0.25, screen) }
+  var checked = 0
+  for _ in 0..4 {
+    checked += check_flags(show)
+    show.advance(Input { drag: vec2(290.0, 0.0) }, 0.1, screen)
+  }
+
+  expect checked >= 5
 }
