@@ -41,6 +41,9 @@ fn description() -> Text {
 }
 
 fn run(canvas: HTMLCanvasElement) {
+  // A round keeps one Tumbler, and so one stone, from its first frame to its last.
+  claim Tumbler.new.calls.size <= 1
+
   pen = canvas.get_context("2d", alpha: false) else return
   var machine = Tumbler(game.stone_number), layer = RockLayer(1, 1), allowance = Budget()
   var last_frame = await Window.next_frame()

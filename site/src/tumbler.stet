@@ -1,6 +1,6 @@
 // The page's one handle on the race and its picture. All that's behind it runs as Wasm.
 import ./render/camera { Point }
-import ./rules/race { Event, Race }
+import ./rules/race { Event, Race, follows_from }
 import ./show/marks { Marks }
 import ./show/scenery { Scenery }
 import ./show/show { Input, Show }
@@ -10,6 +10,8 @@ import ./show/status { Status }
 const detail = 6
 
 pub unique type Tumbler { show: Show, scenery: Scenery }
+  // Whatever the page asks of it, the race keeps its rules.
+  claim every method { follows_from(@show.race, old @show.race) }
 
 // The rock is painted in `pixels`, which are clear everywhere else.
 pub data Frame { pixels: List<u8>, width: Int, height: Int, marks: Marks }

@@ -7,7 +7,7 @@ import ./racer { Racer }
 import ./rival { Rival, Temper }
 import ./sight { Sight }
 import ./sphere { Vec, distance, unit, vec }
-import ./stone { Stone, is_worn_from }
+import ./stone { Stone, is_down_to_pupil, is_worn_from }
 
 pub const race_seconds = 180.0
 
@@ -45,6 +45,7 @@ pub type Race {
   rivals: List<(Racer, Rival)>,
   rng: Rng,
 }
+  claim every pub method { follows_from(self, old self) }
 
 pub fn Race.new(seed: Int, detail: Int) -> Race {
   var rng = random.stream(seed, 1), stone = Stone(Agate(seed, detail))
@@ -94,19 +95,20 @@ pub fn Race.flags(self) -> List<Flag> {
 pub spec fn are_claims_fair(later: Race, earlier: Race) -> Bool {
   later.finders.size == earlier.finders.size and every eye in 0..later.finders.size {
     later.finders[eye] == earlier.finders[eye]
-      or (earlier.finders[eye] is none and later.stone.is_eye_open(eye))
+      or (earlier.finders[eye] is none and is_down_to_pupil(later.stone, eye))
   }
+}
+
+// Rock only ever wears away, the bands inside it never move, and claims are fair. Nothing changes
+// once the race is over, so the pebble is the very one that was flown over.
+pub spec fn follows_from(later: Race, earlier: Race) -> Bool {
+  is_worn_from(later.stone, earlier.stone)
+    and are_claims_fair(later, earlier)
+    and (if earlier.is_over() { identical(later, earlier) })
 }
 
 // A step should be short, such as one frame.
 pub fn Race.step(edit self, controls: Controls, seconds: F64) {
-  // Rock only ever wears away, and the bands inside it never move.
-  claim is_worn_from(@stone, old @stone)
-  claim are_claims_fair(self, old self)
-
-  // Nothing changes once the lid is open, so the pebble is the very one that was flown over.
-  claim if old @is_over() { identical(self, old self) }
-
   if @is_over() { return }
   @events.clear()
   @seconds += seconds

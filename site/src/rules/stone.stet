@@ -43,7 +43,15 @@ pub fn Stone.exposed_band(self, spot: Int) -> Band? {
   if @depth_under_rind(spot) > 0.0 { bands.at_level(@level(spot)) } else { none }
 }
 
+pub spec fn is_down_to_pupil(stone: Stone, eye: Int) -> Bool {
+  stone.agate.eyes.get(eye) is some(spot)
+    and stone.heights.get(spot) is some(height)
+    and height <= agate.pupil_height
+}
+
 pub fn Stone.is_eye_open(self, eye: Int) -> Bool {
+  claim result == is_down_to_pupil(self, eye)
+
   @heights[@agate.eyes[eye]] <= agate.pupil_height
 }
 

@@ -3,7 +3,7 @@
 import vectors { vec2 }
 import ../render/camera { Camera, Point }
 import ../rules/grain { Controls, Grain }
-import ../rules/race { Event, Race }
+import ../rules/race { Event, Race, follows_from }
 import ../rules/racer { Racer }
 import ../rules/sphere { Vec }
 import ./dust { Dust }
@@ -43,8 +43,11 @@ pub type Show {
   // How far each grain is from the stone's center.
   altitudes: List<F64>,
 }
+  claim every method { follows_from(@race, old @race) }
 
 pub fn Show.new(take race: Race) -> Show {
+  claim identical(result.race, race)
+
   Show { altitudes: race.grains.map(grain => race.stone.radius_under(grain.place)), race }
 }
 
@@ -67,7 +70,11 @@ pub fn Show.advance(edit self, input: Input, seconds: F64, screen: Point) {
   @events.clear()
   if @phase() == :finished { @turn_by_hand(input, seconds, screen) }
   steps = (seconds / longest_step).ceil().to_int_clamped(1, 1000)
-  for _ in 0..steps { @step(input, seconds / F64(steps), screen) }
+  for _ in 0..steps {
+    invariant follows_from(@race, old @race)
+
+    @step(input, seconds / F64(steps), screen)
+  }
 }
 
 fn Show.step(edit self, input: Input, seconds: F64, screen: Point) {
@@ -81,7 +88,7 @@ fn Show.step(edit self, input: Input, seconds: F64, screen: Point) {
       @follow_player(seconds)
     }
     :hurrying => {
-      for _ in 0..hurry { @race.step(Controls {}, seconds) }
+      @hurry_race(seconds)
       @stand_back(seconds)
     }
     :opening => {
@@ -98,6 +105,14 @@ fn Show.step_race(edit self, controls: Controls, seconds: F64) {
   for event in @race.events { @dust.burst(event, @race.stone) }
   for racer in Racer.all {
     @dust.follow_grain(racer, @grain_point(racer), @race.grain(racer).is_diving(), seconds)
+  }
+}
+
+fn Show.hurry_race(edit self, seconds: F64) {
+  for _ in 0..hurry {
+    invariant follows_from(@race, old @race)
+
+    @race.step(Controls {}, seconds)
   }
 }
 
