@@ -1,5 +1,6 @@
 // Colors a pixel as if each band were a sheet of cut paper, lying on the next one in.
 import vectors { vec2 }
+import ../rules/bands { Band }
 import ../rules/sphere { Vec }
 import ./camera { Point }
 import ./palette { Palette, Pixel, last_sheet, mix, rind_sheet }
@@ -22,6 +23,11 @@ pub data Sample {
 }
 
 pub Sample is vector
+
+// This is none for the rind.
+pub spec fn band_shown(sample: Sample) -> Band? {
+  if sample.depth_under_rind > 0.0 { bands.at_level(sample.level) } else { none }
+}
 
 // How the sheets' edges lie within one triangle.
 pub type Edges { bands: Slope, rind: Slope }

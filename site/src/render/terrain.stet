@@ -76,6 +76,12 @@ fn lamps_for(lens: Lens) -> Lamps {
 }
 
 fn corner_at(stone: Stone, spot: Int, lens: Lens, lamps: Lamps, lighting: Lighting) -> Corner? {
+  // A spot is painted where the stone's surface is, with the band that a rival would see there.
+  claim if result is some(corner) {
+    identical(corner.point, stone.point(spot))
+      and paper.band_shown(corner.sample) == stone.exposed_band(spot)
+  }
+
   point = stone.point(spot)
   seen = try lens.project(point)
   normal = normal_at(stone, spot)

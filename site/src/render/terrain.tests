@@ -1,6 +1,8 @@
 import vectors { vec2 }
 import ../rules/agate { Agate }
+import ../rules/sight
 import ./camera { Camera }
+import ./palette { Pixel }
 
 const screen = vec2(800.0, 600.0)
 
@@ -38,4 +40,41 @@ test "a shadow darkens the ground under it and nowhere else" {
 
   expect reds[1] == color_of(stone, 0, Lighting { gloss: 0.0 }).0
   expect reds[0] < reds[1] * 6 / 10
+}
+
+// Looks straight down on a spot, so closely that no edge of a sheet is mixed into its pixel.
+fn pixel_under_microscope(stone: Stone, place: Vec, colors: Palette) -> Pixel {
+  up = sphere.bearing(place, sphere.north)
+  lens = Lens {
+    position: place * 2.0,
+    right: up.cross(place),
+    up,
+    forward: place * -1.0,
+    center: vec2(0.3, 0.4),
+    focal_length: 1e7,
+  }
+
+  var picture = Raster(), painter = Painter()
+  picture.wipe(1, 1)
+  painter.paint(edit picture, stone, lens, colors, Lighting { gloss: 0.0 })
+  picture.pixel(0, 0)
+}
+
+fn is_shade_of(pixel: Pixel, sheet: Int, colors: Palette) -> Bool {
+  any step in 0..300 { colors.pixel(sheet, F64(step) / 200.0) == pixel }
+}
+
+test "at every spot in its range, a rival sees the band that's painted, or nothing on the rind" {
+  var stone = Stone(Agate(3, 5))
+  (eye, colors) = (stone.agate.eye_place(0), Palette.of_agate())
+  stone.shear(eye, 0.3, each(0.0, 0.075))  // Neither floor is exactly on a ring's edge.
+  stone.scour(unit(eye + sphere.bearing(eye, sphere.north) * 0.35), 5.0)
+  patches = sight.exposed_patches(stone, eye)
+  in_range = stone.agate.globe.places.filter(place => distance(place, eye) <= 0.45)
+  expect 50 < patches.size < in_range.size - 50
+  for place in in_range {
+    seen = patches.first_where(patch => patch.place == place)
+    sheet = if seen is some(patch) { patch.band + 1 } else { palette.rind_sheet }
+    expect is_shade_of(pixel_under_microscope(stone, place, colors), sheet, colors)
+  }
 }

@@ -29,6 +29,10 @@ pub fn Globe.new(detail: Int) -> Globe {
 }
 
 pub fn Globe.spots_within(self, reach: F64, center: Vec) -> List<Int> {
+  claim every spot in result {
+    @places.get(spot) is some(place) and distance(place, center) <= reach
+  }
+
   var found = List<Int>()
   for region in @regions {
     if distance(region.center, center) > region.reach + reach { continue }

@@ -1,7 +1,7 @@
 // All that a rival is ever told. A Sight holds nothing of the agate, so there's no way to peek.
 import ./bands { Band }
 import ./globe { Globe }
-import ./sphere { Vec }
+import ./sphere { Vec, distance }
 import ./stone { Stone }
 
 // This is about as far as the player's camera shows on a wide screen.
@@ -20,6 +20,15 @@ pub data Sight {
 }
 
 pub fn exposed_patches(stone: Stone, from: Vec) -> List<Patch> {
+  // Each patch is a spot in range, with the band that's exposed there.
+  spec places = stone.agate.globe.places
+  claim every patch in result { distance(patch.place, from) <= range }
+  claim every patch in result {
+    any spot, place in places {
+      identical(patch.place, place) and stone.exposed_band(spot) == patch.band
+    }
+  }
+
   spots = stone.agate.globe.spots_within(range, from)
   patches_of(stone.agate.globe, spots.map(spot => (spot, stone.exposed_band(spot))))
 }

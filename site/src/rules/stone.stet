@@ -38,8 +38,12 @@ pub fn Stone.depth_under_rind(self, spot: Int) -> F64 {
   @agate.skin(spot) - rind_thickness - @heights[spot]
 }
 
-// Returns none where the rind still hides the bands.
+// This is the band at the very top of what's left, or none where the rind still hides the bands.
 pub fn Stone.exposed_band(self, spot: Int) -> Band? {
+  spec top = @heights[spot]
+  claim (result is not none) == (@agate.skin(spot) - rind_thickness - top > 0.0)
+  claim if result is some(band) { band == bands.at_level(@agate.level(spot, top)) }
+
   if @depth_under_rind(spot) > 0.0 { bands.at_level(@level(spot)) } else { none }
 }
 
