@@ -1,3 +1,19 @@
+// Makes an agate with the same shape, but with other bands under the `hidden` spots. The eyes that
+// were under those spots move to others of them.
+pub fn regrown_under(take agate: Agate, hidden: [Int]) -> Agate {
+  for eye, edit spot in agate.eyes {
+    if hidden.has(spot) { spot = hidden[eye * hidden.size / eye_count] }
+  }
+
+  eyes = agate.eyes.map(spot => agate.globe.places[spot])
+  for spot in hidden {
+    agate.columns[spot].distance_to_eye = distance_to_nearest(agate.globe.places[spot], eyes)
+    agate.columns[spot].wall_level -= 7.0
+  }
+
+  agate
+}
+
 test "a seed always grows the same agate, and another seed grows another" {
   expect Agate(7, 2) == Agate(7, 2)
   expect Agate(7, 2).eyes != Agate(8, 2).eyes

@@ -9,6 +9,8 @@ import ./sight { Sight }
 import ./sphere { Vec, distance, unit, vec }
 import ./stone { Stone, is_down_to_pupil, is_worn_from }
 
+part no_peeking
+
 pub const race_seconds = 180.0
 
 // A grain has to dive this near to an open pupil to claim its eye.
@@ -81,6 +83,15 @@ pub fn Race.progress(self) -> F64 { min(@seconds / race_seconds, 1.0) }
 pub fn Race.grain(self, racer: Racer) -> Grain { @grains[Int(racer)] }
 
 pub fn Race.flags(self) -> List<Flag> {
+  // Rivals see the flags, so one on an unclaimed eye would give that away.
+  claim result.size == @finders.count(finder => finder is not none)
+  claim every i in 1..result.size { result[i - 1].eye < result[i].eye }
+  claim every flag in result {
+    0 <= flag.eye < @finders.size
+      and @finders[flag.eye] == flag.finder
+      and identical(flag.place, @stone.agate.eye_place(flag.eye))
+  }
+
   var flags = List<Flag>()
   for eye, found_by in @finders {
     if found_by is some(finder) {
@@ -110,14 +121,18 @@ pub spec fn follows_from(later: Race, earlier: Race) -> Bool {
 // A step should be short, such as one frame.
 pub fn Race.step(edit self, controls: Controls, seconds: F64) {
   if @is_over() { return }
-  @events.clear()
-  @seconds += seconds
-  @grains[Int(Racer.you)].fly(controls, seconds)
+  @begin_step(controls, seconds)
   @fly_rivals(seconds)
   @send_knocks()
   @land_knocks()
   @grind(seconds)
   @settle_claims()
+}
+
+fn Race.begin_step(edit self, controls: Controls, seconds: F64) {
+  @events.clear()
+  @seconds += seconds
+  @grains[Int(Racer.you)].fly(controls, seconds)
 }
 
 fn Race.fly_rivals(edit self, seconds: F64) {
@@ -187,16 +202,20 @@ fn Race.land_knocks(edit self) {
   landing = @knocks[at]
   knock.strike(edit @stone, landing.place)
   @events.push(:knocked(landing.place))
+  fling_grains(landing, edit @grains, edit @events)
+}
+
+fn fling_grains(landing: Knock, edit grains: List<Grain>, edit events: List<Event>) {
   for racer in Racer.all {
-    if not landing.covers(@grain(racer).place) { continue }
-    @grains[Int(racer)].fling_away_from(landing.place)
-    @events.push(:flung(racer))
+    if not landing.covers(grains[Int(racer)].place) { continue }
+    grains[Int(racer)].fling_away_from(landing.place)
+    events.push(:flung(racer))
   }
 }
 
 // The slurry does little at first, so the crags last long enough to be flown through.
 fn Race.grind(edit self, seconds: F64) {
-  claim is_worn_from(@stone, old @stone) and identical(@finders, old @finders)
+  claim is_worn_from(@stone, old @stone) and identical(self, Race { ..old self, stone: @stone })
 
   for grain in @grains {
     if grain.is_diving() { @stone.scour(grain.place, 6.0 * seconds) }
@@ -210,6 +229,7 @@ fn Race.grind(edit self, seconds: F64) {
 
 fn Race.settle_claims(edit self) {
   claim is_worn_from(@stone, old @stone) and are_claims_fair(self, old self)
+  claim identical(self, Race { ..old self, stone: @stone, finders: @finders, events: @events })
 
   for eye in 0..@finders.size {
     invariant is_worn_from(@stone, old @stone) and are_claims_fair(self, old self)

@@ -2,6 +2,10 @@ import math
 
 fn rough_stone() -> Stone { Stone(Agate(3, 5)) }
 
+pub fn with_agate(stone: Stone, take agate: Agate) -> Stone {
+  Stone { agate, heights: stone.heights }
+}
+
 fn all_spots(stone: Stone) -> List<Int> { List.filled_by(stone.heights.size, spot => spot) }
 
 fn roughness(stone: Stone) -> F64 {
