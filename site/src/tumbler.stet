@@ -29,6 +29,11 @@ export fn Tumbler.advance(edit self, input: Input, seconds: F64, screen: Point) 
 
 // The picture gets `sharpness` pixels across for each of the screen's.
 export fn Tumbler.frame(edit self, screen: Point, sharpness: F64) -> Frame {
+  claim identical(@show, old @show) and result.pixels == @scenery.picture.bytes
+  claim Scenery.paint.calls.size == 1
+  claim before Scenery.paint(_, shown) { identical(shown, old @show) }
+  claim before marks.marks_of(shown) { identical(shown, old @show) }
+
   @scenery.paint(@show, screen, sharpness)
   picture = @scenery.picture
   Frame {

@@ -30,6 +30,8 @@ pub fn Painter.paint(
   colors: Palette,
   lighting: Lighting,
 ) {
+  claim before corner_at(painted) { identical(painted, stone) }
+
   @corners.grow_by(max(stone.heights.size - @corners.size, 0), none)
   @is_known.clear()
   @is_known.grow_by(stone.heights.size, false)
@@ -79,6 +81,8 @@ fn corner_at(stone: Stone, spot: Int, lens: Lens, lamps: Lamps, lighting: Lighti
   // A spot is painted where the stone's surface is, with the band that a rival would see there.
   claim if result is some(corner) {
     identical(corner.point, stone.point(spot))
+      and lens.project(corner.point) is some(seen)
+      and identical(corner.at, seen.at)
       and paper.band_shown(corner.sample) == stone.exposed_band(spot)
   }
 

@@ -3,6 +3,7 @@ import ../render/camera { Lens, Point }
 import ../render/palette { Palette }
 import ../render/raster { Raster }
 import ../render/terrain { Lighting, Painter }
+import ../rules/stone { Stone }
 import ./moons { Mineral, Moon }
 import ./show { Show }
 
@@ -27,7 +28,21 @@ pub fn Scenery.new() -> Scenery {
   }
 }
 
+pub spec fn is_mineral(stone: Stone, scenery: Scenery) -> Bool {
+  any mineral in scenery.near_minerals + scenery.far_minerals { identical(mineral.stone, stone) }
+}
+
 pub fn Scenery.paint(edit self, show: Show, screen: Point, sharpness: F64) {
+  // In every phase it paints the race's own stone, and after that only moons.
+  claim Painter.paint called
+  claim before Painter.paint(_, _, stone) {
+    if Painter.paint called {
+      is_mineral(stone, old self)
+    } else {
+      identical(stone, show.race.stone)
+    }
+  }
+
   size = (screen * sharpness).map(F64.round)
   @picture.wipe(size.x.to_int_clamped(1, 8192), size.y.to_int_clamped(1, 8192))
   lens = show.camera.lens(screen).scaled(sharpness)

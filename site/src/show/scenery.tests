@@ -28,3 +28,27 @@ test "the stone starts out matte, and ends with its full gloss" {
   while show.phase() != :finished { show.advance(hover, 0.25, screen) }
   expect gloss_of(show) == 1.0
 }
+
+// The Scenery has painted the earlier phases, as the page's has, so anything stale would show too.
+test "the workbench shows the pebble that the race left, pixel for pixel, from every side" {
+  var show = Show(Race(5, 4)), painted = Scenery()
+  show.start()
+  while not show.race.is_over() {
+    painted.paint(show, screen, 1.0)
+    show.advance(Input { dive: true }, 30.0, screen)
+  }
+
+  pebble = copy show.race.stone
+  for _ in 0..4 {
+    show.advance(Input { drag: vec2(145.0, 0.0) }, 2.1, screen)
+    expect show.phase() == :finished
+    painted.paint(show, screen, 1.0)
+
+    var alone = Raster(), painter = Painter()
+    alone.wipe(400, 300)
+    lens = show.camera.lens(screen)
+    painter.paint(edit alone, pebble, lens, Palette.of_agate(), Lighting { gloss: 1.0 })
+    alone.soften_outlines()
+    expect alone.pixel(264, 156) != 0 and painted.picture.bytes == alone.bytes
+  }
+}
