@@ -25,7 +25,9 @@ test "a race ends on the workbench, where the stone can be turned and raced agai
   tab.key_down("space")
   tab.resize(320, 200)
   wait(100s)
-  expect becomes_true(85s, () => tab.is_visible("Stone no. 7, polished"))
+  expect becomes_true(75s, () => tab.is_visible("Every eye is claimed. Now for the polish…"))
+  expect becomes_true(6s, () => tab.is_visible("The lid opens."))
+  expect becomes_true(3s, () => tab.is_visible("Stone no. 7, polished"))
   tab.resize(640, 480)
 
   // A player who was still diving mustn't press a button by accident.

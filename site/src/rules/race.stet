@@ -120,6 +120,8 @@ pub spec fn follows_from(later: Race, earlier: Race) -> Bool {
 
 // A step should be short, such as one frame.
 pub fn Race.step(edit self, controls: Controls, seconds: F64) {
+  claim if not old @is_over() { identical(@seconds, old @seconds + seconds) }
+
   if @is_over() { return }
   @begin_step(controls, seconds)
   @fly_rivals(seconds)

@@ -10,6 +10,11 @@ fn run(edit race: Race, controls: Controls, seconds: Int) {
 // No knocks fall in this race, and the rivals' grains stay where they are.
 fn calm_race() -> Race { Race { ..Race(5, 4), knocks_sent: 1000, rivals: [] } }
 
+pub fn with_eyes_claimed(take race: Race, count: Int) -> Race {
+  for eye in 0..count { race.finders[eye] = Racer.all[eye % 3] }
+  race
+}
+
 fn put_near_eye(edit race: Race, racer: Racer, offset: F64) {
   eye = race.stone.agate.eye_place(0)
   race.grains[Int(racer)] = Grain(unit(eye + sphere.bearing(eye, sphere.north) * offset), eye)

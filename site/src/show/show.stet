@@ -44,6 +44,8 @@ pub type Show {
   altitudes: List<F64>,
 }
   claim every method { follows_from(@race, old @race) }
+  // The lid stays shut for as long as the stone can change.
+  claim @lid_openness == 0.0 or @race.is_over()
 
 pub fn Show.new(take race: Race) -> Show {
   claim identical(result.race, race)
@@ -54,6 +56,12 @@ pub fn Show.new(take race: Race) -> Show {
 pub fn Show.start(edit self) { @has_started = true }
 
 pub fn Show.phase(self) -> Phase {
+  claim (result is :opening | :finished) == (@has_started and @race.is_over())
+  claim (result == :hurrying)
+    == (@has_started
+      and not @race.is_over()
+      and every finder in @race.finders { finder is not none })
+
   if not @has_started { return :waiting }
   if @race.is_over() {
     return if @lid_openness < 1.0 { :opening } else { :finished }
@@ -78,6 +86,15 @@ pub fn Show.advance(edit self, input: Input, seconds: F64, screen: Point) {
 }
 
 fn Show.step(edit self, input: Input, seconds: F64, screen: Point) {
+  spec clock = old @race.seconds
+
+  // The race is never hurried while there's an eye left to claim, and always is after that.
+  claim if (old @race.finders).has(none) {
+    identical(@race.seconds, clock) or identical(@race.seconds, clock + seconds)
+  }
+
+  claim if old @phase() == :hurrying { is_hurried(@race, old @race, seconds) }
+
   @seconds += seconds
   @dust.drift(seconds)
   match @phase() {
@@ -108,9 +125,21 @@ fn Show.step_race(edit self, controls: Controls, seconds: F64) {
   }
 }
 
+// The clock has run out, or gained over ten times `seconds`. Rounding could swallow a tiny step.
+spec fn is_hurried(later: Race, earlier: Race, seconds: F64) -> Bool {
+  if earlier.seconds >= 0.0 and 0.001 <= seconds <= 1.0 {
+    later.is_over() or later.seconds > earlier.seconds + 10.0 * seconds
+  }
+}
+
 fn Show.hurry_race(edit self, seconds: F64) {
-  for _ in 0..hurry {
+  claim is_hurried(@race, old @race, seconds)
+
+  for done in 0..hurry {
     invariant follows_from(@race, old @race)
+    invariant if old @race.seconds >= 0.0 and 0.001 <= seconds <= 1.0 {
+      @race.is_over() or @race.seconds >= old @race.seconds + F64(done) * 0.99 * seconds
+    }
 
     @race.step(Controls {}, seconds)
   }

@@ -52,3 +52,34 @@ test "the stone on the workbench is the one that the race left, and turns as it'
   expect 30.0 < moved.x < 40.0 and moved.y.abs() < 0.01
   expect show.race.stone == pebble
 }
+
+test "once every eye is claimed the lid is open within 15 seconds, on a fully polished stone" {
+  var show = Show(race.with_eyes_claimed(Race(5, 3), 9))
+  show.start()
+  expect show.phase() == :hurrying
+  frame_rate = each(4, 60, 144)
+  for _ in 0..15 * frame_rate { show.advance(Input {}, 1.0 / F64(frame_rate), screen) }
+  expect show.phase() == :finished
+  for spot in 0..show.race.stone.heights.size {
+    expect show.race.stone.exposed_band(spot) is not none
+  }
+}
+
+test "the clock keeps its pace until the ninth claim, and then the lid opens early" {
+  var show = Show(Race(8, 5)), phases = List<Phase>()
+  show.start()
+  while show.race.finders.has(none) and not show.race.is_over() {
+    expect show.phase() == :racing
+    expect show.race.seconds.is_near(max(show.seconds - 1.6, 0.0), 0.05)
+    show.advance(Input {}, 0.25, screen)
+  }
+
+  (claimed_at, time_left) = (show.seconds, 180.0 - show.race.seconds)
+  while show.phase() != :finished {
+    if phases.last() != show.phase() { phases.push(show.phase()) }
+    show.advance(Input {}, 0.25, screen)
+  }
+
+  expect phases == [Phase.hurrying, :opening] and time_left > 10.0
+  expect (show.seconds - claimed_at).is_near(time_left / 14.0 + 2.0, 0.3)
+}
