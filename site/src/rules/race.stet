@@ -110,6 +110,32 @@ pub spec fn are_claims_fair(later: Race, earlier: Race) -> Bool {
   }
 }
 
+// An eye that's just been claimed went to the nearest of the grains that are diving on it.
+pub spec fn are_new_finders_nearest(later: Race, earlier: Race) -> Bool {
+  every eye, found_by in later.finders {
+    if found_by is some(finder) and earlier.finders.get(eye) is some(none) {
+      pupil_of(later, eye) is some(pupil) and is_nearest_diver(finder, later.grains, pupil)
+    }
+  }
+}
+
+pub spec fn pupil_of(race: Race, eye: Int) -> Vec? {
+  race.stone.agate.globe.places.get(try race.stone.agate.eyes.get(eye))
+}
+
+pub spec fn is_nearest_diver(racer: Racer, grains: [Grain], pupil: Vec) -> Bool {
+  dive_gap(racer, grains, pupil) is some(gap) and every other: Racer {
+    if dive_gap(other, grains, pupil) is some(other_gap) { gap <= other_gap }
+  }
+}
+
+// How far a racer is from a pupil, or none if it isn't diving within reach of it.
+pub spec fn dive_gap(racer: Racer, grains: [Grain], pupil: Vec) -> F64? {
+  grain = try grains.get(Int(racer))
+  gap = distance(grain.place, pupil)
+  if grain.motion is :diving and gap <= claiming_reach { gap } else { none }
+}
+
 // Rock only ever wears away, the bands inside it never move, and claims are fair. Nothing changes
 // once the race is over, so the pebble is the very one that was flown over.
 pub spec fn follows_from(later: Race, earlier: Race) -> Bool {
@@ -120,6 +146,7 @@ pub spec fn follows_from(later: Race, earlier: Race) -> Bool {
 
 // A step should be short, such as one frame.
 pub fn Race.step(edit self, controls: Controls, seconds: F64) {
+  claim are_new_finders_nearest(self, old self)
   claim if not old @is_over() { identical(@seconds, old @seconds + seconds) }
 
   if @is_over() { return }
@@ -231,25 +258,51 @@ fn Race.grind(edit self, seconds: F64) {
 
 fn Race.settle_claims(edit self) {
   claim is_worn_from(@stone, old @stone) and are_claims_fair(self, old self)
+  claim are_new_finders_nearest(self, old self)
   claim identical(self, Race { ..old self, stone: @stone, finders: @finders, events: @events })
 
+  // The last thin cap flakes off, and shows the whole eye.
+  for pupil in @award_eyes() { @stone.shear(pupil, 0.2, 0.0) }
+}
+
+// Returns the places of the eyes that it awards. It leaves the stone alone, so an eye can't pass
+// for open because of the cap that its own claim flakes off.
+fn Race.award_eyes(edit self) -> List<Vec> {
+  claim identical(self, Race { ..old self, finders: @finders, events: @events })
+  claim are_claims_fair(self, old self) and are_new_finders_nearest(self, old self)
+  claim every eye in 0..@finders.size { not is_owed(self, eye) }
+
+  var pupils = List<Vec>()
   for eye in 0..@finders.size {
-    invariant is_worn_from(@stone, old @stone) and are_claims_fair(self, old self)
+    invariant are_claims_fair(self, old self) and are_new_finders_nearest(self, old self)
+    invariant every done in 0..eye { not is_owed(self, done) }
 
     if @finders[eye] is not none or not @stone.is_eye_open(eye) { continue }
     place = @stone.agate.eye_place(eye)
     finder = nearest_diver(@grains, place) else continue
     @finders[eye] = finder
     @events.push(:claimed(eye, finder))
-
-    // The last thin cap flakes off, and shows the whole eye.
-    @stone.shear(place, 0.2, 0.0)
+    pupils.push(place)
   }
+
+  pupils
+}
+
+// A grain is diving on this open eye, and nobody has been given it.
+spec fn is_owed(race: Race, eye: Int) -> Bool {
+  race.finders.get(eye) is some(none)
+    and is_down_to_pupil(race.stone, eye)
+    and pupil_of(race, eye) is some(pupil)
+    and any racer: Racer { dive_gap(racer, race.grains, pupil) is not none }
 }
 
 // It doesn't matter who did the digging.
 fn nearest_diver(grains: [Grain], pupil: Vec) -> Racer? {
   claim if result is some(finder) { can_claim(grains[Int(finder)], pupil) }
+  claim if result is some(finder) { is_nearest_diver(finder, grains, pupil) }
+  claim if result is none {
+    every racer: Racer { dive_gap(racer, grains, pupil) is none }
+  }
 
   Racer.all
     .filter(racer => can_claim(grains[Int(racer)], pupil))
