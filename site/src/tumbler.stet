@@ -44,4 +44,8 @@ export fn Tumbler.frame(edit self, screen: Point, sharpness: F64) -> Frame {
   }
 }
 
-export fn Tumbler.status(self) -> Status { status.status_of(@show) }
+export fn Tumbler.status(self) -> Status {
+  claim result.finders == @show.race.finders and result.phase == @show.phase()
+
+  status.status_of(@show)
+}

@@ -6,6 +6,10 @@ pub data Standing { key racer: Racer, eyes: Int }
 // Racers who are level stay in their usual order.
 pub fn standings(finders: [Racer?]) -> List<Standing> {
   claim result.size == Racer.all.size
+  claim every racer: Racer {
+    any row in result { row.racer == racer }
+  }
+
   claim every row in result {
     row.eyes == finders.count(finder => finder == some(row.racer))
   }

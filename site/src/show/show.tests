@@ -83,3 +83,18 @@ test "the clock keeps its pace until the ninth claim, and then the lid opens ear
   expect phases == [Phase.hurrying, :opening] and time_left > 10.0
   expect (show.seconds - claimed_at).is_near(time_left / 14.0 + 2.0, 0.3)
 }
+
+test "each claim is reported once, with its finder, even in a frame of several steps" {
+  var show = Show(Race(8, 5)), reported = List.filled(9, List<Racer>())
+  show.start()
+  while show.phase() != :finished {
+    show.advance(Input {}, 0.25, screen)
+    for event in show.events {
+      if event is :claimed(eye, finder) { reported[eye].push(finder) }
+    }
+  }
+
+  for eye, found_by in show.race.finders {
+    expect found_by is some(finder) and reported[eye] == [finder]
+  }
+}

@@ -1,6 +1,6 @@
 // What the page says about the race in words and numbers.
 import ../rules/bands
-import ../rules/race { Race, race_seconds }
+import ../rules/race { Race, look_alike, race_seconds }
 import ../rules/racer { Racer }
 import ../rules/sphere { Vec, distance }
 import ./show { Phase, Show }
@@ -24,6 +24,8 @@ pub data Status {
 }
 
 pub fn status_of(show: Show) -> Status {
+  claim result.finders == show.race.finders and result.phase == show.phase()
+
   Status {
     phase: show.phase(),
     seconds_left: (race_seconds - show.race.seconds).ceil().to_int_clamped(low: 0),
@@ -50,4 +52,9 @@ fn advice_for(race: Race) -> Advice? {
     none if race.seconds < 15.0 and not player.is_diving() => :first_dive
     else => none
   }
+}
+
+pub proof fn advice_ignores_buried_rock(one: Race, other: Race) {
+  require look_alike(one, other)
+  claim if advice_for(one) returns first and advice_for(other) returns second { first == second }
 }
