@@ -9,6 +9,9 @@ import ./raster { Corner, Raster }
 // Each sheet of paper casts a shadow this long, in stone radii.
 const sheet_shadow = 0.012
 
+// The horizon is that of a ball this big, which is about as low as the rough ground gets.
+const horizon_radius = 0.9
+
 pub data Shadow { place: Vec, reach: F64, darkness: F64 }
 
 // `gloss` goes from 0 for rough rock to 1 for a full polish.
@@ -57,16 +60,26 @@ fn regions_in_view(stone: Stone, lens: Lens, picture: Raster) -> List<Int> {
   regions = stone.agate.globe.regions
   overhead = unit(lens.position)
 
-  // Mountains can show from some way past the horizon.
-  farthest = (min(0.9 / lens.position.length(), 1.0).acos() + 0.55).cos()
+  // Hills can show from some way past the horizon, and the tallest peaks from further still.
+  farthest = (min(horizon_radius / lens.position.length(), 1.0).acos() + 0.55).cos()
   var found = List<Int>()
   for at, region in regions {
-    if region.center.dot(overhead) < farthest { continue }
     middle = region.center * stone.radius(region.triangles[0].a)
-    if lens.may_see(middle, region.reach + 0.25, picture.size()) { found.push(at) }
+    if not lens.may_see(middle, region.reach + 0.25, picture.size()) { continue }
+    is_near = region.center.dot(overhead) >= farthest
+    if is_near or region.spots.any(spot => is_over_horizon(stone.point(spot), lens.position)) {
+      found.push(at)
+    }
   }
 
   found.sorted_by(at => -regions[at].center.dot(overhead))
+}
+
+// For a point inside the ball the root is NaN, so this is false.
+fn is_over_horizon(point: Vec, viewer: Vec) -> Bool {
+  square = horizon_radius * horizon_radius
+  point.dot(viewer)
+    > square - ((point.length_squared() - square) * (viewer.length_squared() - square)).sqrt()
 }
 
 fn lamps_for(lens: Lens) -> Lamps {

@@ -1,3 +1,4 @@
+import random
 import vectors { vec2 }
 import ../rules/agate { Agate }
 import ../rules/sight
@@ -76,5 +77,37 @@ test "at every spot in its range, a rival sees the band that's painted, or nothi
     seen = patches.first_where(patch => patch.place == place)
     sheet = if seen is some(patch) { patch.band + 1 } else { palette.rind_sheet }
     expect is_shade_of(pixel_under_microscope(stone, place, colors), sheet, colors)
+  }
+}
+
+// Paints every triangle, with nothing skipped or remembered.
+fn plainly_painted(stone: Stone, lens: Lens, lighting: Lighting) -> Raster {
+  var picture = Raster()
+  picture.wipe(400, 300)
+  (lamps, colors) = (lamps_for(lens), Palette.of_agate())
+  for triangle in stone.agate.globe.regions.flat_map(region => region.triangles) {
+    a = corner_at(stone, triangle.a, lens, lamps, lighting) else continue
+    b = corner_at(stone, triangle.b, lens, lamps, lighting) else continue
+    c = corner_at(stone, triangle.c, lens, lamps, lighting) else continue
+    picture.paint(a, b, c, colors, lamps.sun, sheet_shadow * lens.focal_length)
+  }
+
+  picture
+}
+
+// Each of these stones has a peak that shows from far past the horizon, in one of these views.
+test "skipping what's out of view loses no pixel of the stone" {
+  seed = each(6, 7)
+  var stone = Stone(Agate(seed, 5)), rng = random.new(seed), painter = Painter(), picture = Raster()
+  for _ in 0..each(0, 30) { stone.polish(0.1, 0.3) }
+  (closeness, matte) = (each(0.0, 0.5, 1.0), Lighting { gloss: 0.0 })
+  for _ in 0..10 {
+    place = sphere.random_place(edit rng)
+    var viewpoint = Camera { closeness, ground_radius: stone.radius_under(place) }
+    viewpoint.move_toward(place, 1.0)
+    lens = viewpoint.lens(screen).scaled(0.5)
+    picture.wipe(400, 300)
+    painter.paint(edit picture, stone, lens, Palette.of_agate(), matte)
+    expect picture.bytes == plainly_painted(stone, lens, matte).bytes
   }
 }
