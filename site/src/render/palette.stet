@@ -79,3 +79,12 @@ pub inline fn mix(from: Pixel, to: Pixel, fraction: F64) -> Pixel {
 expect bands.first_ring + ring_colors.size == last_sheet
 expect mix(0xff204060, 0x01a04000, 0.5) == 0x80604030
 expect mix(0xffffffff, 0, 0.0) == 0xffffffff and mix(0, 0xffffffff, 1.0) == 0xffffffff
+
+test "only an eye's outer rings are gold" {
+  colors = Palette.of_agate()
+  for sheet in 0..=last_sheet {
+    pixel = Int(colors.pixel(sheet, 1.0))
+    (red, green, blue) = (pixel & 0xff, (pixel >> 8) & 0xff, (pixel >> 16) & 0xff)
+    expect (red > green > blue + 60) == (bands.first_ring < sheet <= bands.first_ring + 6)
+  }
+}

@@ -43,7 +43,8 @@ test "a shadow darkens the ground under it and nowhere else" {
   expect reds[0] < reds[1] * 6 / 10
 }
 
-// Looks straight down on a spot, so closely that no edge of a sheet is mixed into its pixel.
+// Looks straight down on a spot, so closely that no edge of a sheet is mixed into its pixel. It
+// also checks that the spot is painted just as high as the rock that's left there.
 fn pixel_under_microscope(stone: Stone, place: Vec, colors: Palette) -> Pixel {
   up = sphere.bearing(place, sphere.north)
   lens = Lens {
@@ -58,6 +59,9 @@ fn pixel_under_microscope(stone: Stone, place: Vec, colors: Palette) -> Pixel {
   var picture = Raster(), painter = Painter()
   picture.wipe(1, 1)
   painter.paint(edit picture, stone, lens, colors, Lighting { gloss: 0.0 })
+  spot = stone.agate.globe.nearest_spot(place)
+  surface = stone.agate.heart_radius(spot) + stone.heights[spot]
+  expect picture.distance_at(vec2(0.0, 0.0)).is_near(2.0 - surface, 1e-5)
   picture.pixel(0, 0)
 }
 

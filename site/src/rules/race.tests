@@ -11,16 +11,18 @@ fn run(edit race: Race, controls: Controls, seconds: Int) {
 fn calm_race() -> Race { Race { ..Race(5, 4), knocks_sent: 1000, rivals: [] } }
 
 pub fn with_eyes_claimed(take race: Race, count: Int) -> Race {
-  for eye in 0..count { race.finders[eye] = Racer.all[eye % 3] }
+  for eye in 0..count { race.finders[eye] = Racer.all[eye % 4] }
   race
 }
 
-fn put_near_eye(edit race: Race, racer: Racer, offset: F64) {
+pub fn with_clock_at(take race: Race, seconds: F64) -> Race { Race { ..race, seconds } }
+
+pub fn put_near_eye(edit race: Race, racer: Racer, offset: F64) {
   eye = race.stone.agate.eye_place(0)
   race.grains[Int(racer)] = Grain(unit(eye + sphere.bearing(eye, sphere.north) * offset), eye)
 }
 
-fn open_eye(edit race: Race) { race.stone.shear(race.stone.agate.eye_place(0), 0.1, 0.0) }
+pub fn open_eye(edit race: Race) { race.stone.shear(race.stone.agate.eye_place(0), 0.1, 0.0) }
 
 test "drilling over an eye takes more than one dive, and then claims it" {
   var race = calm_race()
@@ -107,4 +109,24 @@ test "a rival sees a knock's shadow until it lands" {
   expect race.sight_of(:flint).shadows == [place]
   run(edit race, hover, 1)
   expect race.sight_of(:flint).shadows.is_empty()
+}
+
+test "a skimming grain wears nothing away" {
+  var flown = calm_race(), still = calm_race()
+  run(edit flown, Controls {}, 5)
+  run(edit still, hover, 5)
+  expect flown.grain(:you) != still.grain(:you) and flown.stone == still.stone
+}
+
+test "a rival's grain flies by its plan, just as the player's would with those controls" {
+  var race = Race { ..Race(5, 4), knocks_sent: 1000 }
+  for _ in 0..300 {
+    var expected = copy race.grains
+    race.step(hover, 0.1)
+    for (racer, mind) in race.rivals {
+      controls = mind.controls(expected[Int(racer)])
+      expected[Int(racer)].fly(controls, 0.1)
+      expect race.grain(racer) == expected[Int(racer)]
+    }
+  }
 }

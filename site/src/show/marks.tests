@@ -50,3 +50,11 @@ test "on the workbench each flag stands on a pupil, names its finder, and hides 
 
   expect checked >= 5
 }
+
+test "every racer's flags have their name, the player's included" {
+  show = Show(race.with_eyes_claimed(Race(5, 3), 5))
+
+  // Nothing is painted, so no rock is in the way.
+  expect marks_of(show, screen, Raster()).flags.map(flag => flag.finder)
+    == [Racer.you, :emery, :garnet, :flint, :you]
+}

@@ -30,8 +30,9 @@ test "the stone starts out matte, and ends with its full gloss" {
 }
 
 // The Scenery has painted the earlier phases, as the page's has, so anything stale would show too.
+// A whole race leaves so coarse a stone almost flat, so one is also cut short, and keeps its hills.
 test "the workbench shows the pebble that the race left, pixel for pixel, from every side" {
-  var show = Show(Race(5, 4)), painted = Scenery()
+  var show = Show(race.with_clock_at(Race(5, 4), each(0.0, 179.0))), painted = Scenery()
   show.start()
   while not show.race.is_over() {
     painted.paint(show, screen, 1.0)

@@ -19,3 +19,10 @@ test "the advice leads a player through a dig, and stops once the eye is claimed
   expect given == [Advice.first_dive, :gold, :blunt, :shadow, :dazed]
   expect race.finders[behind] == Racer.you and advice_for(race) is none
 }
+
+test "a player who's over an open pupil is told to dive on it" {
+  var opened = Race(5, 4)
+  race.open_eye(edit opened)
+  race.put_near_eye(edit opened, :you, 0.0)
+  expect advice_for(opened) == Advice.pupil
+}
