@@ -1,13 +1,15 @@
 import test_tabs { becomes_true, css, wait }
-import ./helpers { clock, is_diving, open_game, start_race }
+import ./helpers { clock, is_diving, open_game, shows_stone, start_race }
 
 with test_tabs
 
 test "the first screen shows the gray stone that the address asks for" {
+  set_time_limit(2m)
   tab = open_game()
   expect tab.is_visible("Stone no. 7")
   rock = tab.color_at(css("canvas"), 422.0, 250.0)
   expect rock.r > 60 and (rock.r - rock.b).abs() < 25
+  expect shows_stone(tab, 7) and not shows_stone(tab, 8)
 }
 
 test "a stone that doesn't exist is replaced by one that does" {

@@ -1,4 +1,7 @@
 import test_tabs { BrowserTab, css, open_blank_tab, wait }
+import vectors { vec2 }
+import ./show/show { Input }
+import ./tumbler { Frame, Tumbler }
 
 // Every frame is really painted, so a small window and a low frame rate keep the tests quick.
 pub fn open_game(address: Str = "/?stone=7", has_touch: Bool = false) -> BrowserTab {
@@ -24,4 +27,26 @@ pub fn clock(tab: BrowserTab) -> Text { tab.texts(css("[role=timer]"))[0] }
 pub fn is_diving(tab: BrowserTab) -> Bool {
   wait(250ms)
   tab.name_of(css("canvas")) == "Your grain diving into the agate"
+}
+
+// Whether the canvas has one of the frames from the first second or so of a round on this stone.
+pub fn shows_stone(tab: BrowserTab, number: Int, has_started: Bool = false) -> Bool {
+  screen = vec2(640.0, 480.0)
+  var machine = Tumbler(number)
+  if has_started { machine.start() }
+  for _ in 0..5 {
+    _ = machine.advance(Input {}, 0.25, screen)
+    if shows_frame(tab, machine.frame(screen, 1.0)) { return true }
+  }
+
+  false
+}
+
+fn shows_frame(tab: BrowserTab, frame: Frame) -> Bool {
+  for x in 340..460 by 20 {
+    (color, at) = (tab.color_at(css("canvas"), F64(x), 320.0), (320 * frame.width + x) * 4)
+    if [u8(color.r), u8(color.g), u8(color.b)] != frame.pixels[at..at + 3] { return false }
+  }
+
+  true
 }

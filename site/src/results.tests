@@ -1,5 +1,5 @@
 import test_tabs { BrowserTab, TestColor, becomes_true, css, wait }
-import ./helpers { clock, start_race }
+import ./helpers { clock, shows_stone, start_race }
 
 // These points are all on the whole stone, in a window of 640 by 480.
 fn stone_colors(tab: BrowserTab) -> List<TestColor> {
@@ -65,6 +65,7 @@ test "a race ends on the workbench, where the stone can be turned and raced agai
   tab.click(if is_same_stone { "Race this one again" } else { "Tumble another stone" })
   wait(1s)
   expect clock(tab) == "3:00" and tab.is_visible("9 eyes left")
+  expect shows_stone(tab, 7, has_started: true) == is_same_stone
   tab.press("escape")
   expect (tab.texts(css("dialog .kicker"))[0] == "Stone no. 7") == is_same_stone
 }
