@@ -69,12 +69,12 @@ proof fn first_rivals_fly_alike(one: Race, other: Race, seconds: F64, count: Int
     other_before = Race.fly_rivals.given(other, seconds).after(count - 1).self
     sights_are_alike(one_before, other_before, one_before.rivals[count - 1].0)
 
+    // A turn changes only a rival and its grain, and the same Sight changes them in the same way.
     first = Race.fly_rivals.given(one, seconds).after(count).self
     second = Race.fly_rivals.given(other, seconds).after(count).self
     prove identical(first, Race { ..one_before, rivals: first.rivals, grains: first.grains })
     prove identical(second, Race { ..other_before, rivals: second.rivals, grains: second.grains })
-    prove identical(first.rivals, second.rivals)
-    prove identical(first.grains, second.grains)
+    prove identical(first.rivals, second.rivals) and identical(first.grains, second.grains)
     prove identical(first.flags(), second.flags())
   }
 }

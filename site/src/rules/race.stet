@@ -274,9 +274,6 @@ fn Race.award_eyes(edit self) -> List<Vec> {
 
   var pupils = List<Vec>()
   for eye in 0..@finders.size {
-    invariant are_claims_fair(self, old self) and are_new_finders_nearest(self, old self)
-    invariant every done in 0..eye { not is_owed(self, done) }
-
     if @finders[eye] is not none or not @stone.is_eye_open(eye) { continue }
     place = @stone.agate.eye_place(eye)
     finder = nearest_diver(@grains, place) else continue

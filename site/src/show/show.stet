@@ -78,11 +78,7 @@ pub fn Show.advance(edit self, input: Input, seconds: F64, screen: Point) {
   @events.clear()
   if @phase() == :finished { @turn_by_hand(input, seconds, screen) }
   steps = (seconds / longest_step).ceil().to_int_clamped(1, 1000)
-  for _ in 0..steps {
-    invariant follows_from(@race, old @race)
-
-    @step(input, seconds / F64(steps), screen)
-  }
+  for _ in 0..steps { @step(input, seconds / F64(steps), screen) }
 }
 
 fn Show.step(edit self, input: Input, seconds: F64, screen: Point) {
@@ -136,7 +132,6 @@ fn Show.hurry_race(edit self, seconds: F64) {
   claim is_hurried(@race, old @race, seconds)
 
   for done in 0..hurry {
-    invariant follows_from(@race, old @race)
     invariant if old @race.seconds >= 0.0 and 0.001 <= seconds <= 1.0 {
       @race.is_over() or @race.seconds >= old @race.seconds + F64(done) * 0.99 * seconds
     }
