@@ -24,29 +24,53 @@ simulated touch, and nobody has listened to its sounds.
 
 ## The rules that it keeps
 
-The proofs cover calls that return. Nothing proves that the page never panics.
+The proofs cover calls that return, and nothing proves that the page never panics. The page reaches
+the race only through a `Tumbler`, and it's proved that a round's frame loop makes at most one. So
+"never" below covers every method of a `Tumbler`, including any that's added later. That a height is
+between 0 and 1 is checked at run time.
 
-- **Rock only ever wears away.** Proved: no step of a race, and no dive, knock or polish, leaves any
-  spot of the stone higher than it was. That each of them does cut is tested.
+- **Rock only ever wears away.**
+  - Proved: a spot of the stone never gets higher.
+  - Only tested: dives, knocks and the polish do cut, and skimming doesn't.
 - **The bands run right through the stone.** The agate is a solid, and a stone only records how much
-  of it is left, so a cut has no colors of its own. Proved: no step of a race changes that solid.
-  Only tested: the bands run on unbroken between neighboring spots, overlapping cuts agree, and gold
-  rings only lie around eyes.
-- **The final pebble is the one that you flew over.** Proved: each step leaves a worn version of the
-  same agate, and once the race is over a step changes nothing. That the workbench shows that stone,
-  with each flag on its pupil, is only tested.
-- **Rivals know only what's exposed.** A rival decides from its own grain, its memory and a `Sight`,
-  which holds no part of the agate. Proved: two stones with the same exposed bands in view show a
-  rival the same bands, whatever is buried in them. A `Sight` also lists nearby shadows, divers and
-  flags, and putting it together is only tested. Rivals see a fixed distance, even over a crag.
-- **An eye goes to whoever claims it first.** Proved: an eye's finder never changes, and no eye is
-  claimed until the rock over it is down to a fixed height. Only tested: that's the height at which
-  its pupil shows, and the nearest diving grain gets it.
-- **The most eyes win.** Proved: each row of the scoreboard has its racer's true count, the highest
-  come first, and a winner is anyone who has an eye and whom nobody beats. The words on the page are
-  only tested.
+  of it is left, so a cut has no colors of its own.
+  - Proved: that solid never changes, and the band that's exposed at a spot is the solid's band at
+    the very top of the rock that's left there.
+  - Only tested: the bands run on unbroken between neighboring spots, overlapping cuts agree, and
+    gold only lies around eyes.
+- **The final pebble is the one that you flew over.**
+  - Proved: the lid stays shut until the race is over, and after that the race never changes. In
+    every frame the painter is given the race's own stone, and no other but the moons. Each claimed
+    eye has one flag, with its finder and its place, and no other eye has any.
+  - Only tested: filling in the pixels, putting them on the canvas, drawing each flag on its pupil,
+    and that the stone is the one whose number the page gives.
+- **Rivals know only what's exposed.**
+  - Proved: if two races differ only in buried rock, such as where the unclaimed eyes are, a step
+    leaves every grain, and every rival's plan and memory, the same in both. The player's advice is
+    the same in both too. A rival only sees bands within a fixed distance, though it can see over a
+    crag, and each is the band that the painter works out for that spot.
+  - Only tested: a rival sees all the bands in its range, and each is the color that's painted
+    there. So are how far it sees shadows, divers and flags, and that it starts with the same plan
+    on any stone.
+- **An eye goes to whoever claims it first.**
+  - Proved: an eye's finder never changes. When a step hands out eyes, it gives an unclaimed one
+    away exactly if the rock over it is already down to a fixed height and a grain is diving within
+    reach. The nearest such grain gets it.
+  - Only tested: that's the height at which its pupil shows, steps do hand out eyes, and each claim
+    is reported to the page once.
+- **The lid opens after three minutes, or sooner if every eye is claimed.**
+  - Proved: while an eye is unclaimed, a step moves the race's clock on by its own length, or not at
+    all. After that, a step of 1 ms to 1 s moves it on over ten times as far, or ends the race. That
+    takes the clock not to be negative.
+  - Only tested: cutting a frame into steps, the three minutes, and that the lid is open within 15
+    seconds of the ninth claim.
+- **The most eyes win.**
+  - Proved: the `Tumbler` reports the race's true finders. The scoreboard has one row for each
+    racer, with their true count, and the highest come first. A winner is anyone who has an eye and
+    whom nobody beats.
+  - Only tested: passing those finders to the views, and the words on the page.
 
-Flight, the rivals' skill, the controls and the picture are only tested.
+Flight, the rivals' skill, the controls and the rest of the picture are only tested.
 
 ## The code
 
@@ -54,7 +78,7 @@ It's all in site/src.
 
 | | |
 |-|-|
-| rules/ | The agate, its wear, the grains, the rivals and the race. Start at race.stet. |
+| rules/ | The agate, its wear, the grains, the rivals and the race. Start at race.stet. no_peeking.stet is the proof about rivals. |
 | render/ | The camera, and a rasterizer that paints a stone as sheets of cut paper. |
 | show/ | The race as it's presented: its phases, moons, dust and advice. |
 | tumbler.stet | The page's handle on those three folders, which run as Wasm. |
