@@ -46,3 +46,9 @@ test "a grain that's flung can't steer or dive until it comes round" {
   fly_for(edit grain, Controls { steer: east, dive: true }, 2)
   expect grain.is_diving()
 }
+
+test "a drill that runs out of bite waits over its hole, and carries on there" {
+  var grain = Grain(north, east)
+  fly_for(edit grain, Controls { dive: true }, 70)
+  expect grain.is_diving() and distance(grain.place, north) < 0.001
+}
