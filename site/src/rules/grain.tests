@@ -52,3 +52,24 @@ test "a drill that runs out of bite waits over its hole, and carries on there" {
   fly_for(edit grain, Controls { dive: true }, 70)
   expect grain.is_diving() and distance(grain.place, north) < 0.001
 }
+
+data Handling { steer: (i8, i8)?, dive: Bool, tenths: u8 }
+
+test "however it was flown before, a drill only coasts to a stop, for as long as it's held" (
+  earlier: List<Handling>,
+) {
+  var grain = Grain(north, east)
+  for handling in earlier {
+    steer = handling.steer.map(((x, y)) => vec(F64(x), F64(y), 0.0))
+    fly_for(edit grain, Controls { steer, dive: handling.dive }, handling.tenths)
+  }
+
+  start = copy grain.place
+  for _ in 0..20 {
+    fly_for(edit grain, Controls { dive: true }, 10)
+    expect distance(grain.place, start) < 0.06
+  }
+
+  fly_for(edit grain, Controls {}, 10)
+  expect grain.velocity.length().is_near(0.27, 0.01)
+}
