@@ -8,8 +8,8 @@ const longest_dive = 4.0
 const time_to_recover = 4.0
 const time_dazed = 2.2
 
-// `steer` points where to go, and its length is the throttle. With none, a skimming grain holds its
-// course, and a diving one slows to a stop and drills.
+// `steer` points where to go, and its length is the throttle. With none, a grain holds its course,
+// unless `dive` is held. Then it stops and drills, and waits there whenever it's out of bite.
 pub data Controls { steer: Vec? = none, dive: Bool = false }
 
 // A grain that dives until its bite is gone is blunt, and has to skim until half of it is back.
@@ -37,7 +37,7 @@ pub fn Grain.fly(edit self, controls: Controls, seconds: F64) {
   @bite = (@bite + change).clamp(0.0, 1.0)
 
   grip = if @motion is :dazed(_) { 2.0 } else { 5.0 }
-  @velocity = @velocity.mix(@wanted_velocity(controls.steer), 1.0 - (-grip * seconds).exp())
+  @velocity = @velocity.mix(@wanted_velocity(controls), 1.0 - (-grip * seconds).exp())
   @place = unit(@place + @velocity * seconds)
   @velocity = along_ground(@velocity, @place)
   @heading = bearing(@place, if @velocity.length() > 0.02 { @velocity } else { @heading })
@@ -58,10 +58,12 @@ fn Grain.next_motion(self, wants_to_dive: Bool, seconds: F64) -> Motion {
   }
 }
 
-fn Grain.wanted_velocity(self, steer: Vec?) -> Vec {
+fn Grain.wanted_velocity(self, controls: Controls) -> Vec {
+  unsteered = if controls.dive { sphere.zero } else { @heading }
+  throttle = limited(controls.steer else unsteered, 1.0)
   match @motion {
     :dazed(_) => sphere.zero
-    :diving => limited(steer else sphere.zero, 1.0) * diving_speed
-    :skimming | :blunt => limited(steer else @heading, 1.0) * skimming_speed
+    :diving => throttle * diving_speed
+    :skimming | :blunt => throttle * skimming_speed
   }
 }
