@@ -130,3 +130,15 @@ test "a rival's grain flies by its plan, just as the player's would with those c
     }
   }
 }
+
+test "a drill that's off center claims the eye as soon as it uncovers the pupil's edge" {
+  var race = Race { ..calm_race(), stone: Stone(Agate(7, 6)) }
+  put_near_eye(edit race, :you, 0.065)
+  around = race.stone.agate.globe.spots_within(0.1, race.stone.agate.eye_place(0))
+  while not around.any(spot => race.stone.exposed_band(spot) == bands.pupil) {
+    expect race.finders[0] is none and not race.is_over()
+    race.step(dive, 0.1)
+  }
+
+  expect race.finders[0] == Racer.you
+}
