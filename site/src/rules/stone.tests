@@ -1,4 +1,5 @@
 import math
+import random
 
 fn rough_stone() -> Stone { Stone(Agate(3, 5)) }
 
@@ -63,4 +64,21 @@ test "polishing smooths the stone and strips its rind, but opens no eye" {
   expect roughness(stone) < roughness(rough_stone()) / 20.0
   expect all_spots(stone).all(spot => stone.exposed_band(spot) is not none)
   for eye in 0..agate.eye_count { expect not stone.is_eye_open(eye) }
+}
+
+// At the page's detail, a pupil spans several spots.
+test "wherever the cuts fall, an eye is open exactly when some of its pupil shows" {
+  seed = each(1..=3)
+  var stone = Stone(Agate(seed, 6)), rng = random.new(seed)
+  for eye in 0..agate.eye_count {
+    place = stone.agate.eye_place(eye)
+    around = stone.agate.globe.spots_within(0.2, place)
+    site = sphere.random_place_around(edit rng, place, 0.07 * rng.float())
+    for _ in 0..400 {
+      stone.scour(sphere.random_place_around(edit rng, site, 0.01), rng.float())
+      expect stone.is_eye_open(eye) == around.any(spot => stone.exposed_band(spot) == bands.pupil)
+    }
+
+    expect stone.is_eye_open(eye)
+  }
 }
