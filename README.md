@@ -54,10 +54,10 @@ between 0 and 1 is checked at run time.
     on any stone.
 - **An eye goes to whoever claims it first.**
   - Proved: an eye's finder never changes. When a step hands out eyes, it gives an unclaimed one
-    away exactly if the rock over it is already down to a fixed height and a grain is diving within
-    reach. The nearest such grain gets it.
-  - Only tested: that's the height at which its pupil shows, steps do hand out eyes, and each claim
-    is reported to the page once.
+    away exactly if the rock is already down to where the agate records its pupil, at any spot, and
+    a grain is diving within reach. The nearest such grain gets it.
+  - Only tested: that's just when some of the pupil shows, steps do hand out eyes, and each claim is
+    reported to the page once.
 - **The lid opens after three minutes, or sooner if every eye is claimed.**
   - Proved: while an eye is unclaimed, a step moves the race's clock on by its own length, or not at
     all. After that, a step of 1 ms to 1 s moves it on over ten times as far, or ends the race. That

@@ -11,9 +11,6 @@ pub const eye_count = 9
 // An eye is a flattened ball that's centered on the heart's surface.
 const eye_flattening = 1.6
 
-// An eye's pupil shows once the rock over its center is this low.
-pub const pupil_height = 0.01999
-
 // An eye bends the bands for this far around it.
 const halo_width = 0.3
 
@@ -31,11 +28,17 @@ type Column {
   distance_to_eye: F64,
 }
 
+// A pupil shows at this spot once the rock there is this low.
+pub data PupilTop { spot: Int, height: F64 }
+
 pub type Agate {
   pub readonly globe: Globe,
 
   // Each eye is centered under one of these spots.
   pub readonly eyes: List<Int>,
+
+  // For each eye, this has all the spots that its pupil lies under.
+  pub readonly pupils: List<List<PupilTop>>,
   columns: List<Column>,
 }
 
@@ -53,7 +56,16 @@ pub fn Agate.new(seed: Int, detail: Int) -> Agate {
     distance_to_eye: distance_to_nearest(place, eye_places),
   })
 
-  Agate { globe, eyes, columns }
+  Agate { pupils: eye_places.map(place => pupil_at(place, globe)), globe, eyes, columns }
+}
+
+// Each height is a hair inside the pupil, so that rounding can't leave it in the ring above.
+fn pupil_at(center: Vec, globe: Globe) -> List<PupilTop> {
+  globe.spots_within(bands.pupil_radius, center).map(spot => {
+    across = distance(globe.places[spot], center)
+    up = (bands.pupil_radius.powi(2) - across.powi(2)).sqrt()
+    PupilTop { spot, height: up / eye_flattening - 1e-9 }
+  })
 }
 
 // Far from an eye the bands lie in gentle folds. Nearer in, they bend more and more to wrap it.

@@ -6,6 +6,7 @@ pub fn regrown_under(take agate: Agate, hidden: [Int]) -> Agate {
   }
 
   eyes = agate.eyes.map(spot => agate.globe.places[spot])
+  agate.pupils = eyes.map(place => pupil_at(place, agate.globe))
   for spot in hidden {
     agate.columns[spot].distance_to_eye = distance_to_nearest(agate.globe.places[spot], eyes)
     agate.columns[spot].wall_level -= 7.0
@@ -23,9 +24,13 @@ test "nine eyes lie apart, each with its pupil buried under the skin" (seed: u32
   agate = Agate(seed, 3)
   expect agate.eyes.size == 9
   for eye, spot in agate.eyes {
-    expect bands.at_level(agate.level(spot, pupil_height)) == bands.pupil
-    expect bands.at_level(agate.level(spot, pupil_height + 0.0001)) < bands.pupil
-    expect agate.skin(spot) > 5.0 * pupil_height
+    expect agate.pupils[eye].any(top => top.spot == spot)
+    for top in agate.pupils[eye] {
+      expect bands.at_level(agate.level(top.spot, top.height)) == bands.pupil
+      expect bands.at_level(agate.level(top.spot, top.height + 0.0001)) < bands.pupil
+      expect agate.skin(top.spot) > 5.0 * top.height
+    }
+
     for other in 0..eye {
       expect distance(agate.eye_place(eye), agate.eye_place(other)) > 0.4
     }

@@ -6,9 +6,8 @@ pub const first_ring = 64
 pub const pupil = 72
 
 pub const ring_width = 0.016
-
-// The pupil is two rings in radius.
-pub const eye_radius = F64(pupil - first_ring + 2) * ring_width
+pub const pupil_radius = 2.0 * ring_width
+pub const eye_radius = pupil_radius + F64(pupil - first_ring) * ring_width
 
 // A "level" is a band's number with a fraction, which says how far through that band a point is.
 pub fn at_level(level: F64) -> Band { level.to_int_clamped(0, pupil) }

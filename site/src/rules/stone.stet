@@ -48,15 +48,15 @@ pub fn Stone.exposed_band(self, spot: Int) -> Band? {
 }
 
 pub spec fn is_down_to_pupil(stone: Stone, eye: Int) -> Bool {
-  stone.agate.eyes.get(eye) is some(spot)
-    and stone.heights.get(spot) is some(height)
-    and height <= agate.pupil_height
+  stone.agate.pupils.get(eye) is some(pupil) and any top in pupil {
+    stone.heights.get(top.spot) is some(height) and height <= top.height
+  }
 }
 
 pub fn Stone.is_eye_open(self, eye: Int) -> Bool {
   claim result == is_down_to_pupil(self, eye)
 
-  @heights[@agate.eyes[eye]] <= agate.pupil_height
+  @agate.pupils[eye].any(top => @heights[top.spot] <= top.height)
 }
 
 // A dive grinds hardest at its center. The deeper layers are harder, so digging slows as it goes.
