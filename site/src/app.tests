@@ -117,3 +117,11 @@ test "a random session doesn't break the page" {
   set_time_limit(5m)
   open_game().run_random_steps(30)
 }
+
+test "a long press of Esc leaves the race paused" {
+  tab = start_race()
+  tab.key_down("escape")
+  tab.key_repeat("escape")
+  tab.key_up("escape")
+  expect tab.is_visible("The tumbler is paused")
+}
