@@ -1,4 +1,4 @@
-import test_tabs { becomes_true, css, wait }
+import test_tabs { BrowserTab, becomes_true, css, wait }
 import ./helpers { clock, is_diving, open_game, shows_stone, start_race }
 
 with test_tabs
@@ -123,5 +123,34 @@ test "a long press of Esc leaves the race paused" {
   tab.key_down("escape")
   tab.key_repeat("escape")
   tab.key_up("escape")
+  expect tab.is_visible("The tumbler is paused")
+}
+
+fn switches(tab: BrowserTab) -> (Bool, Bool) {
+  (tab.is_visible("The tumbler is paused"), tab.is_visible("Sound off"))
+}
+
+test "a key that's held does its job once, however often it repeats" {
+  set_time_limit(3m)
+  (key, setting) = (each("escape", "m", "enter", "space"), each("racing", "paused", "on Pause"))
+  tab = start_race()
+  if setting != "racing" { tab.focus("Pause") }
+  if setting == "paused" { tab.press("enter") }
+  tab.key_down(key)
+  once = switches(tab)
+  for _ in 0..3 {
+    tab.key_repeat(key)
+    expect switches(tab) == once
+  }
+}
+
+test "a key that's still held from the flight doesn't end a pause" {
+  set_time_limit(2m)
+  key = each("space", "enter", "left")
+  tab = start_race()
+  tab.key_down(key)
+  tab.click("Pause")
+  tab.key_repeat(key)
+  tab.key_up(key)
   expect tab.is_visible("The tumbler is paused")
 }
