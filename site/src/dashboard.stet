@@ -6,6 +6,7 @@ import ./input
 import ./scoreboard { Scoreboard }
 import ./sounds
 import ./welcome { ControlsHelp }
+import ./keys
 
 pub view Dashboard() {
   live seconds = game.latest.seconds_left
@@ -46,7 +47,12 @@ pub view Dashboard() {
     </button>
   </div>
   if game.is_paused {
-    <dialog.Dialog class="paused" aria-label="Paused" on.close={game.resume()}>
+    <dialog.Dialog
+      class="paused"
+      aria-label="Paused"
+      on.close={game.resume()}
+      on.keydown={keys.press(event)}
+    >
       <h2>"The tumbler is paused"</h2>
       <p class="kicker">"Stone no. {game.stone_number}"</p>
       <ControlsHelp/>

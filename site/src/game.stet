@@ -75,7 +75,7 @@ fn announce_claim(finder: Racer) {
   sounds.chime(finder == :you)
 }
 
-live is_tumbling = @latest.phase == :racing and not @is_paused
+pub live is_tumbling = @latest.phase == :racing and not @is_paused
 
 task play_background {
   restart on @is_tumbling, @latest.is_diving, sounds.is_on

@@ -1,0 +1,33 @@
+// Decides whether a key steers, runs a shortcut or is left to the browser.
+import widgets/shortcuts
+import ./game
+import ./input
+import ./sounds
+
+type Shortcut = pause | mute
+
+live commands = [
+  shortcuts.Command { id: Shortcut.pause, label: "Pause", keys: "escape" },
+  shortcuts.Command { id: Shortcut.mute, label: "Sound", keys: "m" },
+].filter(_ => game.is_tumbling)
+
+var listener = shortcuts.Listener()
+
+pub fn press(event: KeyEvent) {
+  // Outside a race Space is left alone, so that it can work the buttons.
+  if game.is_tumbling or (game.latest.phase == :finished and event.code != "Space") {
+    input.press_key(event)
+  }
+
+  // The browser would close the dialog, or press a button, at each repeat of a held key.
+  if event.repeat {
+    if event.key is "Escape" | "Enter" | " " { event.prevent_default() }
+    return
+  }
+
+  match @listener.press(event, @commands) {
+    some(:pause) => game.pause()
+    some(:mute) => sounds.toggle()
+    none => {}
+  }
+}
