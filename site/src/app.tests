@@ -154,3 +154,12 @@ test "a key that's still held from the flight doesn't end a pause" {
   tab.key_up(key)
   expect tab.is_visible("The tumbler is paused")
 }
+
+test "M mutes a race before it starts" {
+  tab = open_game()
+  expect tab.has_text(css(".help"), "M mutes")
+  tab.press("m")
+  tab.press("enter")
+  wait(1s)
+  expect tab.is_visible("Sound off")
+}
