@@ -163,3 +163,16 @@ test "M mutes a race before it starts" {
   wait(1s)
   expect tab.is_visible("Sound off")
 }
+
+test "M does what the help says, on each screen that has the help" {
+  tab = if each("welcome", "paused") == "welcome" { open_game() } else { start_race() }
+  tab.press("escape")
+  for promise in ["M mutes", "M unmutes", "M mutes"] {
+    expect tab.has_text(css(".help"), promise)
+    tab.press("m")
+  }
+
+  tab.press("enter")
+  wait(1s)
+  expect tab.is_visible("Sound off")
+}
