@@ -9,7 +9,7 @@ type Shortcut = pause | mute
 live commands = [
   shortcuts.Command { id: Shortcut.pause, label: "Pause", keys: "escape" },
   shortcuts.Command { id: Shortcut.mute, label: "Sound", keys: "m" },
-].filter(_ => game.is_tumbling)
+].filter(command => command.id != :pause or game.is_tumbling)
 
 var listener = shortcuts.Listener()
 
