@@ -53,3 +53,13 @@ test "a thumb steers by the way that it slides, and not by where it is" {
   tab.finger_move(css("canvas"), 430.0, 280.0)
   expect course(tab) == "left"
 }
+
+test "a second thumb steers once the first has lifted" {
+  set_time_limit(2m)
+  tab = start_race(has_touch: true)
+  tab.finger_down(css("canvas"), 100.0, 280.0)
+  tab.finger_down(css("canvas"), 500.0, 280.0, finger: 2)
+  tab.finger_up()
+  tab.finger_move(css("canvas"), 430.0, 280.0, finger: 2)
+  expect course(tab) == "left"
+}
