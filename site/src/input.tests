@@ -1,5 +1,5 @@
 import test_tabs { BrowserTab, css, wait }
-import ./helpers { start_race }
+import ./helpers { is_diving, start_race }
 
 with test_tabs
 
@@ -62,4 +62,24 @@ test "a second thumb steers once the first has lifted" {
   tab.finger_up()
   tab.finger_move(css("canvas"), 430.0, 280.0, finger: 2)
   expect course(tab) == "left"
+}
+
+test "of two fingers on a control, whichever stays down works it until it lifts" {
+  set_time_limit(3m)
+  (lifted, kept) = each((1, 2), (2, 1))
+  control = each("Dive", css("canvas"))
+  tab = start_race(has_touch: true)
+  for finger in 1..=2 {
+    tab.finger_down(control, 30.0 * F64(finger), 50.0, finger: finger)
+  }
+
+  tab.finger_up(finger: lifted)
+  if control == "Dive" {
+    expect is_diving(tab)
+    tab.finger_up(finger: kept)
+    expect not is_diving(tab)
+  } else {
+    tab.finger_move(control, 200.0, 50.0, finger: kept)
+    expect course(tab) == "right"
+  }
 }
