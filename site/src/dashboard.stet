@@ -37,10 +37,10 @@ pub view Dashboard() {
     </p>
     <button
       class="dive touch-only"
-      on.pointerdown={input.set_diving(true)}
-      on.pointerup={input.set_diving(false)}
-      on.pointerleave={input.set_diving(false)}
-      on.pointercancel={input.set_diving(false)}
+      on.pointerdown={input.hold_dive(event)}
+      on.pointerup={input.release_pointer(event)}
+      on.pointerleave={input.release_pointer(event)}
+      on.pointercancel={input.release_pointer(event)}
       on.contextmenu={event.prevent_default()}
     >
       "Dive"

@@ -24,7 +24,7 @@ type Thumb { id: Int, start: Point }
 var held_keys = Set<Text>()
 var pointer_aim = Aim.nowhere
 var thumb: Thumb? = none
-var is_dive_pressed = false
+var diving_pointers = Set<Int>()
 
 // These are for turning the finished stone.
 var grip = gestures.Pointers()
@@ -35,7 +35,7 @@ pub fn for_frame() -> Input {
   keys = vec2(strength(:right) - strength(:left), strength(:down) - strength(:up))
   aim = if keys.normalize() is some(direction) { Aim.along(direction) } else { @pointer_aim }
   drag = replace(edit @unused_drag, vec2(0.0, 0.0))
-  Input { aim, dive: @is_dive_pressed or is_held(:dive), drag }
+  Input { aim, dive: @diving_pointers.size > 0 or is_held(:dive), drag }
 }
 
 fn is_held(command: Command) -> Bool { @held_keys.any(code => command_for(code) == command) }
@@ -56,21 +56,19 @@ pub fn press_key(event: KeyEvent) {
 pub fn release_key(event: KeyEvent) { @held_keys.swap_remove(event.code) }
 
 pub fn press_pointer(event: PointerEvent, phase: Phase) {
-  if phase == :finished {
-    @grip.press(event)
-  } else if not event.touch {
-    @is_dive_pressed = event.button == 0
-  } else if @thumb is none {
-    @thumb = Thumb { id: event.id, start: vec2(event.x, event.y) }
-  }
+  if phase == :finished { @grip.press(event) } else if not event.touch { hold_dive(event) }
 
-  move_pointer(event)
+  move_pointer(event, phase)
 }
 
-pub fn move_pointer(event: PointerEvent) {
+pub fn move_pointer(event: PointerEvent, phase: Phase) {
   if @grip.move(event) is some(motion) { @unused_drag += vec2(motion.dx, motion.dy) }
 
   at = vec2(event.x, event.y)
+  if event.touch and @thumb is none and phase != :finished {
+    @thumb = Thumb { id: event.id, start: at }
+  }
+
   if not event.touch {
     @pointer_aim = :toward(at)
   } else if @thumb is some(thumb) and thumb.id == event.id {
@@ -80,20 +78,21 @@ pub fn move_pointer(event: PointerEvent) {
 
 pub fn release_pointer(event: PointerEvent) {
   @grip.cancel(event)
-  if not event.touch {
-    @is_dive_pressed = false
-  } else if @thumb?.id == event.id {
+  @diving_pointers.swap_remove(event.id)
+  if @thumb?.id == event.id {
     @thumb = none
     @pointer_aim = :nowhere
   }
 }
 
-pub fn set_diving(is_pressed: Bool) { @is_dive_pressed = is_pressed }
+pub fn hold_dive(event: PointerEvent) {
+  if event.button == 0 { @diving_pointers.add(event.id) }
+}
 
 pub fn release_all() {
   @held_keys = Set()
   @grip = gestures.Pointers()
   @pointer_aim = :nowhere
   @thumb = none
-  @is_dive_pressed = false
+  @diving_pointers = Set()
 }
