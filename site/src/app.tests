@@ -176,3 +176,13 @@ test "M does what the help says, on each screen that has the help" {
   wait(1s)
   expect tab.is_visible("Sound off")
 }
+
+test "the mouse can dive where a claim is being announced" {
+  set_time_limit(2m)
+  tab = start_race()
+  expect becomes_true(40s, () => tab.is_visible("8 eyes left"))
+  toast = tab.bounding_box(css(".toast"))
+  tab.point_at(css("canvas"), toast.x + 30.0, toast.y + toast.height / 2.0)
+  tab.pointer_down()
+  expect is_diving(tab)
+}
