@@ -77,6 +77,8 @@ button.primary:hover { background: #ffd679 }
 .advice .urgent { background: #9c3420 }
 .dashboard .dive { right: 0.5rem; bottom: 0.5rem; width: 6rem; height: 6rem; border: 3px solid var(--gold); border-radius: 50%; font-size: 1.2rem; touch-action: none }
 .toasts { --toasts-inset: 4rem 0.9rem auto auto; max-width: 15rem }
+.toasts, .toasts * { pointer-events: none }
+.toasts button { pointer-events: auto }
 .paused { max-width: min(24rem, 90vw) }
 
 .scoreboard { display: grid; gap: 0.15em; margin: 0; padding: 0; list-style: none }
