@@ -21,3 +21,9 @@ test "the pointer reaches the stone through everything on the screen but the but
     tab.point_at(css("canvas"), middle.x, middle.y)
   }
 }
+
+test "on a small phone the buttons leave the scores uncovered" {
+  tab = start_race(has_touch: true)
+  tab.resize(320, 568)
+  expect not tab.bounding_box("Pause").overlaps(tab.bounding_box(css(".scoreboard")))
+}
