@@ -1,5 +1,6 @@
 import test_tabs { becomes_true, css }
-import ./helpers { start_race }
+import ./helpers { screen_sizes, start_race }
+import ./show/status { Advice }
 
 with test_tabs
 
@@ -26,4 +27,24 @@ test "on a small phone the buttons leave the scores uncovered" {
   tab = start_race(has_touch: true)
   tab.resize(320, 568)
   expect not tab.bounding_box("Pause").overlaps(tab.bounding_box(css(".scoreboard")))
+}
+
+test "on any screen, each part of the dashboard is in view and clear of the others" {
+  set_time_limit(3m)
+  tab = start_race(has_touch: true)
+  longest = Advice.all.max_by(advice => advice.words.size) else panic("there's some advice")
+  expect becomes_true(60s, () => tab.is_visible(longest.words))
+  tab.press("escape")
+  var crowded = Set<(Int, Int)>()
+  for (width, height) in screen_sizes() {
+    tab.resize(width, height)
+    parts = tab.bounding_boxes(css(".tally, .advice span, .dashboard button"))
+    expect parts.size == 5 and not tab.overflows_horizontally(css(".tally"))
+    for i, box in parts {
+      expect 0.0 <= box.x <= F64(width) - box.width and 0.0 <= box.y <= F64(height) - box.height
+      if parts[..i].any(other => other.overlaps(box)) { crowded.add((width, height)) }
+    }
+  }
+
+  expect crowded == Set()
 }
