@@ -66,8 +66,8 @@ button.primary:hover { background: #ffd679 }
 .dashboard { position: absolute; inset: 0.9rem; pointer-events: none; user-select: none; -webkit-user-select: none }
 .dashboard > * { position: absolute; margin: 0 }
 .dashboard button { pointer-events: auto; background: var(--glass); color: var(--cream); border: 0 }
-.tally { width: 12.5rem; padding: 0.6rem 0.9rem; border-radius: 12px; background: var(--glass) }
-.tally header { display: flex; justify-content: space-between; align-items: baseline }
+.tally { width: min(12.5rem, 100% - 8rem); padding: 0.6rem 0.9rem; border-radius: 12px; background: var(--glass) }
+.tally header { display: flex; flex-wrap: wrap; justify-content: space-between; align-items: baseline }
 .tally p { margin: 0 0 0.2rem }
 [role="timer"] { font: 700 1.8em / 1.2 var(--font-heading); font-variant-numeric: lining-nums tabular-nums }
 .unclaimed { color: var(--gold) }
@@ -91,6 +91,10 @@ button.primary:hover { background: #ffd679 }
 @media (pointer: coarse) {
   .touch-only { display: block }
   .mouse-only { display: none }
+}
+
+@media (pointer: coarse) and (orientation: landscape) {
+  .advice { inset-inline: 7rem }
 }
 
 @media (max-width: 900px), (max-height: 640px) {
