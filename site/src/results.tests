@@ -1,5 +1,7 @@
 import test_tabs { BrowserTab, TestColor, becomes_true, css, wait }
-import ./helpers { clock, shows_stone, start_race }
+import vectors { vec2 }
+import ./render/camera
+import ./helpers { clock, open_game, shows_stone, start_race }
 
 // These points are all on the whole stone, in a window of 640 by 480.
 fn stone_colors(tab: BrowserTab) -> List<TestColor> {
@@ -68,4 +70,15 @@ test "a race ends on the workbench, where the stone can be turned and raced agai
   expect shows_stone(tab, 7, has_started: true) == is_same_stone
   tab.press("escape")
   expect (tab.texts(css("dialog .kicker"))[0] == "Stone no. 7") == is_same_stone
+}
+
+// The colored sheets under the top one stick out by this much.
+const paper_edge = 12.0
+
+test "on a phone that's held sideways, the sheet leaves room for the whole stone" with test_tabs {
+  tab = open_game()
+  tab.resize(667, 375)
+  (center, radius) = camera.whole_stone_on(vec2(667.0, 375.0))
+  sheet = tab.bounding_box(css(".sheet"))
+  expect sheet.x + sheet.width + paper_edge < center.x - radius
 }
