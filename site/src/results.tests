@@ -1,7 +1,11 @@
-import test_tabs { BrowserTab, TestColor, becomes_true, css, wait }
+import test_tabs { BoundingBox, BrowserTab, TestColor, becomes_true, css, wait }
 import vectors { vec2 }
-import ./render/camera
-import ./helpers { clock, open_game, shows_stone, start_race }
+import ./render/camera { Point }
+import ./render/raster { Raster }
+import ./rules/race { Race }
+import ./show/marks
+import ./show/show { Input, Show }
+import ./helpers { clock, open_game, screen_sizes, shows_stone, start_race }
 
 // These points are all on the whole stone, in a window of 640 by 480.
 fn stone_colors(tab: BrowserTab) -> List<TestColor> {
@@ -81,4 +85,46 @@ test "on a phone that's held sideways, the sheet leaves room for the whole stone
   (center, radius) = camera.whole_stone_on(vec2(667.0, 375.0))
   sheet = tab.bounding_box(css(".sheet"))
   expect sheet.x + sheet.width + paper_edge < center.x - radius
+}
+
+// There's a box for each spot of the stone, and one for each flag.
+fn boxes_on_workbench(show: Show, screen: Point) -> List<BoundingBox> {
+  (pebble, lens) = (show.race.stone, show.camera.lens(screen))
+  spots = List.filled_by(pebble.heights.size, spot => {
+    at = lens.project(pebble.point(spot))?.at else panic("the whole stone is in front")
+    BoundingBox { x: at.x, y: at.y, width: 1.0, height: 1.0 }
+  })
+
+  flags = marks.marks_of(show, screen, Raster()).flags.map(flag => BoundingBox {
+    x: flag.top.x + min(flag.side, 0.0) * marks.longest_flag,
+    y: flag.top.y - marks.flag_height,
+    width: marks.longest_flag,
+    height: marks.flag_height,
+  })
+
+  spots + flags
+}
+
+// The welcome's sheet stands in for that of the results, which has the same limits.
+test "on any screen, the pebble and its flags stay in view as it's turned" with test_tabs {
+  set_time_limit(3m)
+  var show = Show(race.with_eyes_claimed(Race(7, 3), 9)), cut_off = Set<(Int, Int)>()
+  show.start()
+  show.advance(Input {}, 20.0, vec2(640.0, 480.0))
+  tab = open_game()
+  for (width, height) in screen_sizes() {
+    tab.resize(width, height)
+    (screen, sheet) = (vec2(F64(width), F64(height)), tab.bounding_box(css(".sheet")))
+    with_edges = BoundingBox { ..sheet, width: sheet.width + paper_edge }
+    for turn in 0..30 {
+      show.advance(Input { drag: vec2(90.0, 10.0 * F64(turn)) }, 0.01, screen)
+      for box in boxes_on_workbench(show, screen) {
+        is_on_screen =
+          0.0 <= box.x <= screen.x - box.width and 0.0 <= box.y <= screen.y - box.height
+        if not is_on_screen or box.overlaps(with_edges) { cut_off.add((width, height)) }
+      }
+    }
+  }
+
+  expect cut_off == Set()
 }

@@ -8,10 +8,15 @@ import ../rules/sphere { Vec }
 import ./dust { Speck, Stuff }
 import ./show { Show }
 
+// These are in pixels.
+pub const flag_height = 20.0
+pub const longest_flag = 70.0
+
 // In each of these, `scale` is how many pixels a stone's radius would span at that distance.
 pub data GrainMark { racer: Racer, at: Point, shadow: Point, scale: F64, motion: Motion, bite: F64 }
 
-pub data FlagMark { finder: Racer, foot: Point, top: Point }
+// A flag stands on `top`, and flies to the right if `side` is 1, or to the left if it's -1.
+pub data FlagMark { finder: Racer, foot: Point, top: Point, side: F64 }
 
 pub data SpeckMark { stuff: Stuff, at: Point, radius: F64 }
 
@@ -62,7 +67,11 @@ fn flag_mark(show: Show, flag: Flag, viewer: Viewer) -> FlagMark? {
   // A pole that pointed straight at the camera would look like a dot, so it leans up the screen.
   lean = 0.14 * flag.place.dot(viewer.lens.forward).powi(6)
   top = try viewer.lens.project(foot + flag.place * 0.15 + viewer.lens.up * lean)
-  FlagMark { finder: flag.finder, foot: (try viewer.see(foot)).at, top: top.at }
+  foot_at = (try viewer.see(foot)).at
+
+  // A flag flies on the side that its pole leans to, which keeps it clear of its eye.
+  side = if top.at.x < foot_at.x - 2.0 { -1.0 } else { 1.0 }
+  FlagMark { finder: flag.finder, foot: foot_at, top: top.at, side }
 }
 
 // The player's own grain shows even from behind a crag.
