@@ -43,7 +43,7 @@ pub fn shows_stone(tab: BrowserTab, number: Int, has_started: Bool = false) -> B
 }
 
 fn shows_frame(tab: BrowserTab, frame: Frame) -> Bool {
-  for x in 340..460 by 20 {
+  for x in 390..510 by 20 {
     (color, at) = (tab.color_at(css("canvas"), F64(x), 320.0), (320 * frame.width + x) * 4)
     if [u8(color.r), u8(color.g), u8(color.b)] != frame.pixels[at..at + 3] { return false }
   }

@@ -9,7 +9,7 @@ import ./helpers { clock, open_game, screen_sizes, shows_stone, start_race }
 
 // These points are all on the whole stone, in a window of 640 by 480.
 fn stone_colors(tab: BrowserTab) -> List<TestColor> {
-  [360.0, 400.0, 440.0, 480.0].map(x => tab.color_at(css("canvas"), x, 250.0))
+  [410.0, 450.0, 490.0, 530.0].map(x => tab.color_at(css("canvas"), x, 250.0))
 }
 
 // Only a flag has exactly a rival's color.

@@ -72,10 +72,17 @@ pub fn Camera.lens(self, screen: Point) -> Lens {
 // the left of a wide screen and the bottom of a tall one.
 pub fn whole_stone_on(screen: Point) -> (Point, F64) {
   if screen.x > screen.y {
-    (screen.times(vec2(0.66, 0.52)), min(0.34 * screen.y, 0.23 * screen.x))
+    radius = min(0.34 * screen.y, 0.38 * (screen.x - panel_edge(screen)))
+    (vec2(max(0.66 * screen.x, panel_edge(screen) + 1.3 * radius), 0.52 * screen.y), radius)
   } else {
     (screen.times(vec2(0.5, 0.25)), min(0.18 * screen.y, 0.31 * screen.x))
   }
+}
+
+// How far across the screen that panel may reach from the left, with its colored edges.
+pub fn panel_edge(screen: Point) -> F64 {
+  if screen.x <= screen.y { return 0.0 }
+  screen.x * (if screen.y <= 480.0 { 0.485 } else { 0.415 })
 }
 
 // Returns none for a point that's behind the lens, or almost touching it.

@@ -1,4 +1,5 @@
 // The things that are drawn over the stone with a pen, and where on the screen each one goes.
+import vectors { vec2 }
 import ../render/camera { Lens, Point, Projected }
 import ../render/raster { Raster }
 import ../rules/grain { Motion }
@@ -39,11 +40,12 @@ pub fn marks_of(show: Show, screen: Point, picture: Raster) -> Marks {
   }
 
   racers = if show.phase() is :racing { Racer.all.reversed() } else { [] }
+  flags = show.race.flags().filter_map(flag => flag_mark(show, flag, viewer))
   Marks {
     seconds: show.seconds,
     lid_openness: show.lid_openness,
     grains: racers.filter_map(racer => grain_mark(show, racer, viewer)),
-    flags: show.race.flags().filter_map(flag => flag_mark(show, flag, viewer)),
+    flags: if show.phase() == :finished { flags.map(flag => kept_in_view(flag, screen)) } else { flags },
     specks: show.dust.specks.filter_map(speck => speck_mark(speck, viewer)),
   }
 }
@@ -72,6 +74,16 @@ fn flag_mark(show: Show, flag: Flag, viewer: Viewer) -> FlagMark? {
   // A flag flies on the side that its pole leans to, which keeps it clear of its eye.
   side = if top.at.x < foot_at.x - 2.0 { -1.0 } else { 1.0 }
   FlagMark { finder: flag.finder, foot: foot_at, top: top.at, side }
+}
+
+// On the workbench, a flag turns round or drops a little if its name would be cut off.
+fn kept_in_view(flag: FlagMark, screen: Point) -> FlagMark {
+  has_room = camera.panel_edge(screen) < flag.top.x + flag.side * longest_flag < screen.x
+  FlagMark {
+    ..flag,
+    top: vec2(flag.top.x, max(flag.top.y, flag_height)),
+    side: if has_room { flag.side } else { -flag.side },
+  }
 }
 
 // The player's own grain shows even from behind a crag.
