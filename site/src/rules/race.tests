@@ -142,3 +142,29 @@ test "a drill that's off center claims the eye as soon as it uncovers the pupil'
 
   expect race.finders[0] == Racer.you
 }
+
+// The same dive is made over the first eye, and over rock of the same shape with no eye in it.
+test "a dive cuts the same hole whoever makes it, and whatever is buried under it" {
+  var player = calm_race(), other = calm_race()
+  (racer, offset) = (each(Racer.all), each(0.0, 0.03, 0.1))
+  put_near_eye(edit player, :you, offset)
+  put_near_eye(edit other, racer, offset)
+  everywhere = List.filled_by(other.stone.heights.size, spot => spot)
+  other.stone = stone.with_agate(other.stone, agate.regrown_under(other.stone.agate, everywhere))
+
+  player.grains[Int(Racer.you)].fly(dive, 0.1)
+  other.grains[Int(racer)].fly(dive, 0.1)
+  player.grind(0.1)
+  other.grind(0.1)
+  expect other.stone.heights == player.stone.heights
+  expect player.stone.heights != calm_race().stone.heights
+}
+
+test "a knock flings a rival just as it does the player" {
+  var race = calm_race()
+  for racer in Racer.all { put_near_eye(edit race, racer, 0.22) }
+  race.knocks.push(Knock { number: 0, place: race.stone.agate.eye_place(0), lands_at: 0.0 })
+  race.land_knocks()
+  expect race.grain(:you).motion is :dazed(_)
+  expect race.grains.all(grain => grain == race.grain(:you))
+}
