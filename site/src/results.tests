@@ -76,6 +76,18 @@ test "a race ends on the workbench, where the stone can be turned and raced agai
   expect (tab.texts(css("dialog .kicker"))[0] == "Stone no. 7") == is_same_stone
 }
 
+// Left to themselves, the rivals miss one of this stone's eyes.
+test "when time runs out, the results say how many eyes went unclaimed" with test_tabs {
+  set_time_limit(5m)
+  tab = open_game(address: "/?stone=33")
+  tab.resize(320, 200)
+  tab.press("enter")
+  wait(181s)
+  expect clock(tab) == "0:01" and tab.is_visible("1 eye left")
+  wait(3s)
+  expect tab.is_visible("1 eye went unclaimed.") and tab.count(css(".pips i")) == 8
+}
+
 // The colored sheets under the top one stick out by this much.
 const paper_edge = 12.0
 

@@ -45,7 +45,11 @@ pub fn marks_of(show: Show, screen: Point, picture: Raster) -> Marks {
     seconds: show.seconds,
     lid_openness: show.lid_openness,
     grains: racers.filter_map(racer => grain_mark(show, racer, viewer)),
-    flags: if show.phase() == :finished { flags.map(flag => kept_in_view(flag, screen)) } else { flags },
+    flags: if show.phase() == :finished {
+      flags.map(flag => kept_in_view(flag, screen))
+    } else {
+      flags
+    },
     specks: show.dust.specks.filter_map(speck => speck_mark(speck, viewer)),
   }
 }
