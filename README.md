@@ -12,8 +12,9 @@ minutes, or sooner if every eye is claimed, the lid opens on your polished stone
 | Mouse | Point where to go | Hold the button | Dive while pointing at your grain |
 | Touch | Drag anywhere | Hold Dive | Dive without dragging |
 
-The ring around your grain is its bite, which a dive uses up and skimming restores. Esc pauses, and M
-mutes. An address such as `/?stone=42` always gives the same agate.
+The ring around your grain is its bite, which a dive uses up and skimming restores. A drill that's
+held waits over its hole until its bite is back. Esc pauses, and M mutes. An address such as
+`/?stone=42` always gives the same agate.
 
     stet run --watch    # serves the page (it needs Node 22.15 or later)
     stet test           # runs the tests, some of them in Chromium
@@ -22,12 +23,22 @@ mutes. An address such as `/?stone=42` always gives the same agate.
 It's written in Stet, whose pages are experimental. This one has only been tried in Chromium, with
 simulated touch, and nobody has listened to its sounds.
 
+## Questions for the owner
+
+- Should the pebble keep more of your digging? The polish levels nearly all the hills and valleys,
+  and after the ninth claim the rest of it is done with nobody flying. A gentler one would leave more
+  to recognize, on a rougher stone.
+- Should a crag block a rival's view? Now a rival reads every exposed band in its range, even one
+  that's behind a crag, or would be off the side of a phone's screen.
+- Should the address follow "Tumble another stone"? Now it doesn't, so a reload or a copied link
+  doesn't give the stone that's on the screen.
+
 ## The rules that it keeps
 
 The proofs cover calls that return, and nothing proves that the page never panics. The page reaches
 the race only through a `Tumbler`, and it's proved that a round's frame loop makes at most one. So
-"never" below covers every method of a `Tumbler`, including any that's added later. That a height is
-between 0 and 1 is checked at run time.
+"never" below covers every method of a `Tumbler`, including any that's added later, though not a
+plain function that's added to tumbler.stet. That a height is between 0 and 1 is checked at run time.
 
 - **Rock only ever wears away.**
   - Proved: a spot of the stone never gets higher.
@@ -51,7 +62,8 @@ between 0 and 1 is checked at run time.
     crag, and each is the band that the painter works out for that spot.
   - Only tested: a rival sees all the bands in its range, and each is the color that's painted
     there. So are how far it sees shadows, divers and flags, and that it starts with the same plan
-    on any stone.
+    on any stone. The proof leaves out what a step does to the stone, so it's also only tested that
+    a dive cuts the same hole whoever makes it, and whatever is buried there.
 - **An eye goes to whoever claims it first.**
   - Proved: an eye's finder never changes. When a step hands out eyes, it gives an unclaimed one
     away exactly if the rock is already down to where the agate records its pupil, at any spot, and
