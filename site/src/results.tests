@@ -88,6 +88,29 @@ test "when time runs out, the results say how many eyes went unclaimed" with tes
   expect tab.is_visible("1 eye went unclaimed.") and tab.count(css(".pips i")) == 8
 }
 
+test "a finger that outlasts the Dive button lets go, wherever it lifts" with test_tabs {
+  set_time_limit(5m)
+  tab = open_game(address: "/?stone=33", has_touch: true)
+  tab.resize(320, 200)
+  tab.press("enter")
+  wait(181s)
+  tab.resize(640, 480)
+  tab.finger_down("Dive", 40.0, 40.0)
+  wait(1s)
+  tab.finger_move(css("canvas"), each(100.0, 400.0), 240.0)
+  wait(3s)
+  tab.finger_up()
+
+  // The stone turns by itself until it's been dragged.
+  tab.finger_down(css("canvas"), 450.0, 240.0, finger: 2)
+  tab.finger_move(css("canvas"), 490.0, 240.0, finger: 2)
+  tab.finger_up(finger: 2)
+  wait(1s)
+  at_rest = stone_colors(tab)
+  wait(1s)
+  expect stone_colors(tab) == at_rest
+}
+
 // The colored sheets under the top one stick out by this much.
 const paper_edge = 12.0
 
