@@ -12,7 +12,13 @@ import ./welcome { Welcome }
 const config = site.Config { wasm: ["site/src/tumbler"] }
 
 view Page() {
-  <main class="dark" on.keydown={keys.press(event)} on.keyup={input.release_key(event)}>
+  <main
+    class="dark"
+    on.keydown={keys.press(event)}
+    on.keyup={input.release_key(event)}
+    on.pointerup={input.release_pointer(event)}
+    on.pointercancel={input.release_pointer(event)}
+  >
     <Stage key={game.round}/>
     match game.latest.phase {
       :waiting => if not game.has_started { <Welcome/> }

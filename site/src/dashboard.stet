@@ -38,9 +38,7 @@ pub view Dashboard() {
     <button
       class="dive touch-only"
       on.pointerdown={input.hold_dive(event)}
-      on.pointerup={input.release_pointer(event)}
       on.pointerleave={input.release_pointer(event)}
-      on.pointercancel={input.release_pointer(event)}
       on.contextmenu={event.prevent_default()}
     >
       "Dive"

@@ -25,8 +25,6 @@ pub view Stage() {
     on.mount={await run(element)}
     on.pointerdown={input.press_pointer(event, game.latest.phase)}
     on.pointermove={input.move_pointer(event, game.latest.phase)}
-    on.pointerup={input.release_pointer(event)}
-    on.pointercancel={input.release_pointer(event)}
   ></canvas>
 }
 
