@@ -23,16 +23,6 @@ held waits over its hole until its bite is back. Esc pauses, and M mutes. An add
 It's written in Stet, whose pages are experimental. This one has only been tried in Chromium, with
 simulated touch, and nobody has listened to its sounds.
 
-## Questions for the owner
-
-- Should the pebble keep more of your digging? The polish levels nearly all the hills and valleys,
-  and after the ninth claim the rest of it is done with nobody flying. A gentler one would leave more
-  to recognize, on a rougher stone.
-- Should a crag block a rival's view? Now a rival reads every exposed band in its range, even one
-  that's behind a crag, or would be off the side of a phone's screen.
-- Should the address follow "Tumble another stone"? Now it doesn't, so a reload or a copied link
-  doesn't give the stone that's on the screen.
-
 ## The rules that it keeps
 
 The proofs cover calls that return, and nothing proves that the page never panics. The page reaches
@@ -49,13 +39,15 @@ plain function that's added to tumbler.stet. That a height is between 0 and 1 is
     the very top of the rock that's left there.
   - Only tested: the bands run on unbroken between neighboring spots, overlapping cuts agree, and
     gold only lies around eyes.
-- **The final pebble is the one that you flew over.**
+- **The final pebble is the one that you flew over.** The country is meant to soften from jagged to
+  glossy, so the polish levels nearly all the digging, and goes on after the ninth claim.
   - Proved: the lid stays shut until the race is over, and after that the race never changes. In
     every frame the painter is given the race's own stone, and no other but the moons. Each claimed
     eye has one flag, with its finder and its place, and no other eye has any.
   - Only tested: filling in the pixels, putting them on the canvas, drawing each flag on its pupil,
     and that the stone is the one whose number the page gives.
-- **Rivals know only what's exposed.**
+- **Rivals know only what's exposed,** which means that no rock lies on top of it. A rival may read
+  any exposed band in its range, behind a crag or not, whatever the size of the player's screen.
   - Proved: if two races differ only in buried rock, such as where the unclaimed eyes are, a step
     leaves every grain, and every rival's plan and memory, the same in both. The player's advice is
     the same in both too. A rival only sees bands within a fixed distance, though it can see over a
