@@ -1,4 +1,4 @@
-import test_tabs { BrowserTab, css, open_blank_tab, wait }
+import test_tabs { BrowserTab, css, open_blank_tab, role, wait }
 import vectors { vec2 }
 import ./show/show { Input }
 import ./tumbler { Frame, Tumbler }
@@ -23,6 +23,8 @@ pub fn start_race(has_touch: Bool = false) -> BrowserTab {
 }
 
 pub fn clock(tab: BrowserTab) -> Text { tab.texts(css("[role=timer]"))[0] }
+
+pub fn has_dive_button(tab: BrowserTab) -> Bool { tab.is_visible(role(:button, "Dive")) }
 
 pub fn is_diving(tab: BrowserTab) -> Bool {
   wait(250ms)

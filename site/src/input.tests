@@ -1,5 +1,5 @@
 import test_tabs { BrowserTab, css, wait }
-import ./helpers { is_diving, start_race }
+import ./helpers { has_dive_button, is_diving, open_game, start_race }
 
 with test_tabs
 
@@ -82,4 +82,40 @@ test "of two fingers on a control, whichever stays down works it until it lifts"
     tab.finger_move(control, 200.0, 50.0, finger: kept)
     expect course(tab) == "right"
   }
+}
+
+test "a finger that starts the race on a laptop can dive, and so can Space" {
+  set_time_limit(2m)
+  tab = open_game(address: "/?stone=42")
+  tab.resize(1280, 800)
+  tab.tap("Start the tumbler")
+  wait(2s)
+  expect has_dive_button(tab)
+  tab.finger_down("Dive", 40.0, 40.0)
+  expect is_diving(tab)
+  tab.finger_up()
+  expect not is_diving(tab)
+  tab.key_down("space")
+  expect is_diving(tab)
+  tab.tap("Pause")
+  expect tab.has_text(css(".help"), "Hold Dive") and tab.has_text(css(".help"), "Space to dive")
+}
+
+test "the slide that brings Dive to a laptop also steers, and the mouse still works after it" {
+  set_time_limit(2m)
+  tab = start_race()
+  tab.point_at(css("canvas"), 600.0, 280.0)
+  expect not has_dive_button(tab)
+  tab.finger_down(css("canvas"), 500.0, 280.0)
+  tab.finger_move(css("canvas"), 430.0, 280.0)
+  expect has_dive_button(tab)
+  expect course(tab) == "left"
+  tab.finger_up()
+  tab.click("Resume")
+  tab.point_at(css("canvas"), 600.0, 280.0)
+  expect course(tab) == "right"
+  tab.click("Resume")
+  tab.point_at(css("canvas"), 600.0, 280.0)
+  tab.pointer_down()
+  expect is_diving(tab) and has_dive_button(tab)
 }
