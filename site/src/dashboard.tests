@@ -31,7 +31,8 @@ test "on a small phone the buttons leave the scores uncovered" {
 
 test "on any screen, each part of the dashboard is in view and clear of the others" {
   set_time_limit(3m)
-  tab = start_race(has_touch: true)
+  tab = start_race(has_touch: each(true, false))
+  tab.tap(css("canvas"))
   longest = Advice.all.max_by(advice => advice.words.size) else panic("there's some advice")
   expect becomes_true(60s, () => tab.is_visible(longest.words))
   tab.press("escape")

@@ -1,4 +1,4 @@
-import test_tabs { BrowserTab, css, wait }
+import test_tabs { BrowserTab, TestColor, css, wait }
 import ./helpers { has_dive_button, is_diving, open_game, start_race }
 
 with test_tabs
@@ -118,4 +118,78 @@ test "the slide that brings Dive to a laptop also steers, and the mouse still wo
   tab.point_at(css("canvas"), 600.0, 280.0)
   tab.pointer_down()
   expect is_diving(tab) and has_dive_button(tab)
+}
+
+// Whether there's help for the mouse and keys, and whether there's help for touch.
+fn help_shown(tab: BrowserTab) -> (Bool, Bool) {
+  (tab.has_text(css(".help"), "Space to dive"), tab.has_text(css(".help"), "Hold Dive"))
+}
+
+test "any touch, on any part of the page, adds Dive and its help" {
+  set_time_limit(5m)
+  (setting, part) = each(
+    ("welcome", "canvas"),
+    ("welcome", "h1"),
+    ("racing", "canvas"),
+    ("racing", ".switches > :first-child"),
+    ("paused", "h2"),
+  )
+
+  tab = if setting == "welcome" { open_game() } else { start_race() }
+  if setting == "paused" { tab.press("escape") }
+  tab.finger_down(css(part), 10.0, 10.0)
+  ending = each("tap", "slide", "interrupted")
+  if ending == "slide" { tab.finger_move(css(part), 10.0, 90.0) }
+  if ending == "interrupted" { tab.cancel_touch() } else { tab.finger_up() }
+
+  if setting == "racing" { tab.press("escape") }
+  expect help_shown(tab) == (true, true)
+  tab.press_in(if setting == "welcome" { "Start the tumbler" } else { "Resume" }, "enter")
+  wait(500ms)
+  expect has_dive_button(tab)
+}
+
+test "a first tap presses its button, even at an edge that the new help would move" {
+  set_time_limit(3m)
+  button = each("Start the tumbler", "Resume")
+  tab = if button == "Resume" { start_race() } else { open_game() }
+  tab.press("escape")
+  tab.resize(1280, 800)
+  tab.finger_down(button, 40.0, tab.bounding_box(button).height * each(0.05, 0.95))
+  wait(250ms)
+  tab.finger_up()
+  expect not tab.is_visible(button)
+  wait(500ms)
+  expect has_dive_button(tab)
+}
+
+test "a phone has only the touch controls, and a player who never touches has none" {
+  is_phone = each(true, false)
+  tab = start_race(has_touch: is_phone)
+  for target in [css("canvas"), "Pause"] {
+    if is_phone { tab.tap(target) } else { tab.click(target) }
+  }
+
+  expect help_shown(tab) == (not is_phone, is_phone)
+  tab.press("escape")
+  expect has_dive_button(tab) == is_phone
+}
+
+fn picture_after_drilling(tab: BrowserTab) -> List<TestColor> {
+  tab.tap("Start the tumbler")
+  wait(2s)
+  tab.finger_down("Dive", 40.0, 40.0)
+  wait(1s)
+  tab.finger_up()
+  List.filled_by(10, i => tab.color_at(css("canvas"), 100.0 + 50.0 * F64(i), 350.0))
+}
+
+test "a mouse that was left lying on the stone doesn't pull a finger's drill off its hole" {
+  set_time_limit(2m)
+  tab = open_game()
+  undisturbed = picture_after_drilling(tab)
+  tab.reload()
+  wait(1s)
+  tab.point_at(css("canvas"), 600.0, 280.0)
+  expect picture_after_drilling(tab) == undisturbed
 }

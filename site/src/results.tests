@@ -5,7 +5,7 @@ import ./render/raster { Raster }
 import ./rules/race { Race }
 import ./show/marks
 import ./show/show { Input, Show }
-import ./helpers { clock, open_game, screen_sizes, shows_stone, start_race }
+import ./helpers { clock, has_dive_button, open_game, screen_sizes, shows_stone, start_race }
 
 // These points are all on the whole stone, in a window of 640 by 480.
 fn stone_colors(tab: BrowserTab) -> List<TestColor> {
@@ -28,6 +28,7 @@ fn shows_a_flag(tab: BrowserTab) -> Bool {
 test "a race ends on the workbench, where the stone can be turned and raced again" with test_tabs {
   set_time_limit(10m)
   tab = start_race()
+  tab.tap(css("canvas"))
   tab.key_down("space")
   tab.resize(320, 200)
   wait(100s)
@@ -70,7 +71,7 @@ test "a race ends on the workbench, where the stone can be turned and raced agai
   is_same_stone = each(true, false)
   tab.click(if is_same_stone { "Race this one again" } else { "Tumble another stone" })
   wait(1s)
-  expect clock(tab) == "3:00" and tab.is_visible("9 eyes left")
+  expect clock(tab) == "3:00" and tab.is_visible("9 eyes left") and has_dive_button(tab)
   expect shows_stone(tab, 7, has_started: true) == is_same_stone
   tab.press("escape")
   expect (tab.texts(css("dialog .kicker"))[0] == "Stone no. 7") == is_same_stone
