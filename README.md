@@ -12,6 +12,12 @@ minutes, or sooner if every eye is claimed, the lid opens on your polished stone
 | Mouse | Point where to go | Hold the button | Dive while pointing at your grain |
 | Touch | Drag anywhere | Hold Dive | Dive without dragging |
 
+A phone has Dive and the touch help from the start. Any other device gets them once a finger has
+touched the page anywhere, and keeps them until it's reloaded, beside the mouse, the keys and their
+help. That first touch still does its own job: on the stone it brings them at once, and elsewhere
+when the tap is over, so that no button moves from under it. A finger anywhere but on Dive takes over
+the steering from the mouse, until that moves again.
+
 The ring around your grain is its bite, which a dive uses up and skimming restores. A drill that's
 held waits over its hole until its bite is back. Esc pauses, and M mutes. An address such as
 `/?stone=42` always gives the same agate.

@@ -87,6 +87,7 @@ button.primary:hover { background: #ffd679 }
 .pips i { width: 0.9em; height: 0.9em; border-radius: 50%; background: radial-gradient(var(--ink) 22%, #fff 26% 38%, var(--gold) 42%) }
 
 .touch-only { display: none }
+.touched .touch-only { display: block }
 
 @media (pointer: coarse) {
   .touch-only { display: block }
@@ -95,6 +96,10 @@ button.primary:hover { background: #ffd679 }
 
 @media (pointer: coarse) and (orientation: landscape) {
   .advice { inset-inline: 7rem }
+}
+
+@media (orientation: landscape) {
+  .touched .advice { inset-inline: 7rem }
 }
 
 @media (max-width: 900px), (max-height: 640px) {

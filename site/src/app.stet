@@ -14,8 +14,10 @@ const config = site.Config { wasm: ["site/src/tumbler"] }
 view Page() {
   <main
     class="dark"
+    class.touched={input.has_touched}
     on.keydown={keys.press(event)}
     on.keyup={input.release_key(event)}
+    on.pointerdown={input.notice_finger(event)}
     on.pointerup={input.release_pointer(event)}
     on.pointercancel={input.release_pointer(event)}
   >

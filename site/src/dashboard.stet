@@ -50,6 +50,7 @@ pub view Dashboard() {
       aria-label="Paused"
       on.close={game.resume()}
       on.keydown={keys.press(event)}
+      on.pointerdown={input.notice_finger(event)}
     >
       <h2>"The tumbler is paused"</h2>
       <p class="kicker">"Stone no. {game.stone_number}"</p>

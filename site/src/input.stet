@@ -26,6 +26,9 @@ var pointer_aim = Aim.nowhere
 var thumb: Thumb? = none
 var diving_pointers = Set<Int>()
 
+// A device whose main pointer is a mouse gets the touch controls too, once a finger is used.
+pub var has_touched = false
+
 // These are for turning the finished stone.
 var grip = gestures.Pointers()
 var unused_drag = vec2(0.0, 0.0)
@@ -55,7 +58,26 @@ pub fn press_key(event: KeyEvent) {
 
 pub fn release_key(event: KeyEvent) { @held_keys.swap_remove(event.code) }
 
+// The page calls this wherever a pointer is pressed, after that place's own handler.
+pub fn notice_finger(event: PointerEvent) {
+  if not event.touch { return }
+
+  // As with the keys, any finger but one that dives takes over from the mouse.
+  if @pointer_aim is :toward(_) and not @diving_pointers.has(event.id) { @pointer_aim = :nowhere }
+  if not @has_touched { add_touch_controls_after_tap() }
+}
+
+// The touch help moves the buttons, so showing it sooner could make the tap miss.
+action add_touch_controls_after_tap() {
+  skip if running
+
+  await Window.wait_for(["click", "contextmenu", "pointercancel"])
+  @has_touched = true
+}
+
 pub fn press_pointer(event: PointerEvent, phase: Phase) {
+  // A finger on the stone has no button to miss, and may stay down for the whole race.
+  if event.touch { @has_touched = true }
   if phase == :finished { @grip.press(event) } else if not event.touch { hold_dive(event) }
 
   move_pointer(event, phase)

@@ -1,4 +1,4 @@
-import test_tabs { BrowserTab, TestColor, css, wait }
+import test_tabs { BrowserTab, TestColor, becomes_true, css, wait }
 import ./helpers { has_dive_button, is_diving, open_game, start_race }
 
 with test_tabs
@@ -161,6 +161,22 @@ test "a first tap presses its button, even at an edge that the new help would mo
   expect not tab.is_visible(button)
   wait(500ms)
   expect has_dive_button(tab)
+}
+
+test "a first tap outside the pause ends it, and one on a toast's button dismisses that" {
+  set_time_limit(3m)
+  tab = start_race()
+  if each("pause", "toast") == "pause" {
+    tab.press("escape")
+    tab.finger_down(css("dialog"), -30.0, 10.0)
+    tab.finger_up()
+  } else {
+    expect becomes_true(40s, () => tab.is_visible(css(".toast")))
+    tab.tap(css(".toast button"))
+  }
+
+  wait(500ms)
+  expect has_dive_button(tab) and not tab.is_visible(css("dialog, .toast"))
 }
 
 test "a phone has only the touch controls, and a player who never touches has none" {
