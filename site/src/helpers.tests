@@ -24,6 +24,12 @@ pub fn start_race(has_touch: Bool = false) -> BrowserTab {
 
 pub fn clock(tab: BrowserTab) -> Text { tab.texts(css("[role=timer]"))[0] }
 
+// The stone's number, as the welcome, the pause or the results give it.
+pub fn shown_number(tab: BrowserTab) -> Int {
+  words = tab.texts(css(".kicker"))[0]
+  words.cut(',').0.strip_prefix("Stone no. ")?.to_int() else panic("no stone is named")
+}
+
 pub fn has_dive_button(tab: BrowserTab) -> Bool { tab.is_visible(role(:button, "Dive")) }
 
 pub fn is_diving(tab: BrowserTab) -> Bool {

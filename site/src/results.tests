@@ -5,7 +5,9 @@ import ./render/raster { Raster }
 import ./rules/race { Race }
 import ./show/marks
 import ./show/show { Input, Show }
-import ./helpers { clock, has_dive_button, open_game, screen_sizes, shows_stone, start_race }
+import ./helpers {
+  clock, has_dive_button, open_game, screen_sizes, shown_number, shows_stone, start_race,
+}
 
 // These points are all on the whole stone, in a window of 640 by 480.
 fn stone_colors(tab: BrowserTab) -> List<TestColor> {
@@ -75,6 +77,30 @@ test "a race ends on the workbench, where the stone can be turned and raced agai
   expect shows_stone(tab, 7, has_started: true) == is_same_stone
   tab.press("escape")
   expect (tab.texts(css("dialog .kicker"))[0] == "Stone no. 7") == is_same_stone
+}
+
+test "after a race, the address names the next stone, and a reload gives that one" with test_tabs {
+  set_time_limit(5m)
+  tab = open_game(address: "/?stone=42")
+  tab.resize(320, 200)
+  tab.press("enter")
+  expect becomes_true(190s, () => tab.is_visible("Stone no. 42, polished"))
+  tab.resize(640, 480)
+  expect tab.address() == "/?stone=42"
+
+  is_same_stone = each(true, false)
+  tab.tap(if is_same_stone { "Race this one again" } else { "Tumble another stone" })
+  link = tab.address()
+  wait(1s)
+  tab.tap("Pause")
+  number = shown_number(tab)
+  expect (number == 42) == is_same_stone
+  expect link == "/?stone={number}" and shows_stone(tab, number, has_started: true)
+
+  tab.reload()
+  wait(1s)
+  expect tab.is_visible("Start the tumbler")
+  expect shown_number(tab) == number and shows_stone(tab, number)
 }
 
 // Left to themselves, the rivals miss one of this stone's eyes.
