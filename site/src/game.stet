@@ -12,6 +12,9 @@ const stone_count = 99_999
 
 pub var stone_number = requested_stone() else random_stone()
 
+// A link that's copied at any moment opens the stone that was on the screen.
+tested claim requested_stone() == @stone_number
+
 // Each round gets a new canvas and a new Tumbler.
 pub var round = 0
 pub var has_started = false
