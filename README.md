@@ -19,8 +19,12 @@ when the tap is over, so that no button moves from under it. A finger anywhere b
 the steering from the mouse, until that moves again.
 
 The ring around your grain is its bite, which a dive uses up and skimming restores. A drill that's
-held waits over its hole until its bite is back. Esc pauses, and M mutes. An address such as
-`/?stone=42` always gives the same agate.
+held waits over its hole until its bite is back. Esc pauses, and M mutes.
+
+An address such as `/?stone=42` always gives the same agate, and the address always names the stone
+on the screen, so a reload or a copied link opens that stone's welcome. If it doesn't have a whole
+number from 1 to 99,999, the page draws a stone and puts its number there, keeping the rest of the
+query. That never reloads the page, restarts a race or adds to the browser's history.
 
     stet run --watch    # serves the page (it needs Node 22.15 or later)
     stet test           # runs the tests, some of them in Chromium

@@ -29,6 +29,15 @@ fn requested_stone() -> Int? {
   if 1 <= number <= stone_count { number } else { none }
 }
 
+// Back can change the address without loading the page, so this follows that too.
+task name_stone_in_address {
+  restart on @stone_number, router.query("stone")
+
+  if router.query("stone") != "{@stone_number}" {
+    router.replace(router.with_current_query("/?stone={@stone_number}"))
+  }
+}
+
 pub fn start() {
   sounds.wake()
   @has_started = true
