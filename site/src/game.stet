@@ -7,10 +7,9 @@ import ./rules/racer { Racer }
 import ./rules/sphere
 import ./show/status { Status }
 import ./sounds
+import ./stone_numbers { StoneNumber }
 
-const stone_count = 99_999
-
-pub var stone_number = requested_stone() else random_stone()
+pub var stone_number: StoneNumber = requested_stone() else stone_numbers.draw()
 
 // A link that's copied at any moment opens the stone that was on the screen.
 tested claim requested_stone() == @stone_number
@@ -21,13 +20,8 @@ pub var has_started = false
 pub var is_paused = false
 pub var latest = Status {}
 
-fn random_stone() -> Int { 1 + Random.below(stone_count) }
-
 // An address such as /?stone=42 always gives the same agate.
-fn requested_stone() -> Int? {
-  number = try (try router.query("stone")).to_int()
-  if 1 <= number <= stone_count { number } else { none }
-}
+fn requested_stone() -> StoneNumber? { StoneNumber.of(try router.query("stone")?.to_int()) }
 
 // Back can change the address without loading the page, so this follows that too.
 task name_stone_in_address {
@@ -44,7 +38,9 @@ pub fn start() {
 }
 
 pub fn tumble_another() {
-  @stone_number = random_stone()
+  claim @stone_number != old @stone_number
+
+  @stone_number = stone_numbers.draw_other_than(@stone_number)
   tumble_again()
 }
 
