@@ -49,7 +49,7 @@ canvas {
   box-shadow: 4px 4px var(--rust), 8px 8px var(--cream), 12px 12px var(--smoky-blue), 16px 20px 24px rgb(0 0 0 / 0.5);
 }
 
-.sheet > * { margin: 0 }
+.sheet > *, .words > * { margin: 0 }
 .sheet h1 { font: 700 2.9em / 1 var(--font-heading); color: var(--cream) }
 .sheet button { min-height: 2.75em; font-size: 1em }
 button.primary { background: var(--gold); color: var(--ink); font-weight: 700 }
@@ -57,6 +57,11 @@ button.primary:hover { background: #ffd679 }
 
 /* On the smallest screens the words scroll, and the button stays in view. */
 .sheet .primary { position: sticky; bottom: 0 }
+
+/* The welcome has so many words that they scroll in a box of their own, clear of its buttons. */
+.welcome { grid-template-rows: auto minmax(3em, 1fr) }
+.words { display: grid; gap: inherit; overflow-y: auto }
+
 .kicker { color: var(--gold); font: italic 1.1em var(--font-heading) }
 .help { color: var(--faded-cream); font-size: 0.85em }
 .steps { display: grid; gap: 0.4em; padding-left: 1.3em }

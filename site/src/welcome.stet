@@ -2,22 +2,24 @@ import ./game
 import ./sounds
 
 pub view Welcome() {
-  <section class="sheet">
+  <section class="sheet welcome">
     <p class="kicker">"Stone no. {game.stone_number}"</p>
-    <h1>"Grit Over Agate Country"</h1>
-    <p>
-      "You're a speck of grit in a garage tumbler, and this agate is your planet. Nine eyes are buried in it. Claim the most before the lid opens, and beware: three rivals will happily finish your digging."
-    </p>
-    <ol class="steps">
-      <li><strong>"Dive"</strong>" to scour a valley through the layers."</li>
-      <li>
-        <strong>"Read the bands."</strong>
-        " They crowd and curve around an eye, then turn gold. Drill there."
-      </li>
-      <li><strong>"Swerve"</strong>" when a shadow spreads."</li>
-    </ol>
+    <div class="words">
+      <h1>"Grit Over Agate Country"</h1>
+      <p>
+        "You're a speck of grit in a garage tumbler, and this agate is your planet. Nine eyes are buried in it. Claim the most before the lid opens, and beware: three rivals will happily finish your digging."
+      </p>
+      <ol class="steps">
+        <li><strong>"Dive"</strong>" to scour a valley through the layers."</li>
+        <li>
+          <strong>"Read the bands."</strong>
+          " They crowd and curve around an eye, then turn gold. Drill there."
+        </li>
+        <li><strong>"Swerve"</strong>" when a shadow spreads."</li>
+      </ol>
+      <ControlsHelp/>
+    </div>
     <button class="primary" autofocus on.click={game.start()}>"Start the tumbler"</button>
-    <ControlsHelp/>
   </section>
 }
 

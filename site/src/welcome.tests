@@ -23,3 +23,18 @@ test "on any screen, the welcome's buttons are in view and cover none of its wor
 
   expect crowded == Set()
 }
+
+test "on a small phone, either way up, a finger can scroll to the last of the words" {
+  (width, height) = each((320, 568), (568, 320))
+  tab = open_game(has_touch: true)
+  tab.resize(width, height)
+  for _ in 0..4 {
+    tab.finger_down(css(".words"), 50.0, 100.0)
+    tab.finger_move(css(".words"), 50.0, 10.0)
+    tab.finger_up()
+  }
+
+  // A box scrolls by whole pixels, so it may stop a fraction of one short.
+  (box, help) = (tab.bounding_box(css(".words")), tab.bounding_box(css(".help.touch-only")))
+  expect box.y <= help.y and help.y + help.height < box.y + box.height + 1.0
+}
