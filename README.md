@@ -24,7 +24,9 @@ held waits over its hole until its bite is back. Esc pauses, and M mutes.
 An address such as `/?stone=42` always gives the same agate, and the address always names the stone
 on the screen, so a reload or a copied link opens that stone's welcome. If it doesn't have a whole
 number from 1 to 99,999, the page draws a stone and puts its number there, keeping the rest of the
-query. That never reloads the page, restarts a race or adds to the browser's history.
+query. That never reloads the page, restarts a race or adds to the browser's history. "Pick another
+stone" changes the welcome's stone without starting the race, which Enter starts when the page first
+opens. Neither that button nor "Tumble another stone" gives the stone that's already showing.
 
     stet run --watch    # serves the page (it needs Node 22.15 or later)
     stet test           # runs the tests, some of them in Chromium

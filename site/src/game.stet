@@ -37,6 +37,7 @@ pub fn start() {
   @has_started = true
 }
 
+// The new stone only waits to be started if the welcome is still showing.
 pub fn tumble_another() {
   claim @stone_number != old @stone_number
 

@@ -20,6 +20,7 @@ pub view Welcome() {
       <ControlsHelp/>
     </div>
     <button class="primary" autofocus on.click={game.start()}>"Start the tumbler"</button>
+    <button on.click={game.tumble_another()}>"Pick another stone"</button>
   </section>
 }
 

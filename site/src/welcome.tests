@@ -1,5 +1,5 @@
-import test_tabs { css }
-import ./helpers { open_game, screen_sizes }
+import test_tabs { css, role, wait }
+import ./helpers { clock, open_game, screen_sizes, shown_number, shows_stone }
 
 with test_tabs
 
@@ -37,4 +37,62 @@ test "on a small phone, either way up, a finger can scroll to the last of the wo
   // A box scrolls by whole pixels, so it may stop a fraction of one short.
   (box, help) = (tab.bounding_box(css(".words")), tab.bounding_box(css(".help.touch-only")))
   expect box.y <= help.y and help.y + help.height < box.y + box.height + 1.0
+}
+
+test "each pick changes the number, the address and the picture, and the last one is raced" {
+  set_time_limit(3m)
+  tab = open_game(address: "/?stone=5")
+  tab.visit("/?stone=42")
+  var number = 42
+  for _ in 0..3 {
+    tab.click("Pick another stone")
+    expect shown_number(tab) != number
+    number = shown_number(tab)
+    expect tab.address() == "/?stone={number}"
+    wait(1s)
+    expect shows_stone(tab, number) and not tab.is_visible(role(:timer))
+  }
+
+  tab.click("Start the tumbler")
+  wait(2s)
+  tab.press("escape")
+  expect tab.is_visible(role(:timer)) and clock(tab) == "3:00"
+  expect shown_number(tab) == number and tab.address() == "/?stone={number}"
+
+  // This is the page that was open before stone 42.
+  tab.back()
+  expect tab.address() == "/?stone=5"
+}
+
+test "going Back past a fragment doesn't put an earlier stone in the address" {
+  tab = open_game()
+  tab.visit("/?stone=7#eyes")
+  tab.click("Pick another stone")
+  number = shown_number(tab)
+  tab.back()
+  expect shown_number(tab) == number and tab.address() == "/?stone={number}"
+}
+
+test "on a small phone, either way up, both buttons can be tapped" {
+  set_time_limit(2m)
+  (width, height) = each((320, 568), (568, 320))
+  tab = open_game(has_touch: true)
+  tab.resize(width, height)
+  tab.tap("Pick another stone")
+  expect shown_number(tab) != 7
+  tab.tap("Start the tumbler")
+  wait(1s)
+  expect clock(tab) == "3:00"
+}
+
+test "a new address leaves the focus where it was, so Enter starts a page that's just opened" {
+  tab = open_game(address: "/")
+  expect tab.is_focused("Start the tumbler")
+  tab.press_in("Pick another stone", "enter")
+  wait(500ms)
+  expect tab.is_focused("Pick another stone")
+  tab.visit("/")
+  tab.press("enter")
+  wait(1s)
+  expect clock(tab) == "3:00"
 }
