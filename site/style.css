@@ -60,7 +60,7 @@ button.primary:hover { background: #ffd679 }
 
 /* The welcome has so many words that they scroll in a box of their own, clear of its buttons. */
 .welcome { grid-template-rows: auto minmax(3em, 1fr) }
-.words { display: grid; gap: inherit; overflow-y: auto }
+.words { display: grid; gap: inherit; overflow-y: auto; padding-bottom: 0.6em; mask-image: linear-gradient(to top, transparent, black 0.9em) }
 
 .kicker { color: var(--gold); font: italic 1.1em var(--font-heading) }
 .help { color: var(--faded-cream); font-size: 0.85em }

@@ -17,10 +17,10 @@ pub view Welcome() {
         </li>
         <li><strong>"Swerve"</strong>" when a shadow spreads."</li>
       </ol>
-      <ControlsHelp/>
     </div>
     <button class="primary" autofocus on.click={game.start()}>"Start the tumbler"</button>
     <button on.click={game.tumble_another()}>"Pick another stone"</button>
+    <ControlsHelp/>
   </section>
 }
 

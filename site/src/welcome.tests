@@ -29,14 +29,13 @@ test "on a small phone, either way up, a finger can scroll to the last of the wo
   tab = open_game(has_touch: true)
   tab.resize(width, height)
   for _ in 0..4 {
-    tab.finger_down(css(".words"), 50.0, 100.0)
+    tab.finger_down(css(".words"), 50.0, 90.0)
     tab.finger_move(css(".words"), 50.0, 10.0)
     tab.finger_up()
   }
 
-  // A box scrolls by whole pixels, so it may stop a fraction of one short.
-  (box, help) = (tab.bounding_box(css(".words")), tab.bounding_box(css(".help.touch-only")))
-  expect box.y <= help.y and help.y + help.height < box.y + box.height + 1.0
+  (box, steps) = (tab.bounding_box(css(".words")), tab.bounding_box(css(".steps")))
+  expect box.y < steps.y + steps.height <= box.y + box.height
 }
 
 test "each pick changes the number, the address and the picture, and the last one is raced" {
@@ -95,4 +94,15 @@ test "a new address leaves the focus where it was, so Enter starts a page that's
   tab.press("enter")
   wait(1s)
   expect clock(tab) == "3:00"
+}
+
+test "the help that a first tap brings is in view, and doesn't push Start under a second tap" {
+  set_time_limit(2m)
+  tab = open_game()
+  tab.resize(1280, each(800, 650))
+  pick = tab.bounding_box("Pick another stone")
+  tab.tap("Pick another stone")
+  expect not tab.bounding_box("Start the tumbler").overlaps(pick)
+  (sheet, help) = (tab.bounding_box(css(".sheet")), tab.bounding_box(css(".help.touch-only")))
+  expect help.y + help.height < sheet.y + sheet.height
 }
