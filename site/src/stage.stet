@@ -91,4 +91,5 @@ fn draw(pen: Pen, frame: Frame, edit layer: RockLayer, screen: Point) {
   for speck in marks.specks { specks.draw(pen, speck) }
   for flag in marks.flags { flags.draw(pen, flag) }
   for grain in marks.grains { grains.draw(pen, grain, marks.seconds) }
+  for name in marks.names { grains.draw_name(pen, name) }
 }

@@ -3,10 +3,11 @@ import math { tau }
 import vectors { vec2 }
 import extra/space { direction }
 import ../show/marks { GrainMark }
+import ../show/names { NameMark, name_width }
 import ./shapes { Pen, fill, polygon, stroke }
 
 pub fn draw(pen: Pen, grain: GrainMark, seconds: F64) {
-  size = 0.014 * grain.scale
+  size = grain.size()
   shapes.oval(pen, grain.shadow, size, size * 0.6)
   fill(pen, "rgb(10 10 30 / 0.45)")
   draw_crystal(
@@ -15,11 +16,11 @@ pub fn draw(pen: Pen, grain: GrainMark, seconds: F64) {
     size,
     seconds * (if grain.motion is :diving | :dazed(_) { 16.0 } else { 2.5 }),
   )
-  if grain.racer == :you {
-    draw_bite(pen, grain, size * 1.9)
-  } else {
-    shapes.label(pen, grain.racer.label, grain.at - vec2(0.0, size + 12.0), grain.racer.color)
-  }
+  if grain.racer == :you { draw_bite(pen, grain, grain.ring_radius()) }
+}
+
+pub fn draw_name(pen: Pen, name: NameMark) {
+  shapes.label(pen, name.racer.label, name.area.center(), name_width, name.racer.color)
 }
 
 // Each facet is shaded by how far it has turned from the light.

@@ -46,16 +46,17 @@ pub fn stroke_with_edge(pen: Pen, color: Str, width: F64) {
   stroke(pen, color, width)
 }
 
-pub fn label(pen: Pen, text: Str, at: Point, color: Str) {
+// Fonts differ between devices, so text that would be wider than `width` is squeezed.
+pub fn label(pen: Pen, text: Str, at: Point, width: F64, color: Str) {
   pen.font = "700 13px system-ui, sans-serif"
   pen.text_align = :center
   pen.text_baseline = :middle
   pen.stroke_style = ink
   pen.line_width = 4
   pen.line_join = :round
-  pen.stroke_text(text, at.x, at.y)
+  pen.stroke_text(text, at.x, at.y, width - pen.line_width)
   pen.fill_style = color
-  pen.fill_text(text, at.x, at.y)
+  pen.fill_text(text, at.x, at.y, width - pen.line_width)
 }
 
 // A number from 0 to 1 that looks random, and is the same in every frame.

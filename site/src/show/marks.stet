@@ -7,6 +7,7 @@ import ../rules/race { Flag }
 import ../rules/racer { Racer }
 import ../rules/sphere { Vec }
 import ./dust { Speck, Stuff }
+import ./names { NameMark }
 import ./show { Show }
 
 // These are in pixels.
@@ -15,6 +16,16 @@ pub const longest_flag = 70.0
 
 // In each of these, `scale` is how many pixels a stone's radius would span at that distance.
 pub data GrainMark { racer: Racer, at: Point, shadow: Point, scale: F64, motion: Motion, bite: F64 }
+
+pub fn GrainMark.size(self) -> F64 { 0.014 * @scale }
+
+// Only the player's grain has a ring.
+pub fn GrainMark.ring_radius(self) -> F64 { 1.9 * @size() }
+
+// How far the drawing goes from its middle, to the edge of its ring or of its longest corner.
+pub fn GrainMark.reach(self) -> F64 {
+  if @racer == :you { @ring_radius() + 3.0 } else { 1.15 * @size() + 2.0 }
+}
 
 // A flag stands on `top`, and flies to the right if `side` is 1, or to the left if it's -1.
 pub data FlagMark { finder: Racer, foot: Point, top: Point, side: F64 }
@@ -25,6 +36,7 @@ pub data Marks {
   seconds: F64,
   lid_openness: F64,
   grains: List<GrainMark>,
+  names: List<NameMark>,
   flags: List<FlagMark>,
   specks: List<SpeckMark>,
 }
@@ -40,11 +52,13 @@ pub fn marks_of(show: Show, screen: Point, picture: Raster) -> Marks {
   }
 
   racers = if show.phase() is :racing { Racer.all.reversed() } else { [] }
+  grains = racers.filter_map(racer => grain_mark(show, racer, viewer))
   flags = show.race.flags().filter_map(flag => flag_mark(show, flag, viewer))
   Marks {
     seconds: show.seconds,
     lid_openness: show.lid_openness,
-    grains: racers.filter_map(racer => grain_mark(show, racer, viewer)),
+    grains,
+    names: names.place(grains),
     flags: if show.phase() == :finished {
       flags.map(flag => kept_in_view(flag, screen))
     } else {
