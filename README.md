@@ -21,6 +21,9 @@ the steering from the mouse, until that moves again.
 The ring around your grain is its bite, which a dive uses up and skimming restores. A drill that's
 held waits over its hole until its bite is back. Esc pauses, and M mutes.
 
+In flight each rival's name is just above its grain, in its own color. If a grain, your ring or
+another name is in the way, it takes the nearest clear place above or below.
+
 An address such as `/?stone=42` always gives the same agate, and the address always names the stone
 on the screen, so a reload or a copied link opens that stone's welcome. If it doesn't have a whole
 number from 1 to 99,999, the page draws a stone and puts its number there, keeping the rest of the
@@ -96,7 +99,7 @@ It's all in site/src.
 |-|-|
 | rules/ | The agate, its wear, the grains, the rivals and the race. Start at race.stet. no_peeking.stet is the proof about rivals. |
 | render/ | The camera, and a rasterizer that paints a stone as sheets of cut paper. |
-| show/ | The race as it's presented: its phases, moons, dust and advice. |
+| show/ | The race as it's presented: its phases, moons, dust, rivals' names and advice. |
 | tumbler.stet | The page's handle on those three folders, which run as Wasm. |
 | draw/ | What's drawn with the canvas's pen: the barrel, the workbench, grains and flags. |
 | The rest | The page's state, input, sounds and views. Start at app.stet. |

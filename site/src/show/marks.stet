@@ -58,7 +58,7 @@ pub fn marks_of(show: Show, screen: Point, picture: Raster) -> Marks {
     seconds: show.seconds,
     lid_openness: show.lid_openness,
     grains,
-    names: names.place(grains),
+    names: names.place(grains, screen),
     flags: if show.phase() == :finished {
       flags.map(flag => kept_in_view(flag, screen))
     } else {

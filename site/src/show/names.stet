@@ -8,6 +8,9 @@ import ./marks { GrainMark }
 pub const name_width = 56.0
 const name_height = 20.0
 
+// Nearness is measured from this far above a grain, so that level grains don't keep trading sides.
+const upward_bias = 3.0
+
 pub data Area { left: F64, top: F64, right: F64, bottom: F64 }
 pub data NameMark { racer: Racer, area: Area }
 
@@ -22,7 +25,7 @@ fn area_of(grain: GrainMark) -> Area {
   Area { left: at.x - reach, top: at.y - reach, right: at.x + reach, bottom: at.y + reach }
 }
 
-pub fn place(grains: [GrainMark]) -> List<NameMark> {
+pub fn place(grains: [GrainMark], screen: Point) -> List<NameMark> {
   // Each rival that's drawn has one name.
   claim result.map(name => name.racer)
     == grains.filter(grain => grain.racer != :you).map(grain => grain.racer)
@@ -36,11 +39,37 @@ pub fn place(grains: [GrainMark]) -> List<NameMark> {
     every earlier in 0..later { not result[later].area.overlaps(result[earlier].area) }
   }
 
-  rivals = grains.filter(grain => grain.racer != :you)
-  rivals.map(grain => NameMark { racer: grain.racer, area: just_above(grain) })
+  var placed = List<NameMark>()
+  for grain in grains {
+    if grain.racer == :you { continue }
+    taken = grains.map(area_of) + placed.map(name => name.area)
+    placed.push(NameMark { racer: grain.racer, area: clear_area(grain, taken, screen) })
+  }
+
+  placed
 }
 
-fn just_above(grain: GrainMark) -> Area {
-  (left, bottom) = (grain.at.x - name_width / 2.0, area_of(grain).top)
-  Area { left, top: bottom - name_height, right: left + name_width, bottom }
+// A name takes the nearest clear place above or below its grain, unless that would push it off the
+// screen.
+fn clear_area(grain: GrainMark, taken: [Area], screen: Point) -> Area {
+  claim every other in taken { not result.overlaps(other) }
+
+  usual = above(area_of(grain), grain.at.x)
+  choices = taken.flat_map(other => [above(other, grain.at.x), below(other, grain.at.x)])
+  clear = choices.filter(area => not taken.any(other => area.overlaps(other)))
+  best = clear.min_by(area => {
+    is_pushed_off = area.top < min(usual.top, 0.0) or area.bottom > max(usual.bottom, screen.y)
+    (is_pushed_off, (area.center().y - (grain.at.y - upward_bias)).abs())
+  })
+
+  best else panic("there's always room above the highest")
+}
+
+fn above(other: Area, x: F64) -> Area {
+  half = name_width / 2.0
+  Area { left: x - half, top: other.top - name_height, right: x + half, bottom: other.top }
+}
+
+fn below(other: Area, x: F64) -> Area {
+  Area { ..above(other, x), top: other.bottom, bottom: other.bottom + name_height }
 }

@@ -1,3 +1,5 @@
+const screen = vec2(1280.0, 800.0)
+
 // Grains that are this close together get in the way of each other's names.
 type Offset = Int where -70 <= it <= 70
 
@@ -25,7 +27,7 @@ test "however the grains crowd, each name is clear of the rest, and next to its 
     mark(racer, vec2(F64(640 + placing.x), F64(400 + placing.y)), scale: F64(placing.scale))
   })
 
-  placed = place(grains)
+  placed = place(grains, screen)
   expect placed.map(name => name.racer) == [Racer.emery, :garnet, :flint]
   for name in placed {
     (at, own) = (name.area.center(), grains[Int(name.racer)])
@@ -48,4 +50,27 @@ test "however the grains crowd, each name is clear of the rest, and next to its 
       expect in_the_way.any(area => area.overlaps(nearer))
     }
   }
+}
+
+fn heights(grains: [GrainMark]) -> List<F64> {
+  place(grains, screen).map(name => name.area.center().y.round())
+}
+
+test "a name that has room is just above its grain, even at the screen's edge" {
+  y = each(5.0, 400.0, 820.0)
+  expect heights([mark(:emery, vec2(100.0, y)), mark(:flint, vec2(160.0, y + 9.0))])
+    == [y - 25.0, y - 16.0]
+}
+
+test "names that share a hole make way for each other without leaving the screen" {
+  (y, expected) =
+    each((40.0, [15.0, 65.0, 85.0]), (400.0, [375.0, 425.0, 355.0]), (790.0, [765.0, 745.0, 725.0]))
+  rivals = [Racer.flint, :garnet, :emery]
+  expect heights(rivals.map(racer => mark(racer, vec2(100.0, y)))) == expected
+}
+
+test "a name goes below its grain if the player is over it, unless the screen ends there" {
+  (y, expected) = each((400.0, 425.0), (790.0, 706.0))
+  player = mark(:you, vec2(100.0, y - 50.0))
+  expect heights([mark(:emery, vec2(100.0, y)), player]) == [expected]
 }
