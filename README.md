@@ -88,6 +88,16 @@ plain function that's added to tumbler.stet. That a height is between 0 and 1 is
     racer, with their true count, and the highest come first. A winner is anyone who has an eye and
     whom nobody beats.
   - Only tested: passing those finders to the views, and the words on the page.
+- **A link that's copied at any moment opens the stone that was on the screen.**
+  - Proved: changing to another stone never keeps the same number.
+  - Only tested: the address has that number, which every page test checks after each event, and the
+    two buttons do change the stone.
+- **No rival's name is covered by another name or by a grain.**
+  - Proved: each rival that's to be drawn is given one box for its name.
+  - Checked on every call: that box is clear of every other name's box, and of every grain's.
+  - Only tested: there's always such a place, it's near the name's own grain, and the names and
+    grains are drawn inside their boxes, in their own colors.
+- **A whole race can be played by touch alone, on any device that has touch.** That's only tested.
 
 Flight, the rivals' skill, the controls and the rest of the picture are only tested.
 
