@@ -79,11 +79,12 @@ test "a race ends on the workbench, where the stone can be turned and raced agai
   expect (tab.texts(css("dialog .kicker"))[0] == "Stone no. 7") == is_same_stone
 }
 
+// The main pointer is a mouse, and every step is taken by a finger.
 test "after a race, the address names the next stone, and a reload gives that one" with test_tabs {
   set_time_limit(5m)
   tab = open_game(address: "/?stone=42")
+  tab.tap("Start the tumbler")
   tab.resize(320, 200)
-  tab.press("enter")
   expect becomes_true(190s, () => tab.is_visible("Stone no. 42, polished"))
   tab.resize(640, 480)
   expect tab.address() == "/?stone=42"
@@ -92,6 +93,7 @@ test "after a race, the address names the next stone, and a reload gives that on
   tab.tap(if is_same_stone { "Race this one again" } else { "Tumble another stone" })
   link = tab.address()
   wait(1s)
+  expect has_dive_button(tab)
   tab.tap("Pause")
   number = shown_number(tab)
   expect (number == 42) == is_same_stone
