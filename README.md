@@ -31,6 +31,32 @@ query. That never reloads the page, restarts a race or adds to the browser's his
 stone" changes the welcome's stone without starting the race, which Enter starts when the page first
 opens. Neither that button nor "Tumble another stone" gives the stone that's already showing.
 
+## The workbench and the shelf
+
+"Next eye" turns the pebble to each of its nine eyes in turn. The claimed ones come first, in the
+order of claiming, with their finder and what the clock read, and the unclaimed ones follow, buried
+and unflagged. A pebble first rests on your earliest eye, or on the first of that round if you have
+none. Turning it by hand takes over and hides the caption, and "Next eye" then goes on from the eye
+that was last shown. Steering that's still held from the race doesn't count as turning it.
+
+As the lid opens, the pebble goes on the shelf, which lasts between visits and is shared by this
+browser's tabs. "Shelf", on the welcome and the workbench, shows it, and choosing a pebble puts that
+on the workbench and its stone in the address.
+
+- **Room.** The shelf holds twelve, and a thirteenth replaces the oldest that isn't a favorite. A
+  pebble's age counts from when it was shelved, whatever the device's clock says, and its date is the
+  day of its race.
+- **"Keep this one"** is offered if all twelve are favorites, or the browser refuses to save, until
+  another pebble takes the workbench or a race starts.
+- **The record** counts each finished race once, whatever becomes of its pebble, and a shared win is
+  a win. If the browser refuses to save a race, the page keeps trying while it's open, and the
+  browser asks before it's closed.
+- **A damaged pebble** is shown as damaged, can be removed, and takes up a place until it goes. If
+  its label can still be read, it keeps its age and its mark. If not, it might be a favorite, so it's
+  listed last and is never replaced.
+
+## Running it
+
     stet run --watch    # serves the page (it needs Node 22.15 or later)
     stet test           # runs the tests, some of them in Chromium
     stet prove          # proves the claims
