@@ -1,6 +1,7 @@
 // One run of the tumbler, from the rough stone until the lid opens.
 import random { Rng }
 import ./agate { Agate, eye_count }
+import ./claims { Claim }
 import ./grain { Controls, Grain }
 import ./knock { Knock }
 import ./racer { Racer }
@@ -38,6 +39,9 @@ pub type Race {
 
   // There's an item for each of the agate's eyes.
   pub readonly finders: List<Racer?>,
+
+  // These are in the order that they were made.
+  pub readonly claims: List<Claim> = [],
   pub readonly knocks: List<Knock> = [],
   pub readonly seconds: F64 = 0.0,
 
@@ -77,6 +81,9 @@ fn starting_grain(racer: Racer) -> Grain {
 }
 
 pub fn Race.is_over(self) -> Bool { @seconds >= race_seconds }
+
+// This is what the race's clock reads.
+pub fn Race.seconds_left(self) -> Int { (race_seconds - @seconds).ceil().to_int_clamped(low: 0) }
 
 pub fn Race.progress(self) -> F64 { min(@seconds / race_seconds, 1.0) }
 
@@ -259,7 +266,13 @@ fn Race.grind(edit self, seconds: F64) {
 fn Race.settle_claims(edit self) {
   claim is_worn_from(@stone, old @stone) and are_claims_fair(self, old self)
   claim are_new_finders_nearest(self, old self)
-  claim identical(self, Race { ..old self, stone: @stone, finders: @finders, events: @events })
+  claim identical(self, Race {
+    ..old self,
+    stone: @stone,
+    finders: @finders,
+    claims: @claims,
+    events: @events,
+  })
 
   // The last thin cap flakes off, and shows the whole eye.
   for pupil in @award_eyes() { @stone.shear(pupil, 0.2, 0.0) }
@@ -268,7 +281,7 @@ fn Race.settle_claims(edit self) {
 // Returns the places of the eyes that it awards. It leaves the stone alone, so an eye can't pass
 // for open because of the cap that its own claim flakes off.
 fn Race.award_eyes(edit self) -> List<Vec> {
-  claim identical(self, Race { ..old self, finders: @finders, events: @events })
+  claim identical(self, Race { ..old self, finders: @finders, claims: @claims, events: @events })
   claim are_claims_fair(self, old self) and are_new_finders_nearest(self, old self)
   claim every eye in 0..@finders.size { not is_owed(self, eye) }
 
@@ -278,6 +291,7 @@ fn Race.award_eyes(edit self) -> List<Vec> {
     place = @stone.agate.eye_place(eye)
     finder = nearest_diver(@grains, place) else continue
     @finders[eye] = finder
+    @claims.push(Claim { eye, finder, seconds_left: @seconds_left() })
     @events.push(:claimed(eye, finder))
     pupils.push(place)
   }

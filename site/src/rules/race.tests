@@ -11,8 +11,12 @@ fn run(edit race: Race, controls: Controls, seconds: Int) {
 fn calm_race() -> Race { Race { ..Race(5, 4), knocks_sent: 1000, rivals: [] } }
 
 pub fn with_eyes_claimed(take race: Race, count: Int) -> Race {
-  for eye in 0..count { race.finders[eye] = Racer.all[eye % 4] }
-  race
+  made = List.filled_by(count, eye => Claim { eye, finder: Racer.all[eye % 4], seconds_left: 99 })
+  with_claims(race, made)
+}
+
+pub fn with_claims(take race: Race, made: [Claim]) -> Race {
+  Race { ..race, claims: made, finders: claims.finders_in(made) }
 }
 
 pub fn with_clock_at(take race: Race, seconds: F64) -> Race { Race { ..race, seconds } }

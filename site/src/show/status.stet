@@ -1,6 +1,6 @@
 // What the page says about the race in words and numbers.
 import ../rules/bands
-import ../rules/race { Race, look_alike, race_seconds }
+import ../rules/race { Race, look_alike }
 import ../rules/racer { Racer }
 import ../rules/sphere { Vec, distance }
 import ./show { Phase, Show }
@@ -28,7 +28,7 @@ pub fn status_of(show: Show) -> Status {
 
   Status {
     phase: show.phase(),
-    seconds_left: (race_seconds - show.race.seconds).ceil().to_int_clamped(low: 0),
+    seconds_left: show.race.seconds_left(),
     finders: show.race.finders,
     player_place: show.race.grain(:you).place,
     is_diving: show.race.grain(:you).is_diving(),

@@ -1,4 +1,6 @@
+import vectors { vec2 }
 import ../rules/grain { Controls }
+import ./show { Input }
 
 // Flies to a place and drills there.
 fn drill_at(race: Race, site: Vec) -> Controls {
@@ -25,4 +27,18 @@ test "a player who's over an open pupil is told to dive on it" {
   race.open_eye(edit opened)
   race.put_near_eye(edit opened, :you, 0.0)
   expect advice_for(opened) == Advice.pupil
+}
+
+test "the race lists its claims in order, each with what the clock on the page read" {
+  var show = Show(Race(8, 5)), seen = List<(Int, Racer, Int)>()
+  show.start()
+  while not show.race.is_over() {
+    show.advance(Input {}, 1.0 / 30.0, vec2(640.0, 480.0))
+    for event in show.events {
+      if event is :claimed(eye, finder) { seen.push((eye, finder, status_of(show).seconds_left)) }
+    }
+  }
+
+  expect seen.size == 9 and seen != seen.sorted_by(made => made.0)
+  expect show.race.claims.map(made => (Int(made.eye), made.finder, made.seconds_left)) == seen
 }
