@@ -67,6 +67,10 @@ button.primary:hover { background: #ffd679 }
 .steps { display: grid; gap: 0.4em; padding-left: 1.3em }
 .steps strong, .steps ::marker { color: var(--gold) }
 
+/* This goes under the pebble, or over it where the sheet is below. */
+.eye-caption { position: absolute; left: 68vw; bottom: max(0.3rem, 6vh - 1rem); translate: -50%; margin: 0; white-space: nowrap; pointer-events: none }
+.eye-caption span { display: block; padding: 0.25em 1em; border-radius: 1em; background: var(--glass) }
+
 /* The pointer steers through everything here but the buttons. */
 .dashboard { position: absolute; inset: 0.9rem; pointer-events: none; user-select: none; -webkit-user-select: none }
 .dashboard > * { position: absolute; margin: 0 }
@@ -110,6 +114,7 @@ button.primary:hover { background: #ffd679 }
 @media (max-width: 900px), (max-height: 640px) {
   .sheet { gap: 0.6em; padding: 1.1em; font-size: 0.85rem }
   .sheet h1 { font-size: 1.9em }
+  .eye-caption { left: 72vw; font-size: 0.85rem }
 }
 
 @media (max-height: 480px) {
@@ -119,6 +124,7 @@ button.primary:hover { background: #ffd679 }
 
 @media (orientation: portrait) {
   .sheet { inset: auto 1.5rem 1.5rem 0.75rem; translate: none; width: auto; max-height: 50% }
+  .eye-caption { inset: 0.3rem auto auto 50% }
   .switches { flex-direction: column }
   .advice { bottom: 7.5rem; font-size: 0.95rem }
   .toasts { --toasts-inset: 11rem 0.9rem auto auto }

@@ -3,19 +3,19 @@ import icons { Icon }
 import widgets/dialog
 import ./game
 import ./input
+import ./race_clock
 import ./scoreboard { Scoreboard }
 import ./sounds
 import ./welcome { ControlsHelp }
 import ./keys
 
 pub view Dashboard() {
-  live seconds = game.latest.seconds_left
   live unclaimed = game.latest.finders.count(finder => finder is none)
 
   <div class="dashboard">
     <div class="tally">
       <header>
-        <p role="timer">"{@seconds / 60}:{(@seconds % 60).zero_pad(2)}"</p>
+        <p role="timer">{race_clock.reading(game.latest.seconds_left)}</p>
         <p class="unclaimed">"{@unclaimed.with_noun("eye", "eyes")} left"</p>
       </header>
       <Scoreboard/>

@@ -67,6 +67,8 @@ task pause_when_away {
 }
 
 pub fn report(news: Status, events: [Event]) {
+  // Steering that's left over from the race would turn the pebble away from its first eye.
+  if news.phase == :finished and @latest.phase != :finished { input.release_all() }
   @latest = news
   for event in events {
     match event {

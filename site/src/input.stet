@@ -32,14 +32,18 @@ pub var has_touched = false
 // These are for turning the finished stone.
 var grip = gestures.Pointers()
 var unused_drag = vec2(0.0, 0.0)
+var unused_next_eyes = 0
 
-// Each call uses up the dragging that has been done since the last.
+// Each call uses up the dragging and the presses of "Next eye" since the last.
 pub fn for_frame() -> Input {
   keys = vec2(strength(:right) - strength(:left), strength(:down) - strength(:up))
   aim = if keys.normalize() is some(direction) { Aim.along(direction) } else { @pointer_aim }
   drag = replace(edit @unused_drag, vec2(0.0, 0.0))
-  Input { aim, dive: @diving_pointers.size > 0 or is_held(:dive), drag }
+  next_eyes = replace(edit @unused_next_eyes, 0)
+  Input { aim, dive: @diving_pointers.size > 0 or is_held(:dive), drag, next_eyes }
 }
+
+pub fn ask_for_next_eye() { @unused_next_eyes += 1 }
 
 fn is_held(command: Command) -> Bool { @held_keys.any(code => command_for(code) == command) }
 

@@ -14,10 +14,10 @@ live commands = [
 var listener = shortcuts.Listener()
 
 pub fn press(event: KeyEvent) {
-  // Outside a race Space is left alone, so that it can work the buttons.
-  if game.is_tumbling or (game.latest.phase == :finished and event.code != "Space") {
-    input.press_key(event)
-  }
+  // Outside a race Space is left alone, so that it can work the buttons. A key only turns the
+  // pebble if it's pressed there, and isn't just still down from the race.
+  turns_pebble = game.latest.phase == :finished and event.code != "Space" and not event.repeat
+  if game.is_tumbling or turns_pebble { input.press_key(event) }
 
   // The browser would close the dialog, or press a button, at each repeat of a held key.
   if event.repeat {

@@ -1,7 +1,10 @@
 import ./game
+import ./input
+import ./race_clock
 import ./rules/racer { Racer }
 import ./rules/standings
 import ./scoreboard { Scoreboard }
+import ./show/tour { Stop }
 
 pub view Results() {
   live unclaimed = game.latest.finders.count(finder => finder is none)
@@ -17,9 +20,21 @@ pub view Results() {
     <p class="help">
       "This is the very stone that you flew over. Drag it, or use the arrows, to turn it."
     </p>
+    <button on.click={input.ask_for_next_eye()}>"Next eye"</button>
     <button class="primary" on.click={game.tumble_another()}>"Tumble another stone"</button>
     <button on.click={game.tumble_again()}>"Race this one again"</button>
   </section>
+  <p class="eye-caption" role="status">
+    if game.latest.eye_shown is some(stop) { <span>{caption(stop)}</span> }
+  </p>
+}
+
+fn caption(stop: Stop) -> Text {
+  match stop {
+    :claimed(made) =>
+      "{made.finder.label} found this one at {race_clock.reading(made.seconds_left)}"
+    :unclaimed(_) => "Nobody found this one"
+  }
 }
 
 fn verdict(finders: [Racer?]) -> Text {

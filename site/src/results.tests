@@ -130,7 +130,6 @@ test "a finger that outlasts the Dive button lets go, wherever it lifts" with te
   wait(3s)
   tab.finger_up()
 
-  // The stone turns by itself until it's been dragged.
   tab.finger_down(css("canvas"), 450.0, 240.0, finger: 2)
   tab.finger_move(css("canvas"), 490.0, 240.0, finger: 2)
   tab.finger_up(finger: 2)
@@ -191,4 +190,37 @@ test "on any screen, the pebble and its flags stay in view as it's turned" with 
   }
 
   expect cut_off == Set()
+}
+
+fn caption_shown(tab: BrowserTab) -> Text { tab.texts(css(".eye-caption")).join("") }
+
+test "Next eye captions all nine eyes, and steering that's held from the race doesn't stop it"
+    with test_tabs {
+  set_time_limit(5m)
+  tab = open_game(address: "/?stone=33")
+  tab.resize(320, 200)
+  tab.press("enter")
+  wait(181s)
+  tab.key_down("left")
+  tab.finger_down(css("canvas"), 250.0, 100.0)
+  tab.finger_move(css("canvas"), 290.0, 100.0)
+  wait(3s)
+  tab.key_repeat("left")
+  tab.resize(640, 480)
+  wait(1s)
+
+  var captions = List<Text>()
+  for _ in 0..10 {
+    captions.push(caption_shown(tab))
+    tab.click("Next eye")
+    wait(250ms)
+  }
+
+  times = captions[..8].filter_map(words => words.cut_text(" found this one at ").1)
+  expect times.size == 8 and times == times.sorted().reversed()
+  expect captions[8] == "Nobody found this one" and captions[9] == captions[0]
+
+  tab.key_down("right")
+  wait(250ms)
+  expect caption_shown(tab) == ""
 }

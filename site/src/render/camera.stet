@@ -26,6 +26,28 @@ pub fn Camera.move_toward(edit self, place: Vec, fraction: F64) {
   @ahead = bearing(@place, turn.rotate(@ahead))
 }
 
+// A place is always seen the same way up.
+pub fn Camera.over(place: Vec) -> Camera {
+  Camera { place, ahead: bearing(place, vec(0.0, 1.0, 0.0)) }
+}
+
+// Puts the camera this fraction of the way from one view of the stone to another. It does spin
+// here, so that it ends exactly as `to` is, wherever it came from.
+pub fn Camera.swing(edit self, from: Camera, to: Camera, fraction: F64) {
+  var between = copy to
+  if fraction < 1.0 {
+    var arrived = copy from
+    arrived.move_toward(to.place, 1.0)
+    spin = arrived.ahead.cross(to.ahead).dot(to.place).atan2(arrived.ahead.dot(to.ahead))
+    between = copy from
+    between.move_toward(to.place, fraction)
+    between.ahead = Quat.from_rotation_vector(between.place * (spin * fraction)).rotate(between.ahead)
+  }
+
+  @place = between.place
+  @ahead = between.ahead
+}
+
 // Makes the whole stone seem to turn this way on the screen, by this many radians.
 pub fn Camera.turn_stone(edit self, way: Point) {
   @move_toward(unit(@on_ground(way * -1.0)), way.length() / (math.pi / 2.0))

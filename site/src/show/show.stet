@@ -7,6 +7,7 @@ import ../rules/race { Event, Race, follows_from }
 import ../rules/racer { Racer }
 import ../rules/sphere { Vec }
 import ./dust { Dust }
+import ./tour { Stop, Tour }
 
 const longest_step = 1.0 / 30.0
 
@@ -23,8 +24,14 @@ pub type Phase = waiting | racing | hurrying | opening | finished
 // Keys and thumbs give a direction on the screen, and a mouse gives a point to fly toward.
 pub type Aim = nowhere | along(Point) | toward(Point)
 
-// `drag` is how many pixels the pointer has been dragged since the last frame.
-pub data Input { aim: Aim = :nowhere, dive: Bool = false, drag: Point = vec2(0.0, 0.0) }
+// `drag` is how many pixels the pointer has been dragged since the last frame, and `next_eyes` is
+// how often "Next eye" has been pressed.
+pub data Input {
+  aim: Aim = :nowhere,
+  dive: Bool = false,
+  drag: Point = vec2(0.0, 0.0),
+  next_eyes: Int = 0,
+}
 
 pub type Show {
   pub readonly race: Race,
@@ -38,7 +45,9 @@ pub type Show {
   pub readonly lid_openness: F64 = 0.0,
   pub readonly dust: Dust = Dust(),
   has_started: Bool = false,
-  has_been_handled: Bool = false,
+
+  // This begins as the lid opens.
+  tour: Tour? = none,
 
   // How far each grain is from the stone's center.
   altitudes: List<F64>,
@@ -74,9 +83,11 @@ pub fn Show.grain_point(self, racer: Racer) -> Vec {
   @race.grain(racer).place * @altitudes[Int(racer)]
 }
 
+pub fn Show.eye_shown(self) -> Stop? { (try @tour).shown() }
+
 pub fn Show.advance(edit self, input: Input, seconds: F64, screen: Point) {
   @events.clear()
-  if @phase() == :finished { @turn_by_hand(input, seconds, screen) }
+  if @phase() == :finished { @handle_pebble(input, seconds, screen) }
   steps = (seconds / longest_step).ceil().to_int_clamped(1, 1000)
   for _ in 0..steps { @step(input, seconds / F64(steps), screen) }
 }
@@ -102,13 +113,14 @@ fn Show.step(edit self, input: Input, seconds: F64, screen: Point) {
     }
     :hurrying => {
       @hurry_race(seconds)
-      @stand_back(seconds)
+      @spin_stone(seconds)
     }
     :opening => {
       @lid_openness = min(@lid_openness + seconds / lid_seconds, 1.0)
-      @stand_back(seconds)
+      @show_eye(seconds)
     }
-    :waiting | :finished => @stand_back(seconds)
+    :waiting => @spin_stone(seconds)
+    :finished => @show_eye(seconds)
   }
 }
 
@@ -184,16 +196,28 @@ fn Show.follow_player(edit self, seconds: F64) {
 
 fn Show.stand_back(edit self, seconds: F64) {
   @camera.closeness = max(@camera.closeness - seconds / swoop_seconds, 0.0)
-  if not @has_been_handled { @camera.turn_stone(vec2(0.2 * seconds, 0.0)) }
 }
 
-// The stone stops turning by itself once someone takes hold of it.
-fn Show.turn_by_hand(edit self, input: Input, seconds: F64, screen: Point) {
+fn Show.spin_stone(edit self, seconds: F64) {
+  @stand_back(seconds)
+  @camera.turn_stone(vec2(0.2 * seconds, 0.0))
+}
+
+fn Show.show_eye(edit self, seconds: F64) {
+  @stand_back(seconds)
+  if @tour is none { @tour = Tour(@race.claims, @camera) }
+  if edit @tour is some(round) { round.steer(edit @camera, @race.stone.agate, seconds) }
+}
+
+fn Show.handle_pebble(edit self, input: Input, seconds: F64, screen: Point) {
+  edit round = @tour else return
+  for _ in 0..input.next_eyes { round.go_on(@camera) }
+
   var turn = input.drag / camera.whole_stone_on(screen).1
   if input.aim is :along(direction) { turn += direction * (1.4 * seconds) }
   if turn.length() == 0.0 { return }
   @camera.turn_stone(turn)
-  @has_been_handled = true
+  round.let_go()
 }
 
 // The fraction of a gap that closes in this time, whatever the frame rate.

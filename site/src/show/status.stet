@@ -4,6 +4,7 @@ import ../rules/race { Race, look_alike }
 import ../rules/racer { Racer }
 import ../rules/sphere { Vec, distance }
 import ./show { Phase, Show }
+import ./tour { Stop }
 
 pub table Advice | words: Str {
   dazed          | "Knocked flying!"
@@ -21,6 +22,7 @@ pub data Status {
   player_place: Vec = sphere.north,
   is_diving: Bool = false,
   advice: Advice? = none,
+  eye_shown: Stop? = none,
 }
 
 pub fn status_of(show: Show) -> Status {
@@ -33,6 +35,7 @@ pub fn status_of(show: Show) -> Status {
     player_place: show.race.grain(:you).place,
     is_diving: show.race.grain(:you).is_diving(),
     advice: advice_for(show.race),
+    eye_shown: show.eye_shown(),
   }
 }
 
