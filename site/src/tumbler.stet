@@ -1,7 +1,9 @@
 // The page's one handle on the race and its picture. All that's behind it runs as Wasm.
 import ./render/camera { Point }
+import ./rules/pebble { Pebble }
 import ./rules/race { Event, Race, follows_from }
 import ./show/marks { Marks }
+import ./show/portrait
 import ./show/scenery { Scenery }
 import ./show/show { Input, Show }
 import ./show/status { Status }
@@ -16,8 +18,14 @@ pub unique type Tumbler { show: Show, scenery: Scenery }
 // The rock is painted in `pixels`, which are clear everywhere else.
 pub data Frame { pixels: List<u8>, width: Int, height: Int, marks: Marks }
 
-export fn Tumbler.new(seed: Int) -> Tumbler {
-  Tumbler { show: Show(Race(seed, detail)), scenery: Scenery() }
+// It holds the rough stone, or else a pebble that an earlier race on that stone left.
+export fn Tumbler.new(seed: Int, shelved: Pebble? = none) -> Tumbler {
+  show = match shelved {
+    none => Show(Race(seed, detail))
+    some(kept) => Show.on_workbench(Race.finished(seed, detail, kept))
+  }
+
+  Tumbler { show, scenery: Scenery() }
 }
 
 export fn Tumbler.start(edit self) { @show.start() }
@@ -49,3 +57,7 @@ export fn Tumbler.status(self) -> Status {
 
   status.status_of(@show)
 }
+
+export fn Tumbler.pebble(self) -> Pebble { @show.race.pebble() }
+
+export fn Tumbler.portrait(self) -> List<u8> { portrait.paint(@show.race) }

@@ -1,4 +1,5 @@
 import vectors { vec2 }
+import ./rules/agate
 import ./show/show { Aim }
 
 type StoneNumber = Int where 1 <= it <= 99_999
@@ -45,4 +46,42 @@ test "no handling, on any screen, panics or takes a grain or the camera off the 
     frame = machine.frame(screen, 0.02)
     expect frame.pixels.size == 4 * frame.width * frame.height > 0
   }
+}
+
+test "a pebble that's put back on the workbench looks just as it did, at each of its eyes" {
+  set_time_limit(5m)
+  screen = vec2(400.0, 300.0)
+  var raced = Tumbler(42)
+  raced.start()
+  while raced.status().phase != :finished {
+    _ = raced.advance(Input { dive: raced.status().seconds_left % 20 < 5 }, 0.25, screen)
+  }
+
+  var shelved = Tumbler(42, shelved: raced.pebble())
+  expect shelved.status().phase == :finished and shelved.show.race.stone == raced.show.race.stone
+  expect shelved.status().finders == raced.status().finders
+  expect shelved.portrait() == raced.portrait()
+  for _ in 0..9 {
+    (first, again) = (raced.frame(screen, 1.0), shelved.frame(screen, 1.0))
+    expect again.pixels == first.pixels and again.marks.flags == first.marks.flags
+    expect shelved.status().eye_shown == raced.status().eye_shown
+    _ = raced.advance(Input { next_eyes: 1 }, 2.0, screen)
+    _ = shelved.advance(Input { next_eyes: 1, dive: true }, 2.0, screen)
+  }
+}
+
+// A shelved pebble has only its heights, and takes the rest from its number. So if this fails,
+// every pebble on anyone's shelf would change, and the old way of growing an agate has to be kept
+// for them.
+test "a stone's number gives the agate that it always has" {
+  solid = agate.Agate(42, detail)
+  var size = 0.0, levels = 0.0
+  for spot, place in solid.globe.places {
+    weight = F64(spot % 7) + place.x
+    size += weight * solid.heart_radius(spot)
+    levels += weight * (solid.level(spot, 0.02) + solid.skin(spot))
+  }
+
+  expect solid.eyes == [5453, 37282, 13505, 23575, 12338, 31338, 19920, 2214, 25205]
+  expect "{size.to_fixed(3)} {levels.to_fixed(3)}" == "111010.856 6115948.426"
 }

@@ -7,6 +7,9 @@ import ../rules/sphere { Vec, bearing, ease, unit, vec }
 // A position or a size on the screen, with y pointing down.
 pub type Point = vectors.Vec2<F64>
 
+// From afar, a focal length of this many times a radius draws the stone with that radius.
+const whole_stone_zoom = 4.4
+
 pub data Camera {
   // The camera hangs over this place, with the direction `ahead` at the top of the screen.
   place: Vec = sphere.north,
@@ -86,8 +89,13 @@ pub fn Camera.lens(self, screen: Point) -> Lens {
     up: back.cross(right),
     forward: back * -1.0,
     center: whole_center.mix(screen.times(vec2(0.5, 0.6)), near),
-    focal_length: 4.4 * whole_radius * (1.0 - near) + flying_focal_length * near,
+    focal_length: whole_stone_zoom * whole_radius * (1.0 - near) + flying_focal_length * near,
   }
+}
+
+// A lens that puts the whole stone at `center`, about `radius` pixels in size.
+pub fn Camera.framing(self, center: Point, radius: F64) -> Lens {
+  Lens { ..@lens(center * 2.0), center, focal_length: whole_stone_zoom * radius }
 }
 
 // Gives the whole stone's center and radius. It leaves room for the panel in style.css, which is at

@@ -4,6 +4,7 @@ import ./agate { Agate, eye_count }
 import ./claims { Claim }
 import ./grain { Controls, Grain }
 import ./knock { Knock }
+import ./pebble { Pebble }
 import ./racer { Racer }
 import ./rival { Rival, Temper }
 import ./sight { Sight }
@@ -63,6 +64,21 @@ pub fn Race.new(seed: Int, detail: Int) -> Race {
   grains = Racer.all.map(starting_grain)
   Race { stone, grains, finders: List.filled(eye_count, none), rivals, rng }
 }
+
+// The race that left this pebble. It's over, so nothing in it can change.
+pub fn Race.finished(seed: Int, detail: Int, kept: Pebble) -> Race {
+  Race {
+    stone: Stone.worn_to(Agate(seed, detail), kept.heights),
+    grains: Racer.all.map(starting_grain),
+    finders: claims.finders_in(kept.claims),
+    claims: kept.claims,
+    seconds: race_seconds,
+    rivals: [],
+    rng: random.stream(seed, 1),
+  }
+}
+
+pub fn Race.pebble(self) -> Pebble { Pebble { heights: @stone.heights, claims: @claims } }
 
 // The stone is chipped as it's dropped in the barrel. Three of the chips are around the start, so
 // that the first view always has some bands in it.

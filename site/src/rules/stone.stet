@@ -18,6 +18,13 @@ pub fn Stone.new(take agate: Agate) -> Stone {
   Stone { heights: List.filled_by(agate.globe.places.size, spot => agate.skin(spot)), agate }
 }
 
+// A stone that was worn down earlier, and whose heights were kept.
+pub fn Stone.worn_to(take agate: Agate, take heights: List<Height>) -> Stone {
+  require heights.size == agate.globe.places.size
+
+  Stone { agate, heights }
+}
+
 // It's the same agate, and no part of it stands higher than before.
 pub spec fn is_worn_from(later: Stone, earlier: Stone) -> Bool {
   identical(later.agate, earlier.agate)

@@ -62,6 +62,15 @@ pub fn Show.new(take race: Race) -> Show {
   Show { altitudes: race.grains.map(grain => race.stone.radius_under(grain.place)), race }
 }
 
+// A pebble from the shelf is already resting on its first eye.
+pub fn Show.on_workbench(take race: Race) -> Show {
+  require race.is_over()
+
+  viewpoint = Tour(race.claims, Camera {}).goal(race.stone.agate)
+  round = Tour(race.claims, viewpoint)
+  Show { ..Show(race), camera: viewpoint, tour: round, has_started: true, lid_openness: 1.0 }
+}
+
 pub fn Show.start(edit self) { @has_started = true }
 
 pub fn Show.phase(self) -> Phase {

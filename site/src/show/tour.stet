@@ -51,8 +51,10 @@ pub fn Tour.go_on(edit self, from: Camera) {
 
 pub fn Tour.let_go(edit self) { @turn = none }
 
+pub fn Tour.goal(self, stone: Agate) -> Camera { Camera.over(stone.eye_place(@round[@at].eye())) }
+
 pub fn Tour.steer(edit self, edit viewpoint: Camera, stone: Agate, seconds: F64) {
-  goal = Camera.over(stone.eye_place(@round[@at].eye()))
+  goal = @goal(stone)
   if edit @turn is some(turn) {
     turn.seconds += seconds
     viewpoint.swing(turn.from, goal, ease(0.0, turn_seconds, turn.seconds))
