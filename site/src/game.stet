@@ -5,6 +5,7 @@ import ./input
 import ./rules/race { Event }
 import ./rules/racer { Racer }
 import ./rules/sphere
+import ./shelf/keeping
 import ./show/status { Status }
 import ./sounds
 import ./stone_numbers { StoneNumber }
@@ -47,6 +48,7 @@ pub fn tumble_another() {
 
 pub fn tumble_again() {
   input.release_all()
+  keeping.leave_workbench()
   @latest = Status {}
   @round += 1
 }

@@ -1,5 +1,7 @@
-import test_tabs { BrowserTab, css, open_blank_tab, role, wait }
+import test_tabs { BrowserTab, becomes_true, css, open_blank_tab, role, wait }
 import vectors { vec2 }
+import ./rules/claims { Claim }
+import ./shelf/pebble_file
 import ./show/show { Input }
 import ./tumbler { Frame, Tumbler }
 
@@ -64,4 +66,33 @@ pub fn screen_sizes() -> List<(Int, Int)> {
   lengths = [320, 375, 480, 481, 568, 640, 641, 900, 901, 1400]
   sizes = lengths.flat_map(width => lengths.map(height => (width, height)))
   sizes.filter(((width, height)) => max(width, height) >= 568)
+}
+
+// Flies the race that's about to start to its end, in a window that's small enough to be quick.
+pub fn fly_to_end(tab: BrowserTab) {
+  tab.resize(160, 100)
+  expect becomes_true(190s, () => tab.is_visible("Next eye"))
+  tab.resize(640, 480)
+  wait(500ms)
+}
+
+// Puts a made-up pebble of this stone in a place on the shelf, as another tab would.
+pub fn shelve(tab: BrowserTab, at: Int, stone: Int, is_favorite: Bool = false, made: [Claim] = []) {
+  named = pebble_file.label_for(stone, is_favorite: is_favorite)
+  tab.store_file("shelf/{at}", pebble_file.write(named, pebble_file.contents_with(made)))
+}
+
+// Stones 1 to 12, in that order, of which the first few are favorites.
+pub fn fill_shelf(tab: BrowserTab, favorites: Int = 0) {
+  for stone in 1..=12 { shelve(tab, stone * 5 % 12, stone, is_favorite: stone <= favorites) }
+}
+
+pub fn saved_files(tab: BrowserTab) -> List<List<u8>> {
+  List.filled_by(12, at => tab.stored_file("shelf/{at}")?.body else [])
+}
+
+// The stones that the browser has saved, newest first.
+pub fn saved_stones(tab: BrowserTab) -> List<Int> {
+  labels = saved_files(tab).filter_map(file => pebble_file.label_in(file))
+  labels.sorted_by(named => -named.serial).map(named => Int(named.stone))
 }

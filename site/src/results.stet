@@ -4,6 +4,7 @@ import ./race_clock
 import ./rules/racer { Racer }
 import ./rules/standings
 import ./scoreboard { Scoreboard }
+import ./shelf/keeping { Fate }
 import ./show/tour { Stop }
 
 pub view Results() {
@@ -20,6 +21,12 @@ pub view Results() {
     <p class="help">
       "This is the very stone that you flew over. Drag it, or use the arrows, to turn it."
     </p>
+    <div class="fate">
+      <p role="status">if keeping.fate is some(fate) { {fate_words(fate)} }</p>
+      if keeping.fate is some(:full | :refused) {
+        <button on.click={keeping.keep()}>"Keep this one"</button>
+      }
+    </div>
     <button on.click={input.ask_for_next_eye()}>"Next eye"</button>
     <button class="primary" on.click={game.tumble_another()}>"Tumble another stone"</button>
     <button on.click={game.tumble_again()}>"Race this one again"</button>
@@ -27,6 +34,15 @@ pub view Results() {
   <p class="eye-caption" role="status">
     if game.latest.eye_shown is some(stop) { <span>{caption(stop)}</span> }
   </p>
+}
+
+fn fate_words(fate: Fate) -> Text {
+  match fate {
+    :kept(none) => "Kept on your shelf."
+    :kept(some(went)) => "Kept on your shelf. Stone no. {went} went to make room."
+    :full => "The shelf is full. Remove or unmark a pebble first."
+    :refused => "This pebble wasn't kept. The browser wouldn't save it."
+  }
 }
 
 fn caption(stop: Stop) -> Text {

@@ -12,6 +12,8 @@ import ./draw/workbench
 import ./game
 import ./input
 import ./render/camera { Point }
+import ./shelf/keeping
+import ./shelf/pebble_file { Contents }
 import ./tumbler { Frame, Tumbler }
 
 // A hidden tab gets no frames, so a long gap counts as a short one.
@@ -44,6 +46,7 @@ fn run(canvas: HTMLCanvasElement) {
 
   pen = canvas.get_context("2d", alpha: false) else return
   var machine = Tumbler(game.stone_number), layer = RockLayer(1, 1), allowance = Budget()
+  var is_race_over = false
   var last_frame = await Window.next_frame()
   loop {
     now = await Window.next_frame()
@@ -58,6 +61,12 @@ fn run(canvas: HTMLCanvasElement) {
     if not game.is_paused {
       events = machine.advance(input.for_frame(), seconds, screen)
       game.report(machine.status(), events)
+    }
+
+    if not is_race_over and game.latest.phase is :opening | :finished {
+      is_race_over = true
+      left = Contents { pebble: machine.pebble(), picture: machine.portrait() }
+      keeping.finish_race(game.stone_number, left)
     }
 
     began = Clock.monotonic()

@@ -1,0 +1,56 @@
+// The shelf as the browser keeps it, with one file for each of its twelve places. A new pebble is
+// written over the one that it replaces, so the older goes only if the newer has really been kept.
+import browser
+import ./label { Label }
+import ./pebble_file { Contents }
+import ./room { Place, place_count }
+
+pub const folder = "shelf/"
+
+// The browser wouldn't read or write the shelf, which is as it was.
+pub data Refused {}
+
+pub type Keeping = kept(went: Label?) | full
+
+// `files` has the bytes that are in each place.
+type Snapshot { places: List<Place> = [], files: List<List<u8>> = [] }
+
+// Tabs take turns, so that none acts on a shelf that another has changed since it looked. Call the
+// rest of this module from inside `work`.
+pub fn with_lock(work: fn()) {
+  // A page that isn't served securely has no locks.
+  if not navigator.supports("locks") { return await work() }
+  _ = await navigator.locks.request(folder, _ => await work()) catch _ { fail Refused {} }
+}
+
+pub fn keep(named: Label, contents: Contents) -> Keeping {
+  places = (await read_all()).places
+  if room.place_of(named.race_id, places) is not none { return :kept(none) }
+  at = room.place_for_new(places) else return :full
+  await put(at, pebble_file.write(Label { ..named, serial: room.next_serial(places) }, contents))
+  :kept(places[at].label())
+}
+
+fn key_of(at: Int) -> Text { "{folder}{at}" }
+
+fn read_all() -> Snapshot {
+  stored = await Storage.files(folder) else fail Refused {}
+  var found = Snapshot {}
+  for at in 0..place_count {
+    file = stored.first_where(((key, _)) => key == key_of(at))?.1
+    saved = if file is some(there) { await Files.read_bytes(there) else [] } else { [] }
+    found.places.push(match pebble_file.label_in(saved) {
+      some(named) => :labeled(named)
+      none => if file is none { :empty } else { :unlabeled }
+    })
+
+    found.files.push(saved)
+  }
+
+  found
+}
+
+fn put(at: Int, saved: [u8]) {
+  file = Files.from_bytes("pebble", "application/octet-stream", saved)
+  if not await Storage.set_file(key_of(at), file) { fail Refused {} }
+}
