@@ -21,7 +21,7 @@ main {
   color: var(--cream);
 }
 
-canvas {
+main > canvas {
   display: block;
   width: 100%;
   height: 100%;
@@ -62,6 +62,10 @@ button.primary:hover { background: #ffd679 }
 .welcome { grid-template-rows: auto minmax(3em, 1fr) }
 .words { display: grid; gap: inherit; overflow-y: auto; padding-bottom: 0.6em; mask-image: linear-gradient(to top, transparent, black 0.9em) }
 
+/* Two buttons share a row, which is no higher than one button alone. */
+.pair { display: flex; gap: 0.45em }
+.pair button { flex: auto; padding-inline: 0.3em; white-space: nowrap }
+
 .kicker { color: var(--gold); font: italic 1.1em var(--font-heading) }
 .help { color: var(--faded-cream); font-size: 0.85em }
 .steps { display: grid; gap: 0.4em; padding-left: 1.3em }
@@ -94,6 +98,41 @@ button.primary:hover { background: #ffd679 }
 .scoreboard li { display: grid; grid-template-columns: 3.8em 1fr auto; gap: 0.3em; align-items: center; margin: 0 }
 .pips { display: flex; flex-wrap: wrap; gap: 2px }
 .pips i { width: 0.9em; height: 0.9em; border-radius: 50%; background: radial-gradient(var(--ink) 22%, #fff 26% 38%, var(--gold) 42%) }
+
+/* The shelf is a few boards on the garage's pegboard. Each pebble sits on one, over its tag. */
+dialog.shelf {
+  --pebble-size: clamp(5.5rem, 21vmin, 9rem);
+  --wood: repeating-linear-gradient(179deg, transparent 0 3px, rgb(110 70 35 / 0.22) 4px, transparent 5px 7px), linear-gradient(#dcb27c, #b98a56 45%, #96683a);
+  display: grid;
+  grid-template-rows: auto minmax(0, 1fr);
+  gap: 0;
+  width: min(66rem, 100vw - 1rem);
+  max-width: none;
+  max-height: calc(100dvh - 1rem);
+  padding: 0;
+  overflow: hidden;
+  border: 6px solid #96683a;
+  background: #1b1b25;
+  color: var(--cream);
+}
+
+.shelf header { display: grid; grid-template-columns: 1fr auto; gap: 0 0.6rem; align-items: center; margin: 0; padding: 0.5rem 0.8rem }
+.shelf h2 { margin: 0; font: 700 1.5rem / 1.2 var(--font-heading); color: var(--cream) }
+.shelf p { margin: 0 }
+.boards { min-height: 12rem; margin: 0; overflow-y: auto; outline: none; background: radial-gradient(#27403f 1.5px, transparent 2.5px) 0 0 / 22px 22px local, #3f5f60 }
+.boards .note { margin-bottom: 3rem; padding: 3rem 1rem calc(2rem + 14px); text-align: center; font-size: 1.1rem; background: var(--wood); background-size: 100% 14px; background-position: bottom; background-repeat: no-repeat }
+.boards ul { display: grid; grid-template-columns: repeat(auto-fill, minmax(calc(var(--pebble-size) + 1.5rem + 1vw), 1fr)); gap: 0.8rem 0; margin: 0; padding: 0.6rem 0 1rem; overflow: hidden; list-style: none }
+.boards li { position: relative; display: grid; grid-template-rows: auto 1fr; margin: 0; padding: 0 0.4rem }
+
+/* Each board runs from wall to wall, however few pebbles are on it. */
+.boards li::before { content: ""; position: absolute; inset: calc(var(--pebble-size) - 0.6rem) -100vw auto 0; height: 2.4rem; background: var(--wood); border-bottom: 3px solid #5b3a1e }
+.boards .pebble { position: relative; display: grid; justify-items: center; gap: 0; width: 100%; padding: 0; background: none; color: #2b1a0c }
+.pebble > :first-child { width: var(--pebble-size); height: var(--pebble-size) }
+.pebble canvas { filter: drop-shadow(3px 5px 3px rgb(20 10 5 / 0.55)); transition: translate 0.15s }
+.pebble:hover canvas, .pebble:focus-visible canvas { translate: 0 -4px }
+.pebble strong { font: 700 0.95rem / 1.8rem var(--font-heading); white-space: nowrap }
+.damaged span { display: grid; place-content: center; justify-items: center; border: 2px dashed var(--faded-cream); border-radius: 50%; background: var(--glass); color: var(--cream); scale: 0.9 }
+.tag { position: relative; display: flex; flex-direction: column; padding: 0.4rem; border-radius: 0 0 6px 6px; background: var(--cream); color: var(--ink); font-size: 0.8rem; line-height: 1.35; text-align: center; box-shadow: 2px 3px 4px rgb(0 0 0 / 0.4) }
 
 .touch-only { display: none }
 .touched .touch-only { display: block }

@@ -6,6 +6,8 @@ import ./game
 import ./input
 import ./keys
 import ./results { Results }
+import ./shelf/shelf
+import ./shelf/shelf_view { Shelf }
 import ./stage { Stage }
 import ./welcome { Welcome }
 
@@ -29,6 +31,7 @@ view Page() {
       :opening => <Caption words="The lid opens."/>
       :finished => <Results/>
     }
+    if shelf.is_open { <Shelf/> }
     <toasts.ToastList/>
   </main>
 }

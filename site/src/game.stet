@@ -2,6 +2,7 @@
 import router
 import widgets/toasts
 import ./input
+import ./rules/pebble { Pebble }
 import ./rules/race { Event }
 import ./rules/racer { Racer }
 import ./rules/sphere
@@ -17,6 +18,9 @@ tested claim requested_stone() == @stone_number
 
 // Each round gets a new canvas and a new Tumbler.
 pub var round = 0
+
+// A round has either a race, or this pebble from the shelf.
+pub var taken_down: Pebble? = none
 pub var has_started = false
 pub var is_paused = false
 pub var latest = Status {}
@@ -46,7 +50,17 @@ pub fn tumble_another() {
   tumble_again()
 }
 
-pub fn tumble_again() {
+pub fn tumble_again() { begin_round(none) }
+
+// As on any workbench, the buttons then start a race without going back to the welcome.
+pub fn take_down(number: StoneNumber, kept: Pebble) {
+  @stone_number = number
+  start()
+  begin_round(kept)
+}
+
+fn begin_round(kept: Pebble?) {
+  @taken_down = kept
   input.release_all()
   keeping.leave_workbench()
   @latest = Status {}

@@ -91,6 +91,27 @@ pub fn saved_files(tab: BrowserTab) -> List<List<u8>> {
   List.filled_by(12, at => tab.stored_file("shelf/{at}")?.body else [])
 }
 
+pub fn open_shelf(tab: BrowserTab) {
+  tab.click("Shelf")
+  wait(250ms)
+}
+
+// The stones that the open shelf shows.
+pub fn shelved_stones(tab: BrowserTab) -> List<Int> {
+  tab.texts(css(".pebble strong")).filter_map(words => words.strip_prefix("Stone no. ")?.to_int())
+}
+
+// A part of the pebble that's in this position on the open shelf, counting from 1.
+pub fn on_shelf(position: Int, part: Str) -> Text { css(".boards li:nth-child({position}) {part}") }
+
+pub fn take_down(tab: BrowserTab, position: Int) {
+  open_shelf(tab)
+  tab.click(on_shelf(position, ".pebble"))
+  wait(1s)
+}
+
+pub fn caption_shown(tab: BrowserTab) -> Text { tab.texts(css(".eye-caption")).join("") }
+
 // The stones that the browser has saved, newest first.
 pub fn saved_stones(tab: BrowserTab) -> List<Int> {
   labels = saved_files(tab).filter_map(file => pebble_file.label_in(file))

@@ -2,6 +2,7 @@
 import widgets/shortcuts
 import ./game
 import ./input
+import ./shelf/shelf
 import ./sounds
 
 type Shortcut = pause | mute
@@ -17,7 +18,7 @@ pub fn press(event: KeyEvent) {
   // Outside a race Space is left alone, so that it can work the buttons. A key only turns the
   // pebble if it's pressed there, and isn't just still down from the race.
   turns_pebble = game.latest.phase == :finished and event.code != "Space" and not event.repeat
-  if game.is_tumbling or turns_pebble { input.press_key(event) }
+  if game.is_tumbling or (turns_pebble and not shelf.is_open) { input.press_key(event) }
 
   // The browser would close the dialog, or press a button, at each repeat of a held key.
   if event.repeat {

@@ -5,6 +5,7 @@ import ./rules/racer { Racer }
 import ./rules/standings
 import ./scoreboard { Scoreboard }
 import ./shelf/keeping { Fate }
+import ./shelf/shelf_view { ShelfButton }
 import ./show/tour { Stop }
 
 pub view Results() {
@@ -27,7 +28,10 @@ pub view Results() {
         <button on.click={keeping.keep()}>"Keep this one"</button>
       }
     </div>
-    <button on.click={input.ask_for_next_eye()}>"Next eye"</button>
+    <div class="pair">
+      <button on.click={input.ask_for_next_eye()}>"Next eye"</button>
+      <ShelfButton/>
+    </div>
     <button class="primary" on.click={game.tumble_another()}>"Tumble another stone"</button>
     <button on.click={game.tumble_again()}>"Race this one again"</button>
   </section>
@@ -53,7 +57,7 @@ fn caption(stop: Stop) -> Text {
   }
 }
 
-fn verdict(finders: [Racer?]) -> Text {
+pub fn verdict(finders: [Racer?]) -> Text {
   match Racer.all.filter(racer => standings.is_winner(racer, finders)) {
     [] => "The agate keeps its eyes"
     [:you] => "You win!"

@@ -6,7 +6,7 @@ import ./rules/race { Race }
 import ./show/marks
 import ./show/show { Input, Show }
 import ./helpers {
-  clock, has_dive_button, open_game, screen_sizes, shown_number, shows_stone, start_race,
+  caption_shown, clock, has_dive_button, open_game, screen_sizes, shown_number, shows_stone, start_race,
 }
 
 // These points are all on the whole stone, in a window of 640 by 480.
@@ -191,8 +191,6 @@ test "on any screen, the pebble and its flags stay in view as it's turned" with 
 
   expect cut_off == Set()
 }
-
-fn caption_shown(tab: BrowserTab) -> Text { tab.texts(css(".eye-caption")).join("") }
 
 test "Next eye captions all nine eyes, and steering that's held from the race doesn't stop it"
     with test_tabs {

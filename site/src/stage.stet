@@ -45,8 +45,9 @@ fn run(canvas: HTMLCanvasElement) {
   claim Tumbler.new.calls.size <= 1
 
   pen = canvas.get_context("2d", alpha: false) else return
-  var machine = Tumbler(game.stone_number), layer = RockLayer(1, 1), allowance = Budget()
-  var is_race_over = false
+  var machine = Tumbler(game.stone_number, shelved: game.taken_down)
+  var layer = RockLayer(1, 1), allowance = Budget()
+  var is_race_over = game.taken_down is not none
   var last_frame = await Window.next_frame()
   loop {
     now = await Window.next_frame()

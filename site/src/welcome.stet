@@ -1,4 +1,5 @@
 import ./game
+import ./shelf/shelf_view { ShelfButton }
 import ./sounds
 
 pub view Welcome() {
@@ -19,7 +20,10 @@ pub view Welcome() {
       </ol>
     </div>
     <button class="primary" autofocus on.click={game.start()}>"Start the tumbler"</button>
-    <button on.click={game.tumble_another()}>"Pick another stone"</button>
+    <div class="pair">
+      <button on.click={game.tumble_another()}>"Pick another stone"</button>
+      <ShelfButton/>
+    </div>
     <ControlsHelp/>
   </section>
 }

@@ -33,7 +33,7 @@ pub fn is_winner(racer: Racer, finders: [Racer?]) -> Bool {
   eyes > 0 and Racer.all.all(other => eyes_of(other, finders) <= eyes)
 }
 
-fn eyes_of(racer: Racer, finders: [Racer?]) -> Int {
+pub fn eyes_of(racer: Racer, finders: [Racer?]) -> Int {
   finders.count(finder => finder == some(racer))
 }
 

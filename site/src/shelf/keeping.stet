@@ -3,6 +3,7 @@ import page
 import ../stone_numbers { StoneNumber }
 import ./label { Label }
 import ./pebble_file { Contents }
+import ./shelf
 import ./store
 
 pub type Fate = kept(went: StoneNumber?) | full | refused
@@ -38,6 +39,7 @@ pub action keep() {
 // The workbench may have moved on while the pebble was being saved.
 fn settle(pebble: Fresh, outcome: Fate) {
   if @fresh?.named.race_id == pebble.named.race_id { @fate = outcome }
+  shelf.note_change()
 }
 
 fn fate_of(pebble: Fresh) -> Fate {

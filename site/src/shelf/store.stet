@@ -12,6 +12,9 @@ pub data Refused {}
 
 pub type Keeping = kept(went: Label?) | full
 
+// `at` is its place. Whichever of its two parts is damaged is none.
+pub data Shelved { at: Int, named: Label?, contents: Contents? }
+
 // `files` has the bytes that are in each place.
 type Snapshot { places: List<Place> = [], files: List<List<u8>> = [] }
 
@@ -21,6 +24,20 @@ pub fn with_lock(work: fn()) {
   // A page that isn't served securely has no locks.
   if not navigator.supports("locks") { return await work() }
   _ = await navigator.locks.request(folder, _ => await work()) catch _ { fail Refused {} }
+}
+
+// Unlabeled pebbles come last.
+pub fn newest_first() -> List<Shelved> {
+  found = await read_all()
+  var pebbles = List<Shelved>()
+  for at, place in found.places {
+    if place is :empty { continue }
+    contents = if place is :unlabeled { none } else { pebble_file.contents_in(found.files[at]) }
+    pebbles.push(Shelved { at, named: place.label(), contents })
+  }
+
+  pebbles.sort_by(one => -(one.named?.serial else 0))
+  pebbles
 }
 
 pub fn keep(named: Label, contents: Contents) -> Keeping {

@@ -1,0 +1,128 @@
+import test_tabs { BrowserTab, TestColor, css, wait }
+import ../helpers {
+  caption_shown, clock, fly_to_end, on_shelf, open_game, open_shelf, saved_files, shelve,
+  shelved_stones, shows_stone, take_down,
+}
+import ../show/tour
+
+with test_tabs
+
+const how_to_fill = "The shelf is empty. Finish a race, win or lose, and its pebble is kept here."
+
+test "an empty shelf says how to fill it, and an unfinished race leaves nothing" {
+  set_time_limit(3m)
+  tab = open_game(address: "/?stone=42")
+  open_shelf(tab)
+  expect tab.is_visible(how_to_fill) and tab.address() == "/?stone=42"
+  tab.press("escape")
+  expect not tab.is_visible(how_to_fill) and tab.is_visible("Stone no. 42")
+  expect tab.is_focused("Shelf")
+
+  tab.click("Start the tumbler")
+  tab.resize(160, 100)
+  wait(1m)
+  tab.resize(640, 480)
+  tab.reload()
+  open_shelf(tab)
+  expect tab.is_visible(how_to_fill)
+}
+
+// The caption and the colors across the pebble, at each of its eyes.
+fn look_round(tab: BrowserTab) -> List<(Text, List<TestColor>)> {
+  var looks = List<(Text, List<TestColor>)>()
+  for _ in 0..9 {
+    colors = List.filled_by(
+      16,
+      i => tab.color_at(css("main > canvas"), 370.0 + 12.0 * F64(i), 120.0 + 16.0 * F64(i)),
+    )
+    looks.push((caption_shown(tab), colors))
+    tab.click("Next eye")
+    wait(1500ms)
+  }
+
+  looks
+}
+
+test "a pebble that's taken down is as it was, however often, and racing again leaves it shelved" {
+  set_time_limit(10m)
+  tab = open_game(address: "/?stone=42")
+  tab.resize(160, 100)
+  tab.press("enter")
+  for _ in 0..5 {
+    wait(5s)
+    tab.key_down("space")
+    wait(5s)
+    tab.key_up("space")
+  }
+
+  fly_to_end(tab)
+  expect tab.is_visible("Kept on your shelf.")
+  (scores, looks, files) = (tab.texts(css(".scoreboard li")), look_round(tab), saved_files(tab))
+  expect Set.of(looks.map(look => look.0)).size == 9 and looks[0].1 != looks[1].1
+
+  tab.visit("/?stone=7")
+  take_down(tab, 1)
+  expect tab.address() == "/?stone=42" and tab.texts(css(".scoreboard li")) == scores
+  expect look_round(tab) == looks
+  for _ in 0..2 { take_down(tab, 1) }
+  expect saved_files(tab) == files
+
+  tab.click("Race this one again")
+  wait(1s)
+  expect clock(tab) == "3:00" and tab.is_visible("9 eyes left")
+  expect shows_stone(tab, 42, has_started: true)
+  fly_to_end(tab)
+  second = look_round(tab)
+  expect second != looks
+  open_shelf(tab)
+  expect shelved_stones(tab) == [42, 42] and tab.has_text(on_shelf(1, ".tag"), "Mar 1, 2027")
+  tab.click("Close")
+  take_down(tab, 2)
+  expect look_round(tab) == looks
+  take_down(tab, 1)
+  expect caption_shown(tab) == second[0].0
+}
+
+test "each pebble has its picture, stone, date, verdict and my eyes, and the newest is first" {
+  tab = open_game()
+  shelve(tab, 0, 20, made: tour.eight_claims())
+  shelve(tab, 5, 30, made: tour.eight_claims()[..2])
+  shelve(tab, 7, 10)
+  open_shelf(tab)
+  expect shelved_stones(tab) == [30, 20, 10]
+  expect tab.texts(css(".tag p")).chunks(3).map(lines => lines.join("; ")) == [
+    "Feb 14, 2027; Emery and Flint tie; You found 0 eyes",
+    "Feb 14, 2027; You win!; You found 3 eyes",
+    "Feb 14, 2027; The agate keeps its eyes; You found 0 eyes",
+  ]
+
+  expect tab.color_at(on_shelf(1, "canvas"), 40.0, 40.0).a == 200
+}
+
+test "the captions go from my earliest eye, by the unclaimed one and the first, back to mine" {
+  set_time_limit(2m)
+  tab = open_game()
+  shelve(tab, 0, 20, made: tour.eight_claims())
+  take_down(tab, 1)
+  expect look_round(tab).map(look => look.0) == [
+    "You found this one at 2:10",
+    "Garnet found this one at 1:59",
+    "You found this one at 1:30",
+    "Flint found this one at 1:01",
+    "Emery found this one at 1:00",
+    "You found this one at 0:05",
+    "Nobody found this one",
+    "Flint found this one at 2:47",
+    "Emery found this one at 2:31",
+  ]
+
+  expect caption_shown(tab) == "You found this one at 2:10"
+
+  // The arrows scroll an open shelf, and leave the pebble behind it alone.
+  open_shelf(tab)
+  tab.key_down("down")
+  wait(500ms)
+  tab.press("escape")
+  wait(500ms)
+  expect caption_shown(tab) == "You found this one at 2:10"
+}

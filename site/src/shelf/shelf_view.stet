@@ -1,0 +1,89 @@
+import browser
+import icons { Icon }
+import locale
+import widgets/dialog
+import ../game
+import ../input
+import ../keys
+import ../results { verdict }
+import ../rules/claims
+import ../rules/standings
+import ../show/portrait
+import ./label { Label }
+import ./pebble_file { Contents }
+import ./shelf
+import ./store { Shelved }
+
+pub view ShelfButton() {
+  <button class="to-shelf" on.click={shelf.open()}>"Shelf"</button>
+}
+
+pub view Shelf() {
+  <dialog.Dialog
+    class="shelf"
+    aria-label="Your shelf"
+    on.close={shelf.close()}
+    on.keydown={keys.press(event)}
+    on.pointerdown={input.notice_finger(event)}
+  >
+    <header>
+      <h2>"Your shelf"</h2>
+      <button autofocus on.click={shelf.close()}><Icon name={icons.x}/>"Close"</button>
+    </header>
+    <div class="boards" tabindex="-1">
+      match shelf.listing {
+        :loading => {}
+        :unavailable => <p class="note">"This browser won't let the page read its shelf."</p>
+        :found([]) => <p class="note">
+          "The shelf is empty. Finish a race, win or lose, and its pebble is kept here."
+        </p>
+        :found(pebbles) => <ul aria-label="Pebbles, newest first">
+          for one in pebbles key (one.at, one.named?.race_id) { <Place one={one}/> }
+        </ul>
+      }
+    </div>
+  </dialog.Dialog>
+}
+
+view Place(one: Shelved) {
+  <li>
+    if one.named is some(named) and one.contents is some(contents) {
+      <button class="pebble plain" on.click={take_down(named, contents)}>
+        <canvas
+          width={portrait.size}
+          height={portrait.size}
+          aria-hidden="true"
+          on.mount={paint(element, contents.picture)}
+        ></canvas>
+        <strong>"Stone no. {named.stone}"</strong>
+      </button>
+    } else {
+      <div class="pebble damaged">
+        <span><Icon name={icons.triangle_alert}/>"Damaged"</span>
+        <strong>if one.named is some(named) { "Stone no. {named.stone}" } else { "Unknown stone" }</strong>
+      </div>
+    }
+    <div class="tag">
+      if one.named is some(named) { <p>{locale.moment_date(named.raced_at)}</p> }
+      if one.contents is some(contents) {
+        finders = claims.finders_in(contents.pebble.claims)
+        <p>{verdict(finders)}</p>
+        <p>"You found {standings.eyes_of(:you, finders).with_noun("eye", "eyes")}"</p>
+      } else {
+        <p>"Its saved copy can't be opened."</p>
+      }
+    </div>
+  </li>
+}
+
+fn take_down(named: Label, contents: Contents) {
+  game.take_down(named.stone, contents.pebble)
+  shelf.close()
+}
+
+fn paint(canvas: HTMLCanvasElement, picture: [u8]) {
+  pen = canvas.get_context("2d") else return
+  image = ImageData(portrait.size, portrait.size)
+  image.data.update((edit pixels) => pixels.copy_from(picture))
+  pen.put_image_data(image, 0, 0)
+}
