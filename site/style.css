@@ -118,6 +118,8 @@ dialog.shelf {
 
 .shelf header { display: grid; grid-template-columns: 1fr auto; gap: 0 0.6rem; align-items: center; margin: 0; padding: 0.5rem 0.8rem }
 .shelf h2 { margin: 0; font: 700 1.5rem / 1.2 var(--font-heading); color: var(--cream) }
+.record { grid-column: 1 / -1; display: flex; flex-wrap: wrap; gap: 0 1em; margin: 0; padding: 0; list-style: none; color: var(--gold); font-size: 0.85rem }
+.record li { margin: 0 }
 .shelf p { margin: 0 }
 .boards { min-height: 12rem; margin: 0; overflow-y: auto; outline: none; background: radial-gradient(#27403f 1.5px, transparent 2.5px) 0 0 / 22px 22px local, #3f5f60 }
 .boards .note { margin-bottom: 3rem; padding: 3rem 1rem calc(2rem + 14px); text-align: center; font-size: 1.1rem; background: var(--wood); background-size: 100% 14px; background-position: bottom; background-repeat: no-repeat }

@@ -101,6 +101,8 @@ pub fn shelved_stones(tab: BrowserTab) -> List<Int> {
   tab.texts(css(".pebble strong")).filter_map(words => words.strip_prefix("Stone no. ")?.to_int())
 }
 
+pub fn record_shown(tab: BrowserTab) -> Text { tab.texts(css(".record li")).join(", ") }
+
 // A part of the pebble that's in this position on the open shelf, counting from 1.
 pub fn on_shelf(position: Int, part: Str) -> Text { css(".boards li:nth-child({position}) {part}") }
 

@@ -25,7 +25,7 @@ pub view Results() {
     <div class="fate">
       <p role="status">if keeping.fate is some(fate) { {fate_words(fate)} }</p>
       if keeping.fate is some(:full | :refused) {
-        <button on.click={keeping.keep()}>"Keep this one"</button>
+        <button on.click={keeping.keep_this_one()}>"Keep this one"</button>
       }
     </div>
     <div class="pair">

@@ -1,8 +1,11 @@
 // What becomes of the pebble that a race has just left on the workbench.
 import page
+import ../rules/claims
 import ../stone_numbers { StoneNumber }
 import ./label { Label }
+import ./outcomes
 import ./pebble_file { Contents }
+import ./record
 import ./shelf
 import ./store
 
@@ -17,7 +20,14 @@ var fresh: Fresh? = none
 pub var fate: Fate? = none
 
 pub fn finish_race(stone: StoneNumber, take contents: Contents) {
-  @fresh = Fresh { named: Label { race_id: page.uuid(), stone, raced_at: Clock.now() }, contents }
+  race_id = page.uuid()
+  record.count(race_id, outcomes.outcome_of(claims.finders_in(contents.pebble.claims)))
+  @fresh = Fresh { named: Label { race_id, stone, raced_at: Clock.now() }, contents }
+  keep()
+}
+
+pub fn keep_this_one() {
+  record.save_again()
   keep()
 }
 
@@ -26,7 +36,7 @@ pub fn leave_workbench() {
   @fate = none
 }
 
-pub action keep() {
+action keep() {
   queue if running
 
   if @fate is some(:kept(_)) { return }

@@ -1,5 +1,7 @@
 import test_tabs { BrowserTab, becomes_true, css, wait }
-import ../helpers { fill_shelf, fly_to_end, open_game, saved_files, saved_stones }
+import ../helpers {
+  fill_shelf, fly_to_end, open_game, open_shelf, record_shown, saved_files, saved_stones,
+}
 
 with test_tabs
 
@@ -16,6 +18,9 @@ test "the pebble is kept as the lid opens, so a reload just then doesn't lose it
   wait(250ms)
   tab.reload()
   expect saved_stones(tab) == [42]
+  tab.resize(640, 480)
+  open_shelf(tab)
+  expect record_shown(tab) == "1 race finished, 0 wins, 0 eyes claimed"
 }
 
 test "while the browser refuses to save no pebble goes, and afterward the oldest does" {
@@ -37,6 +42,30 @@ test "while the browser refuses to save no pebble goes, and afterward the oldest
   expect notice(tab) == "Kept on your shelf. Stone no. 1 went to make room."
   expect saved_stones(tab) == [42, 12, 11, 10, 9, 8, 7, 6, 5, 4, 3, 2]
   expect not tab.is_visible("Keep this one")
+  tab.reload()
+  open_shelf(tab)
+  expect record_shown(tab) == "1 race finished, 0 wins, 0 eyes claimed"
+}
+
+test "races that the browser refused still count once it saves again, though their pebbles are gone" {
+  set_time_limit(5m)
+  tab = open_game(address: "/?stone=42")
+  tab.set_storage_full(true)
+  for button in ["Start the tumbler", "Race this one again"] {
+    tab.click(button)
+    wait(1s)
+    expect not tab.is_visible("Keep this one")
+    fly_to_end(tab)
+    expect tab.is_visible("Keep this one")
+  }
+
+  tab.click("Tumble another stone")
+  tab.set_storage_full(false)
+  wait(3s)
+  tab.reload()
+  open_shelf(tab)
+  expect record_shown(tab) == "2 races finished, 0 wins, 0 eyes claimed"
+  expect saved_stones(tab).is_empty()
 }
 
 test "two tabs whose lids open at the same moment both keep their pebbles" {

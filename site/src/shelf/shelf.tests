@@ -1,7 +1,7 @@
 import test_tabs { BrowserTab, TestColor, css, wait }
 import ../helpers {
-  caption_shown, clock, fly_to_end, on_shelf, open_game, open_shelf, saved_files, shelve,
-  shelved_stones, shows_stone, take_down,
+  caption_shown, clock, fly_to_end, on_shelf, open_game, open_shelf, record_shown, saved_files,
+  shelve, shelved_stones, shows_stone, take_down,
 }
 import ../show/tour
 
@@ -14,6 +14,7 @@ test "an empty shelf says how to fill it, and an unfinished race leaves nothing"
   tab = open_game(address: "/?stone=42")
   open_shelf(tab)
   expect tab.is_visible(how_to_fill) and tab.address() == "/?stone=42"
+  expect record_shown(tab) == "0 races finished, 0 wins, 0 eyes claimed"
   tab.press("escape")
   expect not tab.is_visible(how_to_fill) and tab.is_visible("Stone no. 42")
   expect tab.is_focused("Shelf")
@@ -25,6 +26,7 @@ test "an empty shelf says how to fill it, and an unfinished race leaves nothing"
   tab.reload()
   open_shelf(tab)
   expect tab.is_visible(how_to_fill)
+  expect record_shown(tab) == "0 races finished, 0 wins, 0 eyes claimed"
 }
 
 // The caption and the colors across the pebble, at each of its eyes.
@@ -66,6 +68,10 @@ test "a pebble that's taken down is as it was, however often, and racing again l
   expect look_round(tab) == looks
   for _ in 0..2 { take_down(tab, 1) }
   expect saved_files(tab) == files
+  open_shelf(tab)
+  mine = scores.filter_map(row => row.strip_prefix("You ")?.to_int())[0]
+  expect record_shown(tab) == "1 race finished, 0 wins, {mine.with_noun("eye", "eyes")} claimed"
+  tab.click("Close")
 
   tab.click("Race this one again")
   wait(1s)

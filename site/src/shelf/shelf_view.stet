@@ -11,6 +11,7 @@ import ../rules/standings
 import ../show/portrait
 import ./label { Label }
 import ./pebble_file { Contents }
+import ./record
 import ./shelf
 import ./store { Shelved }
 
@@ -29,6 +30,7 @@ pub view Shelf() {
     <header>
       <h2>"Your shelf"</h2>
       <button autofocus on.click={shelf.close()}><Icon name={icons.x}/>"Close"</button>
+      <Record/>
     </header>
     <div class="boards" tabindex="-1">
       match shelf.listing {
@@ -43,6 +45,16 @@ pub view Shelf() {
       }
     </div>
   </dialog.Dialog>
+}
+
+view Record() {
+  totals = record.totals
+
+  <ul class="record" aria-label="Your record">
+    <li>"{totals.races.with_noun("race", "races")} finished"</li>
+    <li>{totals.wins.with_noun("win", "wins")}</li>
+    <li>"{totals.eyes.with_noun("eye", "eyes")} claimed"</li>
+  </ul>
 }
 
 view Place(one: Shelved) {
