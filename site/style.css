@@ -135,6 +135,13 @@ dialog.shelf {
 .pebble strong { font: 700 0.95rem / 1.8rem var(--font-heading); white-space: nowrap }
 .damaged span { display: grid; place-content: center; justify-items: center; border: 2px dashed var(--faded-cream); border-radius: 50%; background: var(--glass); color: var(--cream); scale: 0.9 }
 .tag { position: relative; display: flex; flex-direction: column; padding: 0.4rem; border-radius: 0 0 6px 6px; background: var(--cream); color: var(--ink); font-size: 0.8rem; line-height: 1.35; text-align: center; box-shadow: 2px 3px 4px rgb(0 0 0 / 0.4) }
+.tag footer { display: flex; flex-wrap: wrap; gap: 0.25rem; margin: auto 0 0; padding-top: 0.35rem }
+.tag button { flex: auto; gap: 0.25em; min-height: 2rem; padding: 0 0.3em; border: 1px solid #96683a; background: none; box-shadow: none; color: inherit; font-size: 1em }
+.tag button:hover { background: rgb(150 104 58 / 0.2) }
+.tag button:focus-visible { outline-color: var(--ink) }
+.tag button[aria-pressed="true"] { background: var(--gold) }
+.tag [aria-pressed="true"] svg { fill: currentColor }
+.shelf [role="alert"] { grid-column: 1 / -1; color: #ff9d85 }
 
 .touch-only { display: none }
 .touched .touch-only { display: block }

@@ -1,5 +1,6 @@
 // A race between four grains of grit, over one agate in a tumbler.
 import site
+import widgets/dialog
 import widgets/toasts
 import ./dashboard { Caption, Dashboard }
 import ./game
@@ -32,6 +33,7 @@ view Page() {
       :finished => <Results/>
     }
     if shelf.is_open { <Shelf/> }
+    <dialog.ConfirmDialog/>
     <toasts.ToastList/>
   </main>
 }

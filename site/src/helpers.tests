@@ -106,6 +106,21 @@ pub fn record_shown(tab: BrowserTab) -> Text { tab.texts(css(".record li")).join
 // A part of the pebble that's in this position on the open shelf, counting from 1.
 pub fn on_shelf(position: Int, part: Str) -> Text { css(".boards li:nth-child({position}) {part}") }
 
+pub fn toggle_favorite(tab: BrowserTab, position: Int) {
+  tab.click(on_shelf(position, ".favorite"))
+  wait(250ms)
+}
+
+pub fn favorites(tab: BrowserTab) -> List<Text> {
+  tab.texts(css(".boards li:has([aria-pressed=true]) strong"))
+}
+
+pub fn remove_pebble(tab: BrowserTab, position: Int) {
+  tab.click(on_shelf(position, ".remove"))
+  tab.click("Remove it")
+  wait(250ms)
+}
+
 pub fn take_down(tab: BrowserTab, position: Int) {
   open_shelf(tab)
   tab.click(on_shelf(position, ".pebble"))

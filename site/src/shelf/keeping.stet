@@ -31,6 +31,11 @@ pub fn keep_this_one() {
   keep()
 }
 
+// The workbench stops saying that its pebble is on the shelf, once it isn't.
+pub fn note_removal(race_id: Text?) {
+  if @fate is some(:kept(_)) and @fresh?.named.race_id == race_id { leave_workbench() }
+}
+
 pub fn leave_workbench() {
   @fresh = none
   @fate = none

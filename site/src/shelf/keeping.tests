@@ -1,6 +1,8 @@
+import json
 import test_tabs { BrowserTab, becomes_true, css, wait }
 import ../helpers {
-  fill_shelf, fly_to_end, open_game, open_shelf, record_shown, saved_files, saved_stones,
+  favorites, fill_shelf, remove_pebble, shelved_stones, take_down, toggle_favorite, fly_to_end,
+  open_game, open_shelf, record_shown, saved_files, saved_stones,
 }
 
 with test_tabs
@@ -78,4 +80,84 @@ test "two tabs whose lids open at the same moment both keep their pebbles" {
   expect saved_stones(tabs[0]) == [33, 33, 12, 11, 10, 9, 8, 7, 6, 5, 4, 1]
   expect tabs.map(notice).sorted()
     == [2, 3].map(went => "Kept on your shelf. Stone no. {went} went to make room.")
+}
+
+const full = "The shelf is full. Remove or unmark a pebble first."
+
+test "a thirteenth replaces the oldest that isn't a favorite, and waits if they all are" {
+  set_time_limit(10m)
+  tab = open_game(address: "/?stone=13")
+  fill_shelf(tab, favorites: 2)
+  for race in 1..=12 {
+    tab.store_file("races/{race}", json.encode(outcomes.Outcome { has_won: race < 4, eyes: 2 }))
+  }
+
+  tab.press("enter")
+  fly_to_end(tab)
+  expect notice(tab) == "Kept on your shelf. Stone no. 3 went to make room."
+  open_shelf(tab)
+  expect shelved_stones(tab) == [13, 12, 11, 10, 9, 8, 7, 6, 5, 4, 2, 1]
+  for position in 1..=10 { toggle_favorite(tab, position) }
+  before = saved_files(tab)
+
+  tab.visit("/?stone=14")
+  tab.press("enter")
+  fly_to_end(tab)
+  tab.click("Keep this one")
+  expect notice(tab) == full and saved_files(tab) == before
+  open_shelf(tab)
+  expect record_shown(tab) == "14 races finished, 3 wins, 24 eyes claimed"
+  toggle_favorite(tab, 5)
+  tab.click("Close")
+  tab.click("Keep this one")
+  open_shelf(tab)
+  expect notice(tab) == "Kept on your shelf. Stone no. 9 went to make room."
+  expect shelved_stones(tab) == [14, 13, 12, 11, 10, 8, 7, 6, 5, 4, 2, 1]
+  expect record_shown(tab) == "14 races finished, 3 wins, 24 eyes claimed"
+
+  remove_pebble(tab, 1)
+  tab.click("Close")
+  expect notice(tab) == "" and not tab.is_visible("Keep this one")
+}
+
+test "a waiting pebble can have a removed one's place, until another takes the workbench" {
+  set_time_limit(5m)
+  tab = open_game(address: "/?stone=42")
+  fill_shelf(tab, favorites: 12)
+  tab.press("enter")
+  fly_to_end(tab)
+  open_shelf(tab)
+  remove_pebble(tab, 3)
+  tab.press("escape")
+  if each("keep", "take down") == "keep" {
+    tab.click("Keep this one")
+    wait(250ms)
+    expect notice(tab) == "Kept on your shelf."
+    expect saved_stones(tab) == [42, 12, 11, 9, 8, 7, 6, 5, 4, 3, 2, 1]
+  } else {
+    take_down(tab, 1)
+    expect notice(tab) == "" and not tab.is_visible("Keep this one")
+    expect saved_stones(tab) == [12, 11, 9, 8, 7, 6, 5, 4, 3, 2, 1]
+  }
+}
+
+test "neither of two tabs undoes the other's race or favorite" {
+  set_time_limit(10m)
+  (first, second) = (open_game(address: "/?stone=5"), open_game(address: "/?stone=6"))
+  second.press("enter")
+  wait(1s)
+  second.press("escape")
+  first.press("enter")
+  fly_to_end(first)
+  open_shelf(first)
+  toggle_favorite(first, 1)
+  first.hide()
+  second.click("Resume")
+  fly_to_end(second)
+  first.show()
+  open_shelf(second)
+  for tab in [first, second] {
+    expect shelved_stones(tab) == [6, 5] and favorites(tab) == ["Stone no. 5"]
+    expect record_shown(tab) == "2 races finished, 0 wins, 0 eyes claimed"
+  }
 }

@@ -1,12 +1,17 @@
 // What the page knows about the shelf. It's only read while it's open, so it never slows a race.
 import storage
+import widgets/dialog
 import ../input
+import ./keeping
 import ./store { Shelved }
 
 pub type Listing = loading | unavailable | found(List<Shelved>)
 
 pub var is_open = false
 pub var listing = Listing.loading
+
+// Whether the browser refused the latest mark or removal.
+pub var was_refused = false
 
 // This counts the changes that have been made to the shelf, by this tab or another.
 var changes = 0
@@ -18,11 +23,44 @@ pub fn note_change() { @changes += 1 }
 pub fn open() {
   input.release_all()
   @is_open = true
+  @was_refused = false
 }
 
 pub fn close() {
   @is_open = false
   @listing = :loading
+}
+
+pub action mark(race_id: Text, is_favorite: Bool) {
+  queue if running
+
+  await change(() => await store.mark(race_id, is_favorite))
+}
+
+pub action ask_to_remove(one: Shelved) {
+  queue if running
+
+  name = one.named.map(named => "this pebble of stone no. {named.stone}") else "this damaged pebble"
+  is_sure = await dialog.confirm(
+    "Remove {name}?",
+    detail: "It will be gone for good. Its race stays in your record.",
+    accept: "Remove it",
+    decline: "Leave it",
+    is_destructive: true,
+  )
+
+  if not is_sure { return }
+  await change(() => await store.remove(one.at, one.named?.race_id))
+  if not @was_refused { keeping.note_removal(one.named?.race_id) }
+}
+
+fn change(work: fn() fails store.Refused) {
+  @was_refused = false
+  await store.with_lock(() => await work() catch _ { @was_refused = true }) catch _ {
+    @was_refused = true
+  }
+
+  note_change()
 }
 
 task read_shelf {

@@ -1,9 +1,11 @@
+import json
 import test_tabs { BrowserTab, TestColor, css, wait }
 import ../helpers {
-  caption_shown, clock, fly_to_end, on_shelf, open_game, open_shelf, record_shown, saved_files,
-  shelve, shelved_stones, shows_stone, take_down,
+  caption_shown, clock, favorites, remove_pebble, toggle_favorite, fly_to_end, on_shelf, open_game,
+  open_shelf, record_shown, saved_files, shelve, shelved_stones, shows_stone, take_down,
 }
 import ../show/tour
+import ./outcomes { Outcome }
 
 with test_tabs
 
@@ -131,4 +133,91 @@ test "the captions go from my earliest eye, by the unclaimed one and the first, 
   tab.press("escape")
   wait(500ms)
   expect caption_shown(tab) == "You found this one at 2:10"
+}
+
+test "a pebble is only removed once that's confirmed, and its race stays in the record" {
+  set_time_limit(2m)
+  tab = open_game()
+  for at, (has_won, eyes) in [(true, 4), (true, 3), (false, 0)] {
+    shelve(tab, at, at + 1)
+    tab.store_file("races/race {at + 1}", json.encode(Outcome { has_won, eyes }))
+  }
+
+  open_shelf(tab)
+  tab.click("Remove stone no. 3")
+  if each(true, false) { tab.click("Leave it") } else { tab.press("escape") }
+  expect shelved_stones(tab) == [3, 2, 1]
+  remove_pebble(tab, 1)
+  expect shelved_stones(tab) == [2, 1]
+  tab.reload()
+  open_shelf(tab)
+  expect shelved_stones(tab) == [2, 1]
+  expect record_shown(tab) == "3 races finished, 2 wins, 7 eyes claimed"
+}
+
+test "a removal spares a pebble that another tab has put in that place meanwhile" {
+  tab = open_game()
+  shelve(tab, 0, 1)
+  open_shelf(tab)
+  tab.click("Remove stone no. 1")
+  shelve(tab, 0, 2)
+  tab.click("Remove it")
+  wait(250ms)
+  expect shelved_stones(tab) == [2]
+}
+
+test "a mark that the browser refuses isn't shown as made" {
+  tab = open_game()
+  shelve(tab, 0, 1)
+  open_shelf(tab)
+  tab.set_storage_full(true)
+  toggle_favorite(tab, 1)
+  expect favorites(tab).is_empty() and tab.is_visible("The browser wouldn't save that change.")
+  tab.set_storage_full(false)
+  toggle_favorite(tab, 1)
+  expect favorites(tab) == ["Stone no. 1"] and not tab.is_visible(css(".shelf [role=alert]"))
+}
+
+test "a damaged pebble is shown as damaged and can be removed, and the others still open" {
+  set_time_limit(2m)
+  tab = open_game()
+  for stone in 1..=4 { shelve(tab, stone, stone) }
+  files = saved_files(tab)
+  tab.store_file("shelf/2", files[2][..1000])
+  tab.store_file("shelf/4", each("", "not a pebble").bytes)
+  open_shelf(tab)
+  expect tab.texts(css(".pebble"))
+    == ["Stone no. 3", "Damaged Stone no. 2", "Stone no. 1", "Damaged Unknown stone"]
+  tab.click(on_shelf(3, ".pebble"))
+  wait(1s)
+  expect tab.is_visible("Stone no. 1, polished")
+  open_shelf(tab)
+  remove_pebble(tab, 4)
+  remove_pebble(tab, 2)
+  expect tab.texts(css(".pebble")) == ["Stone no. 3", "Stone no. 1"]
+}
+
+test "the shelf and the workbench can be worked by the keys alone" {
+  set_time_limit(2m)
+  tab = open_game()
+  for stone in 1..=2 { shelve(tab, stone, stone, made: tour.eight_claims()) }
+  for key in ["tab", "tab", "enter", "tab", "tab", "space", "tab", "enter"] {
+    tab.press(key)
+    wait(250ms)
+  }
+
+  expect favorites(tab) == ["Stone no. 2"] and tab.is_focused("Leave it")
+  for key in ["tab", "enter", "tab", "enter"] {
+    tab.press(key)
+    wait(500ms)
+  }
+
+  expect tab.is_visible("Stone no. 1, polished") and saved_files(tab)[2].is_empty()
+  for _ in 0..2 {
+    if not tab.is_focused("Next eye") { tab.press("tab") }
+  }
+
+  tab.press("space")
+  wait(250ms)
+  expect caption_shown(tab) == "Garnet found this one at 1:59"
 }

@@ -31,6 +31,7 @@ pub view Shelf() {
       <h2>"Your shelf"</h2>
       <button autofocus on.click={shelf.close()}><Icon name={icons.x}/>"Close"</button>
       <Record/>
+      if shelf.was_refused { <p role="alert">"The browser wouldn't save that change."</p> }
     </header>
     <div class="boards" tabindex="-1">
       match shelf.listing {
@@ -58,6 +59,8 @@ view Record() {
 }
 
 view Place(one: Shelved) {
+  name = one.named.map(named => "stone no. {named.stone}") else "the unknown stone"
+
   <li>
     if one.named is some(named) and one.contents is some(contents) {
       <button class="pebble plain" on.click={take_down(named, contents)}>
@@ -84,6 +87,19 @@ view Place(one: Shelved) {
       } else {
         <p>"Its saved copy can't be opened."</p>
       }
+      <footer>
+        if one.named is some(named) {
+          <button
+            class="favorite"
+            aria-label="Favorite, {name}"
+            aria-pressed={named.is_favorite}
+            on.click={shelf.mark(named.race_id, not named.is_favorite)}
+          >
+            <Icon name={icons.star}/>"Favorite"
+          </button>
+        }
+        <button class="remove" aria-label="Remove {name}" on.click={shelf.ask_to_remove(one)}>"Remove"</button>
+      </footer>
     </div>
   </li>
 }

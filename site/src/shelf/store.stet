@@ -48,6 +48,19 @@ pub fn keep(named: Label, contents: Contents) -> Keeping {
   :kept(places[at].label())
 }
 
+// These two do nothing if another tab has taken the pebble off the shelf.
+pub fn mark(race_id: Str, is_favorite: Bool) {
+  found = await read_all()
+  at = room.place_of(race_id, found.places) else return
+  await put(at, pebble_file.with_mark(found.files[at], is_favorite) else panic("it has a label"))
+}
+
+// An unlabeled pebble has no id.
+pub fn remove(at: Int, race_id: Text?) {
+  if (await read_all()).places[at].label()?.race_id != race_id { return }
+  if not await Storage.set_file(key_of(at), none) { fail Refused {} }
+}
+
 fn key_of(at: Int) -> Text { "{folder}{at}" }
 
 fn read_all() -> Snapshot {
