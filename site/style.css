@@ -55,16 +55,18 @@ main > canvas {
 button.primary { background: var(--gold); color: var(--ink); font-weight: 700 }
 button.primary:hover { background: #ffd679 }
 
-/* On the smallest screens the words scroll, and the button stays in view. */
-.sheet .primary { position: sticky; bottom: 0 }
-
-/* The welcome has so many words that they scroll in a box of their own, clear of its buttons. */
-.welcome { grid-template-rows: auto minmax(3em, 1fr) }
+/* A sheet has so many words that they scroll in a box of their own, clear of its buttons. */
+.sheet { grid-template-rows: auto minmax(3em, 1fr); grid-template-columns: minmax(0, 1fr) }
 .words { display: grid; gap: inherit; overflow-y: auto; padding-bottom: 0.6em; mask-image: linear-gradient(to top, transparent, black 0.9em) }
 
 /* Two buttons share a row, which is no higher than one button alone. */
 .pair { display: flex; gap: 0.45em }
 .pair button { flex: auto; padding-inline: 0.3em; white-space: nowrap }
+
+.again { display: grid; gap: inherit }
+.fate { display: flex; flex-wrap: wrap; gap: 0.5em; align-items: center; color: var(--gold) }
+.fate p { flex: 99 1 8em; margin: 0; line-height: 1.25 }
+.fate button { flex: auto; padding-inline: 0.6em }
 
 .kicker { color: var(--gold); font: italic 1.1em var(--font-heading) }
 .help { color: var(--faded-cream); font-size: 0.85em }
@@ -106,9 +108,10 @@ dialog.shelf {
   display: grid;
   grid-template-rows: auto minmax(0, 1fr);
   gap: 0;
-  width: min(66rem, 100vw - 1rem);
+  width: min(72rem, 100vw - 1rem);
+  height: min(44rem, 100dvh - 1rem);
   max-width: none;
-  max-height: calc(100dvh - 1rem);
+  max-height: none;
   padding: 0;
   overflow: hidden;
   border: 6px solid #96683a;
@@ -121,13 +124,13 @@ dialog.shelf {
 .record { grid-column: 1 / -1; display: flex; flex-wrap: wrap; gap: 0 1em; margin: 0; padding: 0; list-style: none; color: var(--gold); font-size: 0.85rem }
 .record li { margin: 0 }
 .shelf p { margin: 0 }
-.boards { min-height: 12rem; margin: 0; overflow-y: auto; outline: none; background: radial-gradient(#27403f 1.5px, transparent 2.5px) 0 0 / 22px 22px local, #3f5f60 }
-.boards .note { margin-bottom: 3rem; padding: 3rem 1rem calc(2rem + 14px); text-align: center; font-size: 1.1rem; background: var(--wood); background-size: 100% 14px; background-position: bottom; background-repeat: no-repeat }
+.boards { margin: 0; overflow-y: auto; outline: none; background: radial-gradient(#27403f 1.5px, transparent 2.5px) 0 0 / 22px 22px local, #3f5f60 }
+.boards .note { padding: 4rem 1rem 4.5rem; text-align: center; font-size: 1.1rem; background: var(--wood); background-size: 100% 2rem; background-position: bottom; background-repeat: no-repeat }
 .boards ul { display: grid; grid-template-columns: repeat(auto-fill, minmax(calc(var(--pebble-size) + 1.5rem + 1vw), 1fr)); gap: 0.8rem 0; margin: 0; padding: 0.6rem 0 1rem; overflow: hidden; list-style: none }
 .boards li { position: relative; display: grid; grid-template-rows: auto 1fr; margin: 0; padding: 0 0.4rem }
 
 /* Each board runs from wall to wall, however few pebbles are on it. */
-.boards li::before { content: ""; position: absolute; inset: calc(var(--pebble-size) - 0.6rem) -100vw auto 0; height: 2.4rem; background: var(--wood); border-bottom: 3px solid #5b3a1e }
+.boards li::before { content: ""; position: absolute; inset: calc(var(--pebble-size) - 1.4rem) -100vw auto 0; height: 3.2rem; background: var(--wood); border-bottom: 3px solid #5b3a1e }
 .boards .pebble { position: relative; display: grid; justify-items: center; gap: 0; width: 100%; padding: 0; background: none; color: #2b1a0c }
 .pebble > :first-child { width: var(--pebble-size); height: var(--pebble-size) }
 .pebble canvas { filter: drop-shadow(3px 5px 3px rgb(20 10 5 / 0.55)); transition: translate 0.15s }
@@ -168,6 +171,17 @@ dialog.shelf {
 @media (max-height: 480px) {
   .sheet { left: 2vw; width: min(27rem, 44vw); gap: 0.5em; font-size: 0.78rem }
   .tally { font-size: 0.78rem }
+}
+
+/* On a phone the scores and the buttons go two to a row. */
+@media (max-height: 480px), (orientation: portrait) and (max-height: 900px) {
+  .results { gap: 0.4em; padding-block: 0.7em }
+  .results h1 { font-size: 1.5em }
+  .results .scoreboard { grid-template-columns: 1fr 1fr; gap: 0 1em }
+  .results .pips { gap: 1px; font-size: 0.7em }
+  .fate p { font-size: 0.9em }
+  .again { grid-template-columns: 1fr 1fr; gap: 0.45em }
+  .again button { padding: 0 0.3em; line-height: 1.1; white-space: normal }
 }
 
 @media (orientation: portrait) {

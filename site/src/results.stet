@@ -12,28 +12,34 @@ pub view Results() {
   live unclaimed = game.latest.finders.count(finder => finder is none)
 
   // The sheet takes the focus, since a button would be pressed by a player who's still diving.
-  <section class="sheet" tabindex="-1" autofocus>
+  <section class="sheet results" tabindex="-1" autofocus>
     <p class="kicker">"Stone no. {game.stone_number}, polished"</p>
-    <h1>{verdict(game.latest.finders)}</h1>
-    <Scoreboard/>
-    if @unclaimed > 0 {
-      <p class="unclaimed">"{@unclaimed.with_noun("eye", "eyes")} went unclaimed."</p>
-    }
-    <p class="help">
-      "This is the very stone that you flew over. Drag it, or use the arrows, to turn it."
-    </p>
-    <div class="fate">
-      <p role="status">if keeping.fate is some(fate) { {fate_words(fate)} }</p>
-      if keeping.fate is some(:full | :refused) {
-        <button on.click={keeping.keep_this_one()}>"Keep this one"</button>
+    <div class="words">
+      <h1>{verdict(game.latest.finders)}</h1>
+      <Scoreboard/>
+      if @unclaimed > 0 {
+        <p class="unclaimed">"{@unclaimed.with_noun("eye", "eyes")} went unclaimed."</p>
       }
+      <p class="help">
+        "This is the very stone that you flew over. Drag it, or use the arrows, to turn it."
+      </p>
     </div>
+    if keeping.fate is some(fate) {
+      <div class="fate">
+        <p role="status">{fate_words(fate)}</p>
+        if fate is :full | :refused {
+          <button on.click={keeping.keep_this_one()}>"Keep this one"</button>
+        }
+      </div>
+    }
     <div class="pair">
       <button on.click={input.ask_for_next_eye()}>"Next eye"</button>
       <ShelfButton/>
     </div>
-    <button class="primary" on.click={game.tumble_another()}>"Tumble another stone"</button>
-    <button on.click={game.tumble_again()}>"Race this one again"</button>
+    <div class="again">
+      <button class="primary" on.click={game.tumble_another()}>"Tumble another stone"</button>
+      <button on.click={game.tumble_again()}>"Race this one again"</button>
+    </div>
   </section>
   <p class="eye-caption" role="status">
     if game.latest.eye_shown is some(stop) { <span>{caption(stop)}</span> }

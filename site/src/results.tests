@@ -2,11 +2,13 @@ import test_tabs { BoundingBox, BrowserTab, TestColor, becomes_true, css, wait }
 import vectors { vec2 }
 import ./render/camera { Point }
 import ./render/raster { Raster }
+import ./rules/bands
 import ./rules/race { Race }
 import ./show/marks
 import ./show/show { Input, Show }
 import ./helpers {
-  caption_shown, clock, has_dive_button, open_game, screen_sizes, shown_number, shows_stone, start_race,
+  caption_shown, clock, fill_shelf, fly_to_end, has_dive_button, open_game, screen_sizes,
+  shown_number, shows_stone, start_race,
 }
 
 // These points are all on the whole stone, in a window of 640 by 480.
@@ -221,4 +223,38 @@ test "Next eye captions all nine eyes, and steering that's held from the race do
   tab.key_down("right")
   wait(250ms)
   expect caption_shown(tab) == ""
+}
+
+// The eye that's being shown is in the middle of the pebble, and nearer than the rest of it.
+fn box_around_eye(screen: Point) -> BoundingBox {
+  (center, radius) = camera.whole_stone_on(screen)
+  reach = 1.4 * bands.eye_radius * radius
+  BoundingBox { x: center.x - reach, y: center.y - reach, width: 2.0 * reach, height: 2.0 * reach }
+}
+
+test "on any screen, all five of the workbench's buttons are in view and clear of the eye"
+    with test_tabs {
+  set_time_limit(5m)
+  tab = open_game(address: "/?stone=33", has_touch: true)
+  fill_shelf(tab, favorites: 12)
+  tab.tap("Start the tumbler")
+  fly_to_end(tab)
+  var crowded = Set<(Int, Int)>()
+  for (width, height) in screen_sizes() {
+    tab.resize(width, height)
+    (screen, sheet) = (vec2(F64(width), F64(height)), tab.bounding_box(css(".sheet")))
+    parts = tab.bounding_boxes(css(".words, .fate p, .sheet button, .eye-caption span"))
+    expect parts.size == 8 and not tab.overflows_horizontally(css(".sheet, .sheet button"))
+    for button in tab.bounding_boxes(css(".sheet button")) {
+      expect sheet.y <= button.y <= sheet.y + sheet.height - button.height and button.height >= 32.0
+    }
+
+    for i, box in parts {
+      is_on_screen = 0.0 <= box.x <= screen.x - box.width and 0.0 <= box.y <= screen.y - box.height
+      is_in_the_way = (parts[..i] + [box_around_eye(screen)]).any(other => other.overlaps(box))
+      if not is_on_screen or is_in_the_way { crowded.add((width, height)) }
+    }
+  }
+
+  expect crowded == Set()
 }

@@ -11,6 +11,7 @@ test "on any screen, the welcome's buttons are in view and cover none of its wor
   for (width, height) in screen_sizes() {
     tab.resize(width, height)
     (sheet, parts) = (tab.bounding_box(css(".sheet")), tab.bounding_boxes(css(".sheet > *")))
+    expect not tab.overflows_horizontally(css(".sheet, .pair, .sheet button"))
     for button in tab.bounding_boxes(css(".sheet button")) {
       expect 0.0 <= sheet.y <= button.y and button.height >= 32.0
       expect button.y + button.height <= sheet.y + sheet.height <= F64(height)
@@ -105,4 +106,13 @@ test "the help that a first tap brings is in view, and doesn't push Start under 
   expect not tab.bounding_box("Start the tumbler").overlaps(pick)
   (sheet, help) = (tab.bounding_box(css(".sheet")), tab.bounding_box(css(".help.touch-only")))
   expect help.y + help.height < sheet.y + sheet.height
+}
+
+// These are the heights that the words had before there was a Shelf button.
+test "on a small phone, either way up, the Shelf button takes no room from the words" {
+  (width, height, room) = each((320, 568, 96.0), (568, 320, 112.0))
+  tab = open_game(has_touch: true)
+  tab.resize(width, height)
+  expect tab.bounding_box(css(".words")).height >= room
+  expect tab.bounding_box("Shelf").y == tab.bounding_box("Pick another stone").y
 }

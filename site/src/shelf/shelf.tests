@@ -1,8 +1,8 @@
 import json
 import test_tabs { BrowserTab, TestColor, css, wait }
 import ../helpers {
-  caption_shown, clock, favorites, remove_pebble, toggle_favorite, fly_to_end, on_shelf, open_game,
-  open_shelf, record_shown, saved_files, shelve, shelved_stones, shows_stone, take_down,
+  caption_shown, clock, fill_shelf, favorites, remove_pebble, toggle_favorite, fly_to_end, on_shelf,
+  open_game, open_shelf, record_shown, saved_files, shelve, shelved_stones, shows_stone, take_down,
 }
 import ../show/tour
 import ./outcomes { Outcome }
@@ -220,4 +220,30 @@ test "the shelf and the workbench can be worked by the keys alone" {
   tab.press("space")
   wait(250ms)
   expect caption_shown(tab) == "Garnet found this one at 1:59"
+}
+
+test "on a small phone, either way up, a finger alone can work a full shelf and the workbench" {
+  set_time_limit(3m)
+  (width, height) = each((320, 568), (568, 320))
+  tab = open_game(has_touch: true)
+  fill_shelf(tab)
+  tab.resize(width, height)
+  tab.tap("Shelf")
+  wait(250ms)
+  expect not tab.overflows_horizontally(css(".shelf, .boards, .tag"))
+  for target in ["Favorite, stone no. 1", "Remove stone no. 2", "Remove it"] {
+    tab.tap(target)
+    wait(250ms)
+  }
+
+  expect favorites(tab) == ["Stone no. 1"] and shelved_stones(tab).size == 11
+  for target in ["Close", "Shelf", "Stone no. 3", "Next eye"] {
+    tab.tap(target)
+    wait(750ms)
+  }
+
+  expect caption_shown(tab) == "Nobody found this one" and tab.address() == "/?stone=3"
+  tab.tap("Race this one again")
+  wait(1s)
+  expect clock(tab) == "3:00"
 }

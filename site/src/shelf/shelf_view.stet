@@ -16,7 +16,7 @@ import ./shelf
 import ./store { Shelved }
 
 pub view ShelfButton() {
-  <button class="to-shelf" on.click={shelf.open()}>"Shelf"</button>
+  <button on.click={shelf.open()}>"Shelf"</button>
 }
 
 pub view Shelf() {
