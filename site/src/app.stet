@@ -9,10 +9,15 @@ import ./keys
 import ./results { Results }
 import ./shelf/shelf
 import ./shelf/shelf_view { Shelf }
+import ./shelf/store
 import ./stage { Stage }
 import ./welcome { Welcome }
 
 const config = site.Config { wasm: ["site/src/tumbler"] }
+
+// These are the only ways to take a pebble off the shelf, or to write over one.
+claim never uses store.remove except [shelf.ask_to_remove]
+claim never uses store.put except [store.keep, store.mark]
 
 view Page() {
   <main

@@ -53,13 +53,13 @@ pub fn tumble_another() {
 pub fn tumble_again() { begin_round(none) }
 
 // As on any workbench, the buttons then start a race without going back to the welcome.
-pub fn take_down(number: StoneNumber, kept: Pebble) {
+pub fn take_down(number: StoneNumber, take kept: Pebble) {
   @stone_number = number
   start()
   begin_round(kept)
 }
 
-fn begin_round(kept: Pebble?) {
+fn begin_round(take kept: Pebble?) {
   @taken_down = kept
   input.release_all()
   keeping.leave_workbench()

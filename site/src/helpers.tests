@@ -84,7 +84,9 @@ pub fn shelve(tab: BrowserTab, at: Int, stone: Int, is_favorite: Bool = false, m
 
 // Stones 1 to 12, in that order, of which the first few are favorites.
 pub fn fill_shelf(tab: BrowserTab, favorites: Int = 0) {
-  for stone in 1..=12 { shelve(tab, stone * 5 % 12, stone, is_favorite: stone <= favorites) }
+  for stone in 1..=12 {
+    shelve(tab, stone * 5 % 12, stone, is_favorite: stone <= favorites)
+  }
 }
 
 pub fn saved_files(tab: BrowserTab) -> List<List<u8>> {

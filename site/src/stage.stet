@@ -44,6 +44,9 @@ fn run(canvas: HTMLCanvasElement) {
   // A round keeps one Tumbler, and so one stone, from its first frame to its last.
   claim Tumbler.new.calls.size <= 1
 
+  // It puts at most one pebble on the shelf, and one race in the record.
+  claim keeping.finish_race.calls.size <= 1
+
   pen = canvas.get_context("2d", alpha: false) else return
   var machine = Tumbler(game.stone_number, shelved: game.taken_down)
   var layer = RockLayer(1, 1), allowance = Budget()

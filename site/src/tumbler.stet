@@ -1,7 +1,7 @@
 // The page's one handle on the race and its picture. All that's behind it runs as Wasm.
 import ./render/camera { Point }
 import ./rules/pebble { Pebble }
-import ./rules/race { Event, Race, follows_from }
+import ./rules/race { Event, Race, follows_from, is_pebble_of }
 import ./show/marks { Marks }
 import ./show/portrait
 import ./show/scenery { Scenery }
@@ -20,6 +20,11 @@ pub data Frame { pixels: List<u8>, width: Int, height: Int, marks: Marks }
 
 // It holds the rough stone, or else a pebble that an earlier race on that stone left.
 export fn Tumbler.new(seed: Int, shelved: Pebble? = none) -> Tumbler {
+  claim match shelved {
+    none => identical(result.show.race, Race(seed, detail))
+    some(kept) => result.show.race.is_over() and is_pebble_of(kept, result.show.race)
+  }
+
   show = match shelved {
     none => Show(Race(seed, detail))
     some(kept) => Show.on_workbench(Race.finished(seed, detail, kept))
@@ -58,6 +63,10 @@ export fn Tumbler.status(self) -> Status {
   status.status_of(@show)
 }
 
-export fn Tumbler.pebble(self) -> Pebble { @show.race.pebble() }
+export fn Tumbler.pebble(self) -> Pebble {
+  claim is_pebble_of(result, @show.race)
+
+  @show.race.pebble()
+}
 
 export fn Tumbler.portrait(self) -> List<u8> { portrait.paint(@show.race) }

@@ -44,7 +44,8 @@ pub fn Camera.swing(edit self, from: Camera, to: Camera, fraction: F64) {
     spin = arrived.ahead.cross(to.ahead).dot(to.place).atan2(arrived.ahead.dot(to.ahead))
     between = copy from
     between.move_toward(to.place, fraction)
-    between.ahead = Quat.from_rotation_vector(between.place * (spin * fraction)).rotate(between.ahead)
+    between.ahead =
+      Quat.from_rotation_vector(between.place * (spin * fraction)).rotate(between.ahead)
   }
 
   @place = between.place

@@ -25,14 +25,16 @@ pub proof fn rivals_ignore_buried_rock(one: Race, other: Race, controls: Control
     identical(first.grains, second.grains) and identical(first.rivals, second.rivals)
   }
 
-  if not one.is_over() {
-    one_ready = after_player(one, controls, seconds)
-    other_ready = after_player(other, controls, seconds)
+  if not one.is_over()
+      and after_player(one, controls, seconds) returns one_ready
+      and after_player(other, controls, seconds) returns other_ready
+      and after_rivals(one_ready, seconds) returns one_flown
+      and after_rivals(other_ready, seconds) returns other_flown
+      and after_sending(one_flown) returns one_sent
+      and after_sending(other_flown) returns other_sent {
     rivals_fly_alike(one_ready, other_ready, seconds)
-    one_flown = after_rivals(one_ready, seconds)
-    other_flown = after_rivals(other_ready, seconds)
     knocks_are_sent_alike(one_flown, other_flown)
-    knocks_land_alike(after_sending(one_flown), after_sending(other_flown))
+    knocks_land_alike(one_sent, other_sent)
   }
 }
 

@@ -1,7 +1,7 @@
 // One run of the tumbler, from the rough stone until the lid opens.
 import random { Rng }
 import ./agate { Agate, eye_count }
-import ./claims { Claim }
+import ./claims { Claim, are_finders_of }
 import ./grain { Controls, Grain }
 import ./knock { Knock }
 import ./pebble { Pebble }
@@ -53,6 +53,7 @@ pub type Race {
   rng: Rng,
 }
   claim every pub method { follows_from(self, old self) }
+  claim are_finders_of(@finders, @claims)
 
 pub fn Race.new(seed: Int, detail: Int) -> Race {
   var rng = random.stream(seed, 1), stone = Stone(Agate(seed, detail))
@@ -67,6 +68,9 @@ pub fn Race.new(seed: Int, detail: Int) -> Race {
 
 // The race that left this pebble. It's over, so nothing in it can change.
 pub fn Race.finished(seed: Int, detail: Int, kept: Pebble) -> Race {
+  claim result.is_over() and is_pebble_of(kept, result)
+  claim identical(result.stone.agate, Agate(seed, detail))
+
   Race {
     stone: Stone.worn_to(Agate(seed, detail), kept.heights),
     grains: Racer.all.map(starting_grain),
@@ -78,7 +82,18 @@ pub fn Race.finished(seed: Int, detail: Int, kept: Pebble) -> Race {
   }
 }
 
-pub fn Race.pebble(self) -> Pebble { Pebble { heights: @stone.heights, claims: @claims } }
+pub fn Race.pebble(self) -> Pebble {
+  claim is_pebble_of(result, self)
+
+  Pebble { heights: @stone.heights, claims: @claims }
+}
+
+// No spot of rock is higher or lower, and every eye has the same finder.
+pub spec fn is_pebble_of(kept: Pebble, race: Race) -> Bool {
+  identical(kept.heights, race.stone.heights)
+    and kept.claims == race.claims
+    and are_finders_of(race.finders, kept.claims)
+}
 
 // The stone is chipped as it's dropped in the barrel. Three of the chips are around the start, so
 // that the first view always has some bands in it.
@@ -303,11 +318,13 @@ fn Race.award_eyes(edit self) -> List<Vec> {
 
   var pupils = List<Vec>()
   for eye in 0..@finders.size {
+    invariant are_finders_of(@finders, @claims)
+
     if @finders[eye] is not none or not @stone.is_eye_open(eye) { continue }
     place = @stone.agate.eye_place(eye)
     finder = nearest_diver(@grains, place) else continue
-    @finders[eye] = finder
-    @claims.push(Claim { eye, finder, seconds_left: @seconds_left() })
+    made = Claim { eye, finder, seconds_left: @seconds_left() }
+    claims.record(made, edit @claims, edit @finders)
     @events.push(:claimed(eye, finder))
     pupils.push(place)
   }

@@ -31,6 +31,22 @@ pub fn with_mark(file: [u8], is_favorite: Bool) -> List<u8>? {
   sealed(bytes.encode(named)) + (try after_first_part(file))
 }
 
+// What's read back is exactly what was written.
+pub proof fn reads_back(named: Label, contents: Contents) {
+  claim if write(named, contents) returns file {
+    label_in(file) == named and identical(contents_in(file), some(contents))
+  }
+}
+
+// A mark can't change the rock, or mend it.
+pub proof fn mark_keeps_rock(file: [u8], is_favorite: Bool) {
+  claim if with_mark(file, is_favorite) returns marked and marked is some(saved) {
+    after_first_part(saved) == after_first_part(file)
+      and label_in(file) is some(named)
+      and label_in(saved) == Label { ..named, is_favorite }
+  }
+}
+
 // A part begins with its size and its checksum.
 const head_size = 8
 

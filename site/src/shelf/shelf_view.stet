@@ -75,7 +75,9 @@ view Place(one: Shelved) {
     } else {
       <div class="pebble damaged">
         <span><Icon name={icons.triangle_alert}/>"Damaged"</span>
-        <strong>if one.named is some(named) { "Stone no. {named.stone}" } else { "Unknown stone" }</strong>
+        <strong>
+          if one.named is some(named) { "Stone no. {named.stone}" } else { "Unknown stone" }
+        </strong>
       </div>
     }
     <div class="tag">
@@ -98,7 +100,9 @@ view Place(one: Shelved) {
             <Icon name={icons.star}/>"Favorite"
           </button>
         }
-        <button class="remove" aria-label="Remove {name}" on.click={shelf.ask_to_remove(one)}>"Remove"</button>
+        <button class="remove" aria-label="Remove {name}" on.click={shelf.ask_to_remove(one)}>
+          "Remove"
+        </button>
       </footer>
     </div>
   </li>

@@ -41,6 +41,16 @@ pub fn newest_first() -> List<Shelved> {
 }
 
 pub fn keep(named: Label, contents: Contents) -> Keeping {
+  // Its one write goes to a gap, or else over the oldest of twelve that isn't a favorite.
+  claim put.calls.size <= 1
+  claim before put(at, _) {
+    last read_all returned found and room.may_be_replaced(found.places[at], found.places)
+  }
+
+  claim before pebble_file.write(_, written) { identical(written, contents) }
+  claim before put(_, saved) { last pebble_file.write returned file and saved == file }
+  claim never uses Storage.set_file except [put]
+
   places = (await read_all()).places
   if room.place_of(named.race_id, places) is not none { return :kept(none) }
   at = room.place_for_new(places) else return :full

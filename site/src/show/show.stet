@@ -65,6 +65,7 @@ pub fn Show.new(take race: Race) -> Show {
 // A pebble from the shelf is already resting on its first eye.
 pub fn Show.on_workbench(take race: Race) -> Show {
   require race.is_over()
+  claim identical(result.race, race) and result.phase() == :finished
 
   viewpoint = Tour(race.claims, Camera {}).goal(race.stone.agate)
   round = Tour(race.claims, viewpoint)

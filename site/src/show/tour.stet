@@ -17,6 +17,15 @@ pub fn Stop.eye(self) -> Int {
 
 // The claimed eyes come in the order of claiming, and then the others.
 fn round_of(made: [Claim]) -> List<Stop> {
+  claim result.size >= made.size and every at, one in made { result[at] == :claimed(one) }
+  claim every eye in 0..eye_count {
+    any stop in result { stop.eye() == eye }
+  }
+
+  claim every stop in result[made.size..] {
+    stop is :unclaimed(eye) and every one in made { one.eye != eye }
+  }
+
   var round = made.map(one => Stop.claimed(one))
   for eye in 0..eye_count {
     if claim_on(eye, made) is none { round.push(:unclaimed(eye)) }

@@ -1,6 +1,5 @@
 import vectors { vec2 }
 import ../rules/race { Race }
-import ../rules/racer { Racer }
 import ../rules/sphere { distance }
 import ../render/raster { Raster }
 import ./show { Input, Show }
