@@ -14,6 +14,7 @@ import ./input
 import ./render/camera { Point }
 import ./shelf/keeping
 import ./shelf/pebble_file { Contents }
+import ./shelf/shelf
 import ./tumbler { Frame, Tumbler }
 
 // A hidden tab gets no frames, so a long gap counts as a short one.
@@ -59,10 +60,11 @@ fn run(canvas: HTMLCanvasElement) {
     size_before = (canvas.width, canvas.height)
     screen = fit_to_window(canvas, pen)
 
-    // A paused picture only has to be drawn again if a new size has wiped it.
-    if game.is_paused and (canvas.width, canvas.height) == size_before { continue }
+    // A still picture only has to be drawn again if a new size has wiped it.
+    is_still = game.is_paused or shelf.is_open
+    if is_still and (canvas.width, canvas.height) == size_before { continue }
     if game.has_started { machine.start() }
-    if not game.is_paused {
+    if not is_still {
       events = machine.advance(input.for_frame(), seconds, screen)
       game.report(machine.status(), events)
     }

@@ -31,10 +31,10 @@ pub fn close() {
   @listing = :loading
 }
 
-pub action mark(race_id: Text, is_favorite: Bool) {
+pub action mark(at: Int, race_id: Text, is_favorite: Bool) {
   queue if running
 
-  await change(() => await store.mark(race_id, is_favorite))
+  await change(() => await store.mark(at, race_id, is_favorite))
 }
 
 pub action ask_to_remove(one: Shelved) {

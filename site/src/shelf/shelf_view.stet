@@ -95,7 +95,7 @@ view Place(one: Shelved) {
             class="favorite"
             aria-label="Favorite, {name}"
             aria-pressed={named.is_favorite}
-            on.click={shelf.mark(named.race_id, not named.is_favorite)}
+            on.click={shelf.mark(one.at, named.race_id, not named.is_favorite)}
           >
             <Icon name={icons.star}/>"Favorite"
           </button>

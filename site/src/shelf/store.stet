@@ -16,7 +16,7 @@ pub type Keeping = kept(went: Label?) | full
 pub data Shelved { at: Int, named: Label?, contents: Contents? }
 
 // `files` has the bytes that are in each place.
-type Snapshot { places: List<Place> = [], files: List<List<u8>> = [] }
+type Snapshot { places: List<Place>, files: List<List<u8>> }
 
 // Tabs take turns, so that none acts on a shelf that another has changed since it looked. Call the
 // rest of this module from inside `work`.
@@ -58,36 +58,36 @@ pub fn keep(named: Label, contents: Contents) -> Keeping {
   :kept(places[at].label())
 }
 
-// These two do nothing if another tab has taken the pebble off the shelf.
-pub fn mark(race_id: Str, is_favorite: Bool) {
-  found = await read_all()
-  at = room.place_of(race_id, found.places) else return
-  await put(at, pebble_file.with_mark(found.files[at], is_favorite) else panic("it has a label"))
+// These two do nothing if another tab has taken the pebble out of that place.
+pub fn mark(at: Int, race_id: Str, is_favorite: Bool) {
+  (place, saved) = await read_place(at)
+  if place.label()?.race_id != race_id { return }
+  await put(at, pebble_file.with_mark(saved, is_favorite) else panic("it has a label"))
 }
 
 // An unlabeled pebble has no id.
 pub fn remove(at: Int, race_id: Text?) {
-  if (await read_all()).places[at].label()?.race_id != race_id { return }
+  (place, _) = await read_place(at)
+  if place.label()?.race_id != race_id { return }
   if not await Storage.set_file(key_of(at), none) { fail Refused {} }
 }
 
 fn key_of(at: Int) -> Text { "{folder}{at}" }
 
+// Each wait can take a whole frame, so the places are read side by side.
 fn read_all() -> Snapshot {
-  stored = await Storage.files(folder) else fail Refused {}
-  var found = Snapshot {}
-  for at in 0..place_count {
-    file = stored.first_where(((key, _)) => key == key_of(at))?.1
-    saved = if file is some(there) { await Files.read_bytes(there) else [] } else { [] }
-    found.places.push(match pebble_file.label_in(saved) {
-      some(named) => :labeled(named)
-      none => if file is none { :empty } else { :unlabeled }
-    })
+  found = await all_of(List.filled_by(place_count, at => at), at => await read_place(at))
+  Snapshot { places: found.map(((place, _)) => place), files: found.map(((_, saved)) => saved) }
+}
 
-    found.files.push(saved)
+fn read_place(at: Int) -> (Place, List<u8>) {
+  saved = match await Storage.get_file(key_of(at)) {
+    :found(file) => await Files.read_bytes(file) else return (:unlabeled, [])
+    :missing => return (:empty, [])
+    :failed(_) => fail Refused {}
   }
 
-  found
+  (pebble_file.label_in(saved).map(named => Place.labeled(named)) else :unlabeled, saved)
 }
 
 fn put(at: Int, saved: [u8]) {
