@@ -58,7 +58,7 @@ on the workbench and its stone in the address.
 ## Running it
 
     stet run --watch    # serves the page (it needs Node 22.15 or later)
-    stet test           # runs the tests, some of them in Chromium
+    stet test           # runs the tests, some of them in Chromium (--scripts adds those in test/)
     stet prove          # proves the claims
 
 It's written in Stet, whose pages are experimental. This one has only been tried in Chromium, with
@@ -125,6 +125,37 @@ plain function that's added to tumbler.stet. That a height is between 0 and 1 is
     grains are drawn inside their boxes, in their own colors.
 - **A whole race can be played by touch alone, on any device that has touch.** That's only tested.
 
+- **A shelved pebble is the very one that you flew over, for good.** Its file has the exact height
+  of every spot, and its claims. The agate under them is grown again from the stone's number, so
+  the way that a number grows an agate must never change.
+  - Proved: the pebble that the `Tumbler` gives out has the race's heights and finders. Its file
+    reads back exactly as it was written, and marking a favorite leaves the rock's bytes alone. A
+    `Tumbler` that's given a pebble has those heights and finders, in a race that's over and so never
+    changes.
+  - Only tested: the page passing the pebble and its stone's number between those, the browser's
+    storage, noticing damage, and that stone 42 still grows the same agate.
+- **A pebble leaves the shelf only when you remove it, or as the oldest non-favorite of twelve when
+  a newer one has really been kept.** The shelf is twelve files, and a new pebble is written over
+  the one that goes, so a save that fails loses nothing.
+  - Proved: keeping a pebble writes at most one file, which is that pebble's. It goes in a gap, or
+    else, if the shelf that was just read has none, over the oldest that isn't a favorite. No place
+    is found only if there's neither. A finished race is handed to the shelf at most once.
+  - Only tested: reading the shelf, asking before a removal, that a mark or a removal touches the
+    right pebble, and that tabs take turns. They do that by a lock, which browsers only offer on https
+    and localhost. Anywhere else, two tabs that save at the same moment could lose a pebble or a mark.
+- **Nothing on the shelf changes how a race goes.**
+  - Proved: a `Tumbler` that's given no pebble starts from the race that the stone's number gives.
+  - Only tested: "Race this one again" gives it none, and a race beside a full shelf ends on the
+    same rock as one that has no page at all.
+- **The record counts each finished race once.**
+  - Proved: a race's eyes are the player's true count, and it's a win if the player has an eye and
+    nobody has more.
+  - Only tested: saving it once, and adding the races up.
+- **"Next eye" shows every eye.**
+  - Proved: the round has all nine eyes. It begins with the race's claims as they're listed, and
+    the rest are eyes that nobody claimed.
+  - Only tested: that list's order and times, where the round starts, the turning and the captions.
+
 Flight, the rivals' skill, the controls and the rest of the picture are only tested.
 
 ## The code
@@ -135,13 +166,14 @@ It's all in site/src.
 |-|-|
 | rules/ | The agate, its wear, the grains, the rivals and the race. Start at race.stet. no_peeking.stet is the proof about rivals. |
 | render/ | The camera, and a rasterizer that paints a stone as sheets of cut paper. |
-| show/ | The race as it's presented: its phases, moons, dust, rivals' names and advice. |
+| show/ | The race as it's presented: its phases, moons, dust, rivals' names, advice and the round of the eyes. |
 | tumbler.stet | The page's handle on those three folders, which run as Wasm. |
 | draw/ | What's drawn with the canvas's pen: the barrel, the workbench, grains and flags. |
+| shelf/ | The shelf and the record. room.stet decides which pebble goes, and store.stet does the saving. |
 | The rest | The page's state, input, sounds and views. Start at app.stet. |
 
 The processor paints the rock, so budget.stet gives a slow device fewer pixels.
 
 The page uses Stet's look, dialog, toasts, shortcuts, icons and gestures. It leaves out
-extra/data_table, since the scoreboard is a ranked list of four with nothing to sort or filter, and
-tooltips, since every button has its words on it.
+extra/data_table, since the scoreboard is a ranked list of four with nothing to sort or filter and the
+shelf is a row of pictures in a fixed order, and tooltips, since every button has its words on it.

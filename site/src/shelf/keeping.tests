@@ -1,5 +1,9 @@
 import json
 import test_tabs { BrowserTab, becomes_true, css, wait }
+import vectors { vec2 }
+import ../show/show { Input }
+import ../show/tour
+import ../tumbler { Tumbler }
 import ../helpers {
   favorites, fill_shelf, remove_pebble, shelved_stones, take_down, toggle_favorite, fly_to_end,
   open_game, open_shelf, record_shown, saved_files, saved_stones,
@@ -160,4 +164,21 @@ test "neither of two tabs undoes the other's race or favorite" {
     expect shelved_stones(tab) == [6, 5] and favorites(tab) == ["Stone no. 5"]
     expect record_shown(tab) == "2 races finished, 0 wins, 0 eyes claimed"
   }
+}
+
+test "a full shelf doesn't change a race, and what's saved is that race's rock to the last bit" {
+  set_time_limit(5m)
+  var alone = Tumbler(42)
+  alone.start()
+  while alone.status().phase != :finished { _ = alone.advance(Input {}, 0.25, vec2(160.0, 100.0)) }
+
+  tab = open_game()
+  fill_shelf(tab)
+  helpers.shelve(tab, 0, 42, made: tour.eight_claims())
+  take_down(tab, 1)
+  tab.press_in("Race this one again", "enter")
+  fly_to_end(tab)
+  saved = saved_files(tab).max_by(file => pebble_file.label_in(file)?.serial else 0) else []
+  expect pebble_file.contents_in(saved)
+    == Contents { pebble: alone.pebble(), picture: alone.portrait() }
 }
