@@ -6,6 +6,11 @@ drill there. Three rivals read the same bands, and will finish your digging if y
 when a shadow spreads, since another stone is about to shear off the mountain under it. After three
 minutes, or sooner if every eye is claimed, the lid opens on your polished stone.
 
+**Open question for the owner: should a hint give away an eye that's still wholly buried?** The ticket
+for hints says "the nearest unclaimed eye", but one of the rules below is that the player's advice, like
+a rival, goes only by what's exposed, and the ticket doesn't lift it. So for now a hint only knows an eye
+that has some gold showing, which means that there's none to be had at the very start of a race.
+
 | | Steer | Dive | Drill in one place |
 |-|-|-|-|
 | Keys | The arrows or WASD | Hold Space | Dive without steering |
@@ -30,6 +35,23 @@ number from 1 to 99,999, the page draws a stone and puts its number there, keepi
 query. That never reloads the page, restarts a race or adds to the browser's history. "Pick another
 stone" changes the welcome's stone without starting the race, which Enter starts when the page first
 opens. Neither that button nor "Tumble another stone" gives the stone that's already showing.
+
+## Hints
+
+In flight, "Hint" or H brings a gold arrow beside your ring, for five seconds of the race's clock. It
+points the shortest way round the stone to the nearest unclaimed eye that has any gold showing, however
+far off that is. It keeps to that eye, and goes early if anyone claims it. Meanwhile the advice reads
+"Follow the arrow.", unless there's other advice to give.
+
+- **Each race has three.** The button shows how many are left, and is disabled at none.
+- **A press that brings no arrow costs nothing.** If no unclaimed eye shows any gold, a notice says so.
+  While the arrow shows, during a pause and outside flight, a press does nothing at all.
+- **The arrow goes by what's exposed,** so it aims at the middle of the eye's innermost ring that showed
+  at the press, and "nearest" is measured to there. The pupil may be a little to one side.
+- **The button acts as it's pressed,** so a second finger can work it during a dive.
+- **Rivals' names make way for the arrow,** as they do for your ring.
+
+The shelf and the record know nothing of hints.
 
 ## The workbench and the shelf
 
