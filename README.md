@@ -9,7 +9,7 @@ minutes, or sooner if every eye is claimed, the lid opens on your polished stone
 **Open question for the owner: should a hint give away an eye that's still wholly buried?** The ticket
 for hints says "the nearest unclaimed eye", but one of the rules below is that the player's advice, like
 a rival, goes only by what's exposed, and the ticket doesn't lift it. So for now a hint only knows an eye
-that has some gold showing, which means that there's none to be had at the very start of a race.
+that has some gold showing, which means that there's sometimes none to be had, mostly early in a race.
 
 | | Steer | Dive | Drill in one place |
 |-|-|-|-|

@@ -28,6 +28,57 @@ pub fn put_near_eye(edit race: Race, racer: Racer, offset: F64) {
 
 pub fn open_eye(edit race: Race) { race.stone.shear(race.stone.agate.eye_place(0), 0.1, 0.0) }
 
+// On stone 48 these two are 165° apart.
+pub const near_eye = 6
+pub const far_eye = 8
+
+// There's 0:50 on the clock, and two eyes are unclaimed, both dug down to their gold. The player is
+// between them over plain bands, an eighth of the way round from one and a third from the other.
+pub fn late_race() -> Race {
+  var race = Race { ..Race(48, 5), knocks_sent: 1000, rivals: [], seconds: 130.0 }
+  (near, far) = (race.stone.agate.eye_place(near_eye), race.stone.agate.eye_place(far_eye))
+  for eye in 0..eye_count {
+    if eye == near_eye or eye == far_eye {
+      dig_to_gold(edit race, eye)
+    } else {
+      claim_for(edit race, eye, :flint)
+    }
+  }
+
+  here = unit(near + sphere.bearing(near, far))
+  put_at(edit race, :you, here)
+  race.stone.scour(here, 3.0)
+  race
+}
+
+// The chips that a race starts with can bare some gold, so this stone has none.
+pub fn unchipped_race() -> Race { Race { ..Race(48, 5), stone: Stone(Agate(48, 5)) } }
+
+pub fn put_at(edit race: Race, racer: Racer, place: Vec) {
+  race.grains[Int(racer)] = Grain(place, sphere.north)
+}
+
+pub fn dig_to_gold(edit race: Race, eye: Int) {
+  race.stone.scour(race.stone.agate.eye_place(eye), 10.0)
+}
+
+// The racer's grain dives on the open pupil, and is then put back where it was.
+pub fn claim_for(edit race: Race, eye: Int, racer: Racer) {
+  (before, pupil) = (copy race.grain(racer), race.stone.agate.eye_place(eye))
+  race.stone.shear(pupil, 0.1, 0.0)
+  put_at(edit race, racer, pupil)
+  race.grains[Int(racer)].fly(dive, 0.01)
+  race.settle_claims()
+  race.grains[Int(racer)] = before
+}
+
+// The same race, but with other bands under its rind, and with the eyes there moved.
+pub fn with_buried_rock_changed(take race: Race) -> Race {
+  spots = List.filled_by(race.stone.heights.size, spot => spot)
+  hidden = spots.filter(spot => race.stone.exposed_band(spot) is none)
+  Race { ..race, stone: stone.with_agate(race.stone, agate.regrown_under(race.stone.agate, hidden)) }
+}
+
 test "drilling over an eye takes more than one dive, and then claims it" {
   var race = calm_race()
   put_near_eye(edit race, :you, 0.0)

@@ -33,6 +33,12 @@ pub fn exposed_patches(stone: Stone, from: Vec) -> List<Patch> {
   patches_of(stone.agate.globe, spots.map(spot => (spot, stone.exposed_band(spot))))
 }
 
+// This is for the player's hints, which reach right round the stone.
+pub fn all_exposed_patches(stone: Stone) -> List<Patch> {
+  surface = List.filled_by(stone.heights.size, spot => (spot, stone.exposed_band(spot)))
+  patches_of(stone.agate.globe, surface)
+}
+
 fn patches_of(globe: Globe, surface: [(Int, Band?)]) -> List<Patch> {
   surface.filter_map(((spot, exposed)) => exposed.map(band => Patch {
     place: globe.places[spot],
