@@ -2,6 +2,7 @@
 import ./render/camera { Point }
 import ./rules/pebble { Pebble }
 import ./rules/race { Event, Race, follows_from, is_pebble_of }
+import ./show/hints { Answer, Hints }
 import ./show/marks { Marks }
 import ./show/portrait
 import ./show/scenery { Scenery }
@@ -11,7 +12,8 @@ import ./show/status { Status }
 // The stone has 40,962 spots at this detail.
 const detail = 6
 
-pub unique type Tumbler { show: Show, scenery: Scenery }
+// The hints are kept beside the show, so that nothing which moves the race can read them.
+pub unique type Tumbler { show: Show, scenery: Scenery, hints: Hints = Hints() }
   // Whatever the page asks of it, the race keeps its rules.
   claim every method { follows_from(@show.race, old @show.race) }
 
@@ -40,6 +42,10 @@ export fn Tumbler.advance(edit self, input: Input, seconds: F64, screen: Point) 
   @show.events
 }
 
+export fn Tumbler.ask_for_hint(edit self) -> Answer {
+  if @show.phase() == :racing { @hints.ask(@show.race) } else { :ignored }
+}
+
 // The picture gets `sharpness` pixels across for each of the screen's.
 export fn Tumbler.frame(edit self, screen: Point, sharpness: F64) -> Frame {
   claim identical(@show, old @show) and result.pixels == @scenery.picture.bytes
@@ -53,14 +59,14 @@ export fn Tumbler.frame(edit self, screen: Point, sharpness: F64) -> Frame {
     pixels: picture.bytes,
     width: picture.width,
     height: picture.height,
-    marks: marks.marks_of(@show, screen, picture),
+    marks: marks.marks_of(@show, @hints, screen, picture),
   }
 }
 
 export fn Tumbler.status(self) -> Status {
   claim result.finders == @show.race.finders and result.phase == @show.phase()
 
-  status.status_of(@show)
+  status.status_of(@show, @hints)
 }
 
 export fn Tumbler.pebble(self) -> Pebble {

@@ -76,7 +76,10 @@ pub fn claim_for(edit race: Race, eye: Int, racer: Racer) {
 pub fn with_buried_rock_changed(take race: Race) -> Race {
   spots = List.filled_by(race.stone.heights.size, spot => spot)
   hidden = spots.filter(spot => race.stone.exposed_band(spot) is none)
-  Race { ..race, stone: stone.with_agate(race.stone, agate.regrown_under(race.stone.agate, hidden)) }
+  Race {
+    ..race,
+    stone: stone.with_agate(race.stone, agate.regrown_under(race.stone.agate, hidden)),
+  }
 }
 
 test "drilling over an eye takes more than one dive, and then claims it" {

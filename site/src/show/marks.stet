@@ -7,6 +7,7 @@ import ../rules/race { Flag }
 import ../rules/racer { Racer }
 import ../rules/sphere { Vec }
 import ./dust { Speck, Stuff }
+import ./hints { Hints }
 import ./names { NameMark }
 import ./show { Show }
 
@@ -27,6 +28,12 @@ pub fn GrainMark.reach(self) -> F64 {
   if @racer == :you { @ring_radius() + 3.0 } else { 1.15 * @size() + 2.0 }
 }
 
+// A hint's arrow lies just outside the player's ring. `way` has a length of 1.
+pub data ArrowMark { at: Point, way: Point, half_length: F64 }
+
+// How far the drawing goes from its middle, with its dark edge.
+pub fn ArrowMark.reach(self) -> F64 { @half_length + 3.0 }
+
 // A flag stands on `top`, and flies to the right if `side` is 1, or to the left if it's -1.
 pub data FlagMark { finder: Racer, foot: Point, top: Point, side: F64 }
 
@@ -36,6 +43,7 @@ pub data Marks {
   seconds: F64,
   lid_openness: F64,
   grains: List<GrainMark>,
+  arrow: ArrowMark?,
   names: List<NameMark>,
   flags: List<FlagMark>,
   specks: List<SpeckMark>,
@@ -44,7 +52,7 @@ pub data Marks {
 // The picture may have more or fewer pixels than the screen that the lens is for.
 type Viewer { lens: Lens, picture: read Raster, picture_scale: F64 }
 
-pub fn marks_of(show: Show, screen: Point, picture: Raster) -> Marks {
+pub fn marks_of(show: Show, hints: Hints, screen: Point, picture: Raster) -> Marks {
   viewer = Viewer {
     lens: show.camera.lens(screen),
     picture,
@@ -53,12 +61,14 @@ pub fn marks_of(show: Show, screen: Point, picture: Raster) -> Marks {
 
   racers = if show.phase() is :racing { Racer.all.reversed() } else { [] }
   grains = racers.filter_map(racer => grain_mark(show, racer, viewer))
+  arrow = arrow_mark(show, hints, grains, viewer.lens)
   flags = show.race.flags().filter_map(flag => flag_mark(show, flag, viewer))
   Marks {
     seconds: show.seconds,
     lid_openness: show.lid_openness,
     grains,
-    names: names.place(grains, screen),
+    arrow,
+    names: names.place(grains, screen, arrow: arrow),
     flags: if show.phase() == :finished {
       flags.map(flag => kept_in_view(flag, screen))
     } else {
@@ -111,4 +121,16 @@ fn grain_mark(show: Show, racer: Racer, viewer: Viewer) -> GrainMark? {
   ground = try viewer.lens.project(grain.place * show.race.stone.radius_under(grain.place))
   scale = viewer.lens.focal_length * seen.nearness
   GrainMark { racer, at: seen.at, shadow: ground.at, scale, motion: grain.motion, bite: grain.bite }
+}
+
+// It points along the first step of the way, since the eye itself may be behind the stone.
+fn arrow_mark(show: Show, hints: Hints, grains: [GrainMark], lens: Lens) -> ArrowMark? {
+  target = try hints.target(show.race)
+  player = try grains.first_where(grain => grain.racer == :you)
+  step = sphere.bearing(show.race.grain(:you).place, target) * 0.01
+  way = try ((try lens.project(show.grain_point(:you) + step)).at - player.at).normalize()
+
+  // A phone's ring is tiny, so the arrow doesn't shrink as far.
+  half_length = 9.0 + 0.25 * player.ring_radius()
+  ArrowMark { at: player.at + way * (player.reach() + 3.0 + half_length), way, half_length }
 }

@@ -2,7 +2,7 @@
 import vectors { vec2 }
 import ../render/camera { Point }
 import ../rules/racer { Racer }
-import ./marks { GrainMark }
+import ./marks { ArrowMark, GrainMark }
 
 // Each name gets this many pixels, with its dark edge.
 pub const name_width = 56.0
@@ -20,12 +20,13 @@ fn Area.overlaps(self, other: Area) -> Bool {
   @left < other.right and other.left < @right and @top < other.bottom and other.top < @bottom
 }
 
-fn area_of(grain: GrainMark) -> Area {
-  (at, reach) = (grain.at, grain.reach())
+fn area_of(grain: GrainMark) -> Area { square(grain.at, grain.reach()) }
+
+fn square(at: Point, reach: F64) -> Area {
   Area { left: at.x - reach, top: at.y - reach, right: at.x + reach, bottom: at.y + reach }
 }
 
-pub fn place(grains: [GrainMark], screen: Point) -> List<NameMark> {
+pub fn place(grains: [GrainMark], screen: Point, arrow: ArrowMark? = none) -> List<NameMark> {
   // Each rival that's drawn has one name.
   claim result.map(name => name.racer)
     == grains.filter(grain => grain.racer != :you).map(grain => grain.racer)
@@ -42,7 +43,8 @@ pub fn place(grains: [GrainMark], screen: Point) -> List<NameMark> {
   var placed = List<NameMark>()
   for grain in grains {
     if grain.racer == :you { continue }
-    taken = grains.map(area_of) + placed.map(name => name.area)
+    var taken = grains.map(area_of) + placed.map(name => name.area)
+    if arrow is some(shown) { taken.push(square(shown.at, shown.reach())) }
     placed.push(NameMark { racer: grain.racer, area: clear_area(grain, taken, screen) })
   }
 

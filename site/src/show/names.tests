@@ -74,3 +74,10 @@ test "a name goes below its grain if the player is over it, unless the screen en
   player = mark(:you, vec2(100.0, y - 50.0))
   expect heights([mark(:emery, vec2(100.0, y)), player]) == [expected]
 }
+
+test "a name makes way for a hint's arrow" {
+  (arrow_x, expected) = each((130.0, 425.0), (150.0, 375.0))
+  arrow = ArrowMark { at: vec2(arrow_x, 365.0), way: vec2(1.0, 0.0), half_length: 14.0 }
+  placed = place([mark(:emery, vec2(100.0, 400.0))], screen, arrow: arrow)
+  expect placed.map(name => name.area.center().y.round()) == [expected]
+}

@@ -9,6 +9,23 @@ fn flying() -> Show {
   show
 }
 
+// The camera has come down over `late_race`, with the near eye to the right.
+pub fn late_show() -> Show {
+  late = race.late_race()
+  place = late.grain(:you).place
+  right = sphere.bearing(place, late.stone.agate.eye_place(race.near_eye))
+  viewpoint = Camera {
+    place,
+    ahead: place.cross(right),
+    ground_radius: late.stone.radius_under(place),
+    closeness: 1.0,
+  }
+
+  Show { ..Show(late), camera: viewpoint, has_started: true }
+}
+
+pub fn with_race(take show: Show, take changed: Race) -> Show { Show { ..show, race: changed } }
+
 test "the race's clock stands still until it's started and the camera has come down" {
   var show = Show(Race(5, 3))
   show.advance(Input { dive: true }, 5.0, screen)

@@ -3,6 +3,7 @@ import ../rules/bands
 import ../rules/race { Race, look_alike }
 import ../rules/racer { Racer }
 import ../rules/sphere { Vec, distance }
+import ./hints { Hints }
 import ./show { Phase, Show }
 import ./tour { Stop }
 
@@ -13,6 +14,7 @@ pub table Advice | words: Str {
   pupil          | "The pupil is open. Dive on it!"
   gold           | "Gold! Drill the middle of the rings."
   first_dive     | "Dive to cut through the gray rind."
+  follow_arrow   | "Follow the arrow."
 }
 
 pub data Status {
@@ -22,10 +24,11 @@ pub data Status {
   player_place: Vec = sphere.north,
   is_diving: Bool = false,
   advice: Advice? = none,
+  hints_left: Int = 0,
   eye_shown: Stop? = none,
 }
 
-pub fn status_of(show: Show) -> Status {
+pub fn status_of(show: Show, hints: Hints) -> Status {
   claim result.finders == show.race.finders and result.phase == show.phase()
 
   Status {
@@ -34,9 +37,15 @@ pub fn status_of(show: Show) -> Status {
     finders: show.race.finders,
     player_place: show.race.grain(:you).place,
     is_diving: show.race.grain(:you).is_diving(),
-    advice: advice_for(show.race),
+    advice: advice_with(hints, show.race),
+    hints_left: hints.left,
     eye_shown: show.eye_shown(),
   }
+}
+
+fn advice_with(hints: Hints, race: Race) -> Advice? {
+  if advice_for(race) is some(advice) { return advice }
+  if hints.target(race) is none { none } else { :follow_arrow }
 }
 
 // Like a rival, the advice goes only by what's exposed.

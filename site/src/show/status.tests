@@ -35,7 +35,9 @@ test "the race lists its claims in order, each with what the clock on the page r
   while not show.race.is_over() {
     show.advance(Input {}, 1.0 / 30.0, vec2(640.0, 480.0))
     for event in show.events {
-      if event is :claimed(eye, finder) { seen.push((eye, finder, status_of(show).seconds_left)) }
+      if event is :claimed(eye, finder) {
+        seen.push((eye, finder, status_of(show, Hints()).seconds_left))
+      }
     }
   }
 

@@ -3,6 +3,7 @@ import ../rules/race { Race }
 import ../rules/sphere { distance }
 import ../render/raster { Raster }
 import ./show { Input, Show }
+import ./hints { Hints }
 import ./marks
 
 const screen = vec2(1000.0, 600.0)
@@ -50,7 +51,7 @@ test "the round goes from my earliest eye, by the unclaimed one and the first, b
       == (claim_on(eye, eight_claims()).map(made => Stop.claimed(made)) else Stop.unclaimed(4))
 
     middle = show.camera.lens(screen).center
-    flags = marks.marks_of(show, screen, Raster()).flags
+    flags = marks.marks_of(show, Hints(), screen, Raster()).flags
     expect flags.count(flag => (flag.foot - middle).length() < 0.01) == if eye == 4 { 0 } else { 1 }
     next_eye(edit show)
   }
