@@ -87,6 +87,9 @@ button.primary:hover { background: #ffd679 }
 [role="timer"] { font: 700 1.8em / 1.2 var(--font-heading); font-variant-numeric: lining-nums tabular-nums }
 .unclaimed { color: var(--gold) }
 .switches { right: 0; display: flex; gap: 0.4rem }
+.hint { display: grid; pointer-events: auto; touch-action: none }
+.hint b { color: var(--gold); font-variant-numeric: tabular-nums }
+.hint button:disabled { pointer-events: none }
 .advice { inset: auto 0 1rem; text-align: center; font-size: 1.1rem }
 .advice span { display: inline-block; padding: 0.45em 1.1em; border-radius: 1.2em; background: var(--glass) }
 .advice .urgent { background: #9c3420 }
@@ -160,6 +163,7 @@ dialog.shelf {
 
 @media (orientation: landscape) {
   .touched .advice { inset-inline: 7rem }
+  .switches { max-width: calc(100% - 12.9rem); flex-wrap: wrap; justify-content: end }
 }
 
 @media (max-width: 900px), (max-height: 640px) {

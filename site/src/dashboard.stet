@@ -29,6 +29,7 @@ pub view Dashboard() {
         }
       </button>
       <button on.click={game.pause()}><Icon name={icons.pause}/>"Pause"</button>
+      <HintButton left={game.latest.hints_left}/>
     </div>
     <p class="advice" role="status">
       if game.latest.advice is some(advice) {
@@ -58,6 +59,24 @@ pub view Dashboard() {
       <button class="primary" autofocus on.click={game.resume()}>"Resume"</button>
     </dialog.Dialog>
   }
+}
+
+// A browser sends no click for a second finger, so this acts on the press, and a click only counts
+// if no pointer made it. A disabled button swallows the pointer's events, so the box takes those.
+view HintButton(left: Int) {
+  <div
+    class="hint"
+    on.pointerdown={if event.button == 0 { input.ask_for_hint() }}
+    on.contextmenu={event.prevent_default()}
+  >
+    <button
+      aria-label="Hint, {left} left"
+      disabled={left == 0}
+      on.click={if event.click_count == 0 { input.ask_for_hint() }}
+    >
+      <Icon name={icons.lightbulb}/>"Hint"<b>"{left}"</b>
+    </button>
+  </div>
 }
 
 pub view Caption(words: Str) {

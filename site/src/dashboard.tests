@@ -40,7 +40,7 @@ test "on any screen, each part of the dashboard is in view and clear of the othe
   for (width, height) in screen_sizes() {
     tab.resize(width, height)
     parts = tab.bounding_boxes(css(".tally, .advice span, .dashboard button"))
-    expect parts.size == 5 and not tab.overflows_horizontally(css(".tally"))
+    expect parts.size == 6 and not tab.overflows_horizontally(css(".tally"))
     for i, box in parts {
       expect 0.0 <= box.x <= F64(width) - box.width and 0.0 <= box.y <= F64(height) - box.height
       if parts[..i].any(other => other.overlaps(box)) { crowded.add((width, height)) }

@@ -7,9 +7,12 @@ import ./rules/race { Event }
 import ./rules/racer { Racer }
 import ./rules/sphere
 import ./shelf/keeping
+import ./show/hints { Answer }
 import ./show/status { Status }
 import ./sounds
 import ./stone_numbers { StoneNumber }
+
+const notice_time = 3s
 
 pub var stone_number: StoneNumber = requested_stone() else stone_numbers.draw()
 
@@ -96,9 +99,21 @@ pub fn report(news: Status, events: [Event]) {
   }
 }
 
+pub fn hear_answer(answer: Answer) {
+  if answer == :no_gold_showing { announce_no_hint() }
+}
+
+// More presses don't pile up more notices.
+action announce_no_hint() {
+  skip if running
+
+  toasts.show("No unclaimed eye shows any gold yet. You keep your hint.", duration: notice_time)
+  await sleep(notice_time)
+}
+
 fn announce_claim(finder: Racer) {
   kind: toasts.Kind = if finder == :you { :success } else { :info }
-  toasts.show("{finder.label} claimed an eye.", kind: kind, duration: 3s)
+  toasts.show("{finder.label} claimed an eye.", kind: kind, duration: notice_time)
   sounds.chime(finder == :you)
 }
 

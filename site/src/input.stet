@@ -34,6 +34,8 @@ var grip = gestures.Pointers()
 var unused_drag = vec2(0.0, 0.0)
 var unused_next_eyes = 0
 
+var has_unused_hint_press = false
+
 // Each call uses up the dragging and the presses of "Next eye" since the last.
 pub fn for_frame() -> Input {
   keys = vec2(strength(:right) - strength(:left), strength(:down) - strength(:up))
@@ -44,6 +46,10 @@ pub fn for_frame() -> Input {
 }
 
 pub fn ask_for_next_eye() { @unused_next_eyes += 1 }
+
+pub fn ask_for_hint() { @has_unused_hint_press = true }
+
+pub fn take_hint_press() -> Bool { replace(edit @has_unused_hint_press, false) }
 
 fn is_held(command: Command) -> Bool { @held_keys.any(code => command_for(code) == command) }
 

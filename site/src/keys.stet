@@ -5,12 +5,13 @@ import ./input
 import ./shelf/shelf
 import ./sounds
 
-type Shortcut = pause | mute
+type Shortcut = pause | mute | hint
 
 live commands = [
   shortcuts.Command { id: Shortcut.pause, label: "Pause", keys: "escape" },
   shortcuts.Command { id: Shortcut.mute, label: "Sound", keys: "m" },
-].filter(command => command.id != :pause or game.is_tumbling)
+  shortcuts.Command { id: Shortcut.hint, label: "Hint", keys: "h" },
+].filter(command => command.id == :mute or game.is_tumbling)
 
 var listener = shortcuts.Listener()
 
@@ -29,6 +30,7 @@ pub fn press(event: KeyEvent) {
   match @listener.press(event, @commands) {
     some(:pause) => game.pause()
     some(:mute) => sounds.toggle()
+    some(:hint) => input.ask_for_hint()
     none => {}
   }
 }

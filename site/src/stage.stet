@@ -2,6 +2,7 @@
 import browser
 import vectors { vec2 }
 import ./budget { Budget }
+import ./draw/arrow
 import ./draw/barrel
 import ./draw/flags
 import ./draw/grains
@@ -65,6 +66,7 @@ fn run(canvas: HTMLCanvasElement) {
     if is_still and (canvas.width, canvas.height) == size_before { continue }
     if game.has_started { machine.start() }
     if not is_still {
+      if input.take_hint_press() { game.hear_answer(machine.ask_for_hint()) }
       events = machine.advance(input.for_frame(), seconds, screen)
       game.report(machine.status(), events)
     }
@@ -106,5 +108,6 @@ fn draw(pen: Pen, frame: Frame, edit layer: RockLayer, screen: Point) {
   for speck in marks.specks { specks.draw(pen, speck) }
   for flag in marks.flags { flags.draw(pen, flag) }
   for grain in marks.grains { grains.draw(pen, grain, marks.seconds) }
+  if marks.arrow is some(hint) { arrow.draw(pen, hint) }
   for name in marks.names { grains.draw_name(pen, name) }
 }

@@ -30,7 +30,7 @@ pub view Welcome() {
 
 pub view ControlsHelp() {
   <p class="help mouse-only">
-    "Steer with the mouse, the arrows or WASD. Hold the mouse button or Space to dive. To drill, let go of the arrows or point at your grain. Esc pauses, and M {if sounds.is_on { "mutes" } else { "unmutes" }}."
+    "Steer with the mouse, the arrows or WASD. Hold the mouse button or Space to dive. To drill, let go of the arrows or point at your grain. H gives a hint, Esc pauses, and M {if sounds.is_on { "mutes" } else { "unmutes" }}."
   </p>
   <p class="help touch-only">
     "Drag anywhere to steer. Hold Dive to dig, and stop steering to drill."

@@ -1,0 +1,170 @@
+// Hints, as the page gives them. Stone 7 has gold showing from the start, and stone 5 has none.
+import test_tabs { BrowserTab, css, wait }
+import ./helpers { has_dive_button, is_diving, open_game, start_race }
+
+with test_tabs
+
+const button = css(".hint button")
+
+// The button can be pressed here even when it's disabled.
+const place = css(".hint")
+
+fn hints_shown(tab: BrowserTab) -> Text {
+  wait(250ms)
+  tab.texts(css(".hint b"))[0]
+}
+
+// Looks for the arrow's own gold. A knock can throw the ring far from the middle of the canvas.
+fn has_arrow(tab: BrowserTab) -> Bool {
+  canvas = tab.bounding_box(css("canvas"))
+  for y in 0..canvas.height.to_int_clamped() by 7 {
+    for x in 0..canvas.width.to_int_clamped() by 7 {
+      color = tab.color_at(css("canvas"), F64(x), F64(y))
+      if (color.r, color.g, color.b) == (0xff, 0xc9, 0x33) { return true }
+    }
+  }
+
+  false
+}
+
+test "H does nothing on the welcome or during a pause, and the help for keys mentions it" {
+  set_time_limit(3m)
+  tab = open_game()
+  expect tab.has_text(css(".help"), "H gives a hint")
+  tab.press("h")
+  tab.press("enter")
+  wait(2s)
+  expect hints_shown(tab) == "3" and not has_arrow(tab)
+  tab.press("escape")
+  tab.press("h")
+  tab.click("Resume")
+  expect hints_shown(tab) == "3" and not has_arrow(tab)
+  tab.press("h")
+  expect hints_shown(tab) == "2" and has_arrow(tab) and tab.name_of(button) == "Hint, 2 left"
+}
+
+test "a pause holds the arrow's time" {
+  set_time_limit(3m)
+  tab = start_race()
+  tab.press("h")
+  wait(2s)
+  tab.press("escape")
+  wait(1m)
+  tab.click("Resume")
+  wait(2750ms)
+  expect has_arrow(tab)
+  wait(500ms)
+  expect not has_arrow(tab) and hints_shown(tab) == "2"
+}
+
+test "on a small phone a second finger gets hints during a dive, three to each race" {
+  set_time_limit(5m)
+  tab = start_race(has_touch: true)
+  tab.resize(320, 568)
+  tab.finger_down("Dive", 40.0, 40.0)
+  for left in ["2", "1", "0"] {
+    expect tab.is_enabled(button) and not has_arrow(tab)
+    tab.finger_down(place, 20.0, 20.0, finger: 2)
+    tab.finger_up(finger: 2)
+    expect hints_shown(tab) == left and has_arrow(tab)
+    if left == "2" {
+      expect is_diving(tab) and tab.is_visible("Follow the arrow.")
+    }
+
+    wait(5s)
+  }
+
+  tab.finger_up()
+  tab.press("h")
+  expect hints_shown(tab) == "0" and tab.is_disabled(button) and not has_arrow(tab)
+  helpers.fly_to_end(tab)
+  tab.press("h")
+  tab.tap("Race this one again")
+  wait(2s)
+  expect hints_shown(tab) == "3" and tab.is_enabled(button) and not has_arrow(tab)
+}
+
+test "a press of the button gives one hint and starts no dive, and Space then dives for no hint" {
+  set_time_limit(3m)
+  tab = start_race()
+  if each("mouse", "enter") == "enter" {
+    tab.press_in(button, "enter")
+    wait(5500ms)
+  } else {
+    // This press outlasts its arrow.
+    tab.point_at(button, 20.0, 20.0)
+    tab.pointer_down()
+    expect not is_diving(tab)
+    wait(5250ms)
+    tab.pointer_up()
+  }
+
+  expect hints_shown(tab) == "2"
+  tab.key_down("space")
+  expect is_diving(tab)
+  tab.key_up("space")
+  expect not is_diving(tab) and hints_shown(tab) == "2"
+}
+
+// Uses two hints, and waits out their arrows and the knock that comes after.
+fn with_one_hint_left() -> BrowserTab {
+  tab = start_race()
+  for _ in 0..2 {
+    tab.press("h")
+    wait(5250ms)
+  }
+
+  wait(4s)
+  expect hints_shown(tab) == "1"
+  tab
+}
+
+test "the click that disables the button ends no dive, and the keys and the mouse still work" {
+  set_time_limit(3m)
+  tab = with_one_hint_left()
+  tab.key_down("space")
+  tab.click(button)
+  expect is_diving(tab) and tab.is_disabled(button)
+  tab.key_up("space")
+  expect not is_diving(tab)
+  tab.key_down("space")
+  expect is_diving(tab)
+  tab.key_up("space")
+
+  tab.point_at(place, 20.0, 20.0)
+  tab.pointer_down()
+  expect not is_diving(tab)
+  tab.pointer_up()
+
+  // A dive that's let go over the disabled button still ends.
+  tab.point_at(css("canvas"), 320.0, 200.0)
+  tab.pointer_down()
+  expect is_diving(tab)
+  tab.point_at(place, 20.0, 20.0)
+  tab.pointer_up()
+  expect not is_diving(tab)
+}
+
+test "a laptop's first touch brings Dive, even if it disables the Hint button" {
+  set_time_limit(3m)
+  tab = with_one_hint_left()
+  tab.finger_down(place, 20.0, 20.0)
+  expect hints_shown(tab) == "0"
+  tab.finger_up()
+  wait(250ms)
+  expect has_dive_button(tab)
+}
+
+test "while no gold shows a press costs nothing, and one notice says why" {
+  set_time_limit(2m)
+  tab = open_game(address: "/?stone=5")
+  tab.press("enter")
+  wait(1s)
+  for _ in 0..2 {
+    tab.press("h")
+    expect hints_shown(tab) == "3" and tab.count(css(".toast")) == 1
+  }
+
+  expect tab.is_visible("No unclaimed eye shows any gold yet. You keep your hint.")
+  expect not has_arrow(tab)
+}
