@@ -2,7 +2,7 @@
 import ./render/camera { Point }
 import ./rules/pebble { Pebble }
 import ./rules/race { Event, Race, follows_from, is_pebble_of }
-import ./show/hints { Answer, Hints }
+import ./show/hints { Answer, Hints, are_spent_from }
 import ./show/marks { Marks }
 import ./show/portrait
 import ./show/scenery { Scenery }
@@ -16,12 +16,14 @@ const detail = 6
 pub unique type Tumbler { show: Show, scenery: Scenery, hints: Hints = Hints() }
   // Whatever the page asks of it, the race keeps its rules.
   claim every method { follows_from(@show.race, old @show.race) }
+  claim every method { are_spent_from(@hints, old @hints) }
 
 // The rock is painted in `pixels`, which are clear everywhere else.
 pub data Frame { pixels: List<u8>, width: Int, height: Int, marks: Marks }
 
 // It holds the rough stone, or else a pebble that an earlier race on that stone left.
 export fn Tumbler.new(seed: Int, shelved: Pebble? = none) -> Tumbler {
+  claim result.hints.left == 3
   claim match shelved {
     none => identical(result.show.race, Race(seed, detail))
     some(kept) => result.show.race.is_over() and is_pebble_of(kept, result.show.race)
@@ -38,11 +40,28 @@ export fn Tumbler.new(seed: Int, shelved: Pebble? = none) -> Tumbler {
 export fn Tumbler.start(edit self) { @show.start() }
 
 export fn Tumbler.advance(edit self, input: Input, seconds: F64, screen: Point) -> List<Event> {
+  // What happens depends on the show and the flying, and not on the hints.
+  claim if advanced(old @show, input, seconds, screen) returns alone { identical(@show, alone) }
+  claim identical(@hints, old @hints)
+
   @show.advance(input, seconds, screen)
   @show.events
 }
 
+// A claim can't edit a show, so this advances a copy.
+fn advanced(take show: Show, input: Input, seconds: F64, screen: Point) -> Show {
+  show.advance(input, seconds, screen)
+  show
+}
+
 export fn Tumbler.ask_for_hint(edit self) -> Answer {
+  claim identical(@show, old @show)
+  claim if result == :given {
+    @show.phase() == :racing and @hints.left == old @hints.left - 1
+  } else {
+    identical(@hints, old @hints)
+  }
+
   if @show.phase() == :racing { @hints.ask(@show.race) } else { :ignored }
 }
 
@@ -65,6 +84,7 @@ export fn Tumbler.frame(edit self, screen: Point, sharpness: F64) -> Frame {
 
 export fn Tumbler.status(self) -> Status {
   claim result.finders == @show.race.finders and result.phase == @show.phase()
+  claim result.hints_left == @hints.left
 
   status.status_of(@show, @hints)
 }

@@ -1,11 +1,11 @@
 // The hints that a race gives the player. They only read the race, and like a rival they go only by
 // what's exposed, so an eye that shows no gold gets no arrow.
 import ../rules/bands
-import ../rules/race { Race }
+import ../rules/race { Race, look_alike }
 import ../rules/sight { Patch }
 import ../rules/sphere { Vec, distance }
 
-pub const hints_a_race = 3
+const hints_a_race = 3
 const arrow_seconds = 5.0
 
 // Gold that's this near to an eye's pupil, or to its other gold, can't be another eye's.
@@ -19,7 +19,16 @@ type Arrow { site: Vec, ends_at: F64 }
 pub type Hints { pub readonly left: Int = hints_a_race, latest: Arrow? = none }
   claim 0 <= @left <= 3
 
-pub fn Hints.new() -> Hints { Hints {} }
+// No hint is ever given back, and no arrow is set, moved or prolonged for free.
+pub spec fn are_spent_from(later: Hints, earlier: Hints) -> Bool {
+  identical(later, earlier) or later.left < earlier.left
+}
+
+pub fn Hints.new() -> Hints {
+  claim result.left == 3 and result.latest is none
+
+  Hints {}
+}
 
 // The place that the arrow points to, if it's showing.
 pub fn Hints.target(self, race: Race) -> Vec? {
@@ -29,6 +38,10 @@ pub fn Hints.target(self, race: Race) -> Vec? {
 }
 
 pub fn Hints.ask(edit self, race: Race) -> Answer {
+  // An arrow costs one hint, and any other press changes nothing.
+  claim if result == :given { @left == old @left - 1 } else { identical(self, old self) }
+  claim (result == :ignored) == (old @left == 0 or old @target(race) is not none)
+
   here = race.grain(:you).place
   if @left == 0 or @target(race) is not none { return :ignored }
   site = nearest_eye(unclaimed_gold(race), here) else return :no_gold_showing
@@ -60,4 +73,22 @@ fn nearest_eye(take gold: List<Patch>, from: Vec) -> Vec? {
   }
 
   sites.min_by(site => distance(site, from))
+}
+
+// Whatever is buried, a press gets the same answer and the same arrow, which goes at the same time.
+pub proof fn hints_ignore_buried_rock(hints: Hints, one: Race, other: Race) {
+  require look_alike(one, other)
+  claim if hints.target(one) returns first and hints.target(other) returns second {
+    identical(first, second)
+  }
+
+  claim if after_asking(hints, one) returns first and after_asking(hints, other) returns second {
+    identical(first, second)
+  }
+}
+
+// A claim can't edit the hints, so this asks a copy.
+fn after_asking(take hints: Hints, race: Race) -> (Answer, Hints) {
+  answer = hints.ask(race)
+  (answer, hints)
 }

@@ -40,6 +40,11 @@ pub fn place(grains: [GrainMark], screen: Point, arrow: ArrowMark? = none) -> Li
     every earlier in 0..later { not result[later].area.overlaps(result[earlier].area) }
   }
 
+  // Nor does a hint's arrow.
+  claim if arrow is some(shown) {
+    every name in result { not name.area.overlaps(square(shown.at, shown.reach())) }
+  }
+
   var placed = List<NameMark>()
   for grain in grains {
     if grain.racer == :you { continue }

@@ -30,6 +30,7 @@ pub data Status {
 
 pub fn status_of(show: Show, hints: Hints) -> Status {
   claim result.finders == show.race.finders and result.phase == show.phase()
+  claim result.hints_left == hints.left
 
   Status {
     phase: show.phase(),
@@ -66,7 +67,9 @@ fn advice_for(race: Race) -> Advice? {
   }
 }
 
-pub proof fn advice_ignores_buried_rock(one: Race, other: Race) {
+pub proof fn advice_ignores_buried_rock(hints: Hints, one: Race, other: Race) {
   require look_alike(one, other)
-  claim if advice_for(one) returns first and advice_for(other) returns second { first == second }
+  claim if advice_with(hints, one) returns first and advice_with(hints, other) returns second {
+    first == second
+  }
 }
