@@ -24,7 +24,7 @@ when the tap is over, so that no button moves from under it. A finger anywhere b
 the steering from the mouse, until that moves again.
 
 The ring around your grain is its bite, which a dive uses up and skimming restores. A drill that's
-held waits over its hole until its bite is back. Esc pauses, and M mutes.
+held waits over its hole until its bite is back. H gives a hint, Esc pauses, and M mutes.
 
 In flight each rival's name is just above its grain, in its own color. If a grain, your ring or
 another name is in the way, it takes the nearest clear place above or below.
@@ -113,8 +113,9 @@ plain function that's added to tumbler.stet. That a height is between 0 and 1 is
   any exposed band in its range, behind a crag or not, whatever the size of the player's screen.
   - Proved: if two races differ only in buried rock, such as where the unclaimed eyes are, a step
     leaves every grain, and every rival's plan and memory, the same in both. The player's advice is
-    the same in both too. A rival only sees bands within a fixed distance, though it can see over a
-    crag, and each is the band that the painter works out for that spot.
+    the same in both too, and so are the answer to asking for a hint and the place that its arrow
+    points to. A rival only sees bands within a fixed distance, though it can see over a crag, and
+    each is the band that the painter works out for that spot.
   - Only tested: a rival sees all the bands in its range, and each is the color that's painted
     there. So are how far it sees shadows, divers and flags, and that it starts with the same plan
     on any stone. The proof leaves out what a step does to the stone, so it's also only tested that
@@ -142,10 +143,20 @@ plain function that's added to tumbler.stet. That a height is between 0 and 1 is
     two buttons do change the stone.
 - **No rival's name is covered by another name or by a grain.**
   - Proved: each rival that's to be drawn is given one box for its name.
-  - Checked on every call: that box is clear of every other name's box, and of every grain's.
+  - Checked on every call: that box is clear of every other name's box, every grain's and the arrow's.
   - Only tested: there's always such a place, it's near the name's own grain, and the names and
     grains are drawn inside their boxes, in their own colors.
 - **A whole race can be played by touch alone, on any device that has touch.** That's only tested.
+- **No race gives more than three hints.**
+  - Proved: a `Tumbler` starts with three, never has fewer than none and never gets one back. Each new
+    arrow costs one, is only given in flight, and can't be moved or prolonged for free. A press that
+    brings no arrow costs nothing, and the `Tumbler` reports the true number left.
+  - Only tested: that a hint is given when gold shows, which eye it picks, the five seconds, the arrow
+    going at a claim, its direction and colors, "Follow the arrow.", the button, H and the pause.
+- **A hint changes nothing in the race.**
+  - Proved: asking leaves the race and the camera exactly as they were, and what a frame then does to
+    them depends on the flying and not on the hints.
+  - Only tested: pressing the button neither starts nor ends a dive.
 
 - **A shelved pebble is the very one that you flew over, for good.** Its file has the exact height
   of every spot, and its claims. The agate under them is grown again from the stone's number, so
@@ -188,9 +199,9 @@ It's all in site/src.
 |-|-|
 | rules/ | The agate, its wear, the grains, the rivals and the race. Start at race.stet. no_peeking.stet is the proof about rivals. |
 | render/ | The camera, and a rasterizer that paints a stone as sheets of cut paper. |
-| show/ | The race as it's presented: its phases, moons, dust, rivals' names, advice and the round of the eyes. |
+| show/ | The race as it's presented: its phases, moons, dust, rivals' names, advice, hints and the round of the eyes. |
 | tumbler.stet | The page's handle on those three folders, which run as Wasm. |
-| draw/ | What's drawn with the canvas's pen: the barrel, the workbench, grains and flags. |
+| draw/ | What's drawn with the canvas's pen: the barrel, the workbench, grains, flags and the hint's arrow. |
 | shelf/ | The shelf and the record. room.stet decides which pebble goes, and store.stet does the saving. |
 | The rest | The page's state, input, sounds and views. Start at app.stet. |
 
