@@ -203,8 +203,8 @@ test "Next eye captions all nine eyes, and steering that's held from the race do
   tab.press("enter")
   wait(181s)
   tab.key_down("left")
-  tab.finger_down(css("canvas"), 250.0, 100.0)
-  tab.finger_move(css("canvas"), 290.0, 100.0)
+  tab.finger_down(css("canvas"), 250.0, 160.0)
+  tab.finger_move(css("canvas"), 290.0, 160.0)
   wait(3s)
   tab.key_repeat("left")
   tab.resize(640, 480)
