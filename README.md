@@ -88,10 +88,17 @@ simulated touch, and nobody has listened to its sounds.
 
 ## The rules that it keeps
 
-The proofs cover calls that return, and nothing proves that the page never panics. The page reaches
-the race only through a `Tumbler`, and it's proved that a round's frame loop makes at most one. So
-"never" below covers every method of a `Tumbler`, including any that's added later, though not a
-plain function that's added to tumbler.stet. That a height is between 0 and 1 is checked at run time.
+Three limits apply to all of the proofs below.
+
+- They stop short of the screen. That the page hands each proved part the right input, and then shows
+  or saves its answer, is only tested, except where a rule says more.
+- Nothing proves that the page never panics, and no proof covers a call that does. That the
+  rock's height stays between 0 and 1 is checked at run time.
+- The page reaches a race only through a `Tumbler`, which holds the race and its hints, and it's proved
+  that the frame loop makes at most one for each race. What a race "never" does holds for every method
+  of a `Tumbler`, even one that's added later, but not for a plain function that's added to tumbler.stet.
+
+The rules are these.
 
 - **Rock only ever wears away.**
   - Proved: a spot of the stone never gets higher.
@@ -105,42 +112,42 @@ plain function that's added to tumbler.stet. That a height is between 0 and 1 is
 - **The final pebble is the one that you flew over.** The country is meant to soften from jagged to
   glossy, so the polish levels nearly all the digging, and goes on after the ninth claim.
   - Proved: the lid stays shut until the race is over, and after that the race never changes. In
-    every frame the painter is given the race's own stone, and no other but the moons. Each claimed
-    eye has one flag, with its finder and its place, and no other eye has any.
-  - Only tested: filling in the pixels, putting them on the canvas, drawing each flag on its pupil,
-    and that the stone is the one whose number the page gives.
+    every frame the painter is given the race's own stone, and no other but the moons. The race lists
+    one flag for each claimed eye, with its finder and its place, and none for any other eye.
+  - Only tested: the picture itself, that each flag in view is drawn on its pupil with its finder's
+    name, and that the stone is the one whose number the page gives.
 - **Rivals know only what's exposed,** which means that no rock lies on top of it. A rival may read
   any exposed band in its range, behind a crag or not, whatever the size of the player's screen.
   - Proved: if two races differ only in buried rock, such as where the unclaimed eyes are, a step
-    leaves every grain, and every rival's plan and memory, the same in both. The player's advice is
-    the same in both too, and so are the answer to asking for a hint and the place that its arrow
-    points to. A rival only sees bands within a fixed distance, though it can see over a crag, and
-    each is the band that the painter works out for that spot.
+    leaves every grain, and every rival's plan and memory, the same in both. The advice that's worked
+    out for the player is the same too, and so are whether a hint is given and the place that it picks.
+  - Proved: a rival only sees bands within a fixed distance, and each is the band that the painter
+    works out for that spot.
   - Only tested: a rival sees all the bands in its range, and each is the color that's painted
     there. So are how far it sees shadows, divers and flags, and that it starts with the same plan
     on any stone. The proof leaves out what a step does to the stone, so it's also only tested that
     a dive cuts the same hole whoever makes it, and whatever is buried there.
 - **An eye goes to whoever claims it first.**
-  - Proved: an eye's finder never changes. When a step hands out eyes, it gives an unclaimed one
-    away exactly if the rock is already down to where the agate records its pupil, at any spot, and
-    a grain is diving within reach. The nearest such grain gets it.
-  - Only tested: that's just when some of the pupil shows, steps do hand out eyes, and each claim is
-    reported to the page once.
+  - Proved: an eye's finder never changes. Whenever eyes are handed out, an unclaimed one goes if, and
+    only if, the rock is down to some part of its pupil and a grain is diving within reach. The
+    nearest such grain gets it.
+  - Only tested: eyes are handed out as the race runs, the pupil that counts is the one that you see,
+    and each claim is announced once.
 - **The lid opens after three minutes, or sooner if every eye is claimed.**
-  - Proved: while an eye is unclaimed, a step moves the race's clock on by its own length, or not at
-    all. After that, a step of 1 ms to 1 s moves it on over ten times as far, or ends the race. That
-    takes the clock not to be negative.
-  - Only tested: cutting a frame into steps, the three minutes, and that the lid is open within 15
-    seconds of the ninth claim.
+  - Proved: while an eye is unclaimed, no step of the race runs its clock fast. After the ninth claim,
+    each runs it over ten times as fast until the race ends. That assumes steps of 1 ms to 1 s, and a
+    clock that isn't negative.
+  - Only tested: the clock runs at all and keeps real time, the race lasts three minutes, and the lid
+    is open within 15 seconds of the ninth claim.
 - **The most eyes win.**
   - Proved: the `Tumbler` reports the race's true finders. The scoreboard has one row for each
     racer, with their true count, and the highest come first. A winner is anyone who has an eye and
     whom nobody beats.
-  - Only tested: passing those finders to the views, and the words on the page.
+  - Only tested: the words that announce the winner.
 - **A link that's copied at any moment opens the stone that was on the screen.**
-  - Proved: changing to another stone never keeps the same number.
-  - Only tested: the address has that number, which every page test checks after each event, and the
-    two buttons do change the stone.
+  - Only tested: the address names the stone, which every page test checks after each event.
+  - Proved: the number that "Pick another stone" or "Tumble another stone" draws is never the one
+    that's showing.
 - **No rival's name is covered by another name or by a grain.**
   - Proved: each rival that's to be drawn is given one box for its name.
   - Checked on every call: that box is clear of every other name's box, every grain's and the arrow's.
@@ -148,16 +155,17 @@ plain function that's added to tumbler.stet. That a height is between 0 and 1 is
     grains are drawn inside their boxes, in their own colors.
 - **A whole race can be played by touch alone, on any device that has touch.** That's only tested.
 - **No race gives more than three hints.**
-  - Proved: a `Tumbler` starts with three, never has fewer than none and never gets one back. Each new
-    arrow costs one, is only given in flight, and can't be moved or prolonged for free. A press that
-    brings no arrow costs nothing, and the `Tumbler` reports the true number left.
-  - Only tested: that a hint is given when gold shows, which eye it picks, the five seconds, the arrow
-    going at a claim, its direction and colors, "Follow the arrow.", the button, H and the pause.
+  - Proved: a race starts with three, never has fewer than none and never gets one back. A hint is only
+    given in flight, and costs one. A press that gives none costs nothing, and the `Tumbler` reports
+    the true number left.
+  - Only tested: a hint is given when gold shows. The arrow only shows for a hint, points to the right
+    eye, keeps to it, and goes after five seconds or at a claim. Its colors, "Follow the arrow.", the
+    button, H and the pause are only tested too.
 - **A hint changes nothing in the race.**
   - Proved: asking leaves the race and the camera exactly as they were, and what a frame then does to
-    them depends on the flying and not on the hints.
+    them doesn't depend on the hints. It does depend on how long the frame took, so the same flying at
+    another frame rate can end differently.
   - Only tested: pressing the button neither starts nor ends a dive.
-
 - **A shelved pebble is the very one that you flew over, for good.** Its file has the exact height
   of every spot, and its claims. The agate under them is grown again from the stone's number, so
   the way that a number grows an agate must never change.
@@ -165,17 +173,18 @@ plain function that's added to tumbler.stet. That a height is between 0 and 1 is
     reads back exactly as it was written, and marking a favorite leaves the rock's bytes alone. A
     `Tumbler` that's given a pebble has those heights and finders, in a race that's over and so never
     changes.
-  - Only tested: the page passing the pebble and its stone's number between those, the browser's
-    storage, noticing damage, and that stone 42 still grows the same agate.
+  - Only tested: that it's saved and taken down under the right stone's number, the browser's storage,
+    noticing damage, and that stone 42 still grows the same agate.
 - **A pebble leaves the shelf only when you remove it, or as the oldest non-favorite of twelve when
   a newer one has really been kept.** The shelf is twelve files, and a new pebble is written over
   the one that goes, so a save that fails loses nothing.
-  - Proved: keeping a pebble writes at most one file, which is that pebble's. It goes in a gap, or
-    else, if the shelf that was just read has none, over the oldest that isn't a favorite. No place
-    is found only if there's neither. A finished race is handed to the shelf at most once.
-  - Only tested: reading the shelf, asking before a removal, that a mark or a removal touches the
-    right pebble, and that tabs take turns. They do that by a lock, which browsers only offer on https
-    and localhost. Anywhere else, two tabs that save at the same moment could lose a pebble or a mark.
+  - Proved: keeping a pebble writes at most one file, which has that pebble's rock. It goes in a gap,
+    or if there's none, over the non-favorite whose label says that it's the oldest. A finished race
+    is handed to the shelf at most once.
+  - Only tested: a new pebble is labeled as the newest, and is kept whenever there's room. The shelf
+    is read rightly, a removal is asked about first, and a mark or a removal touches the right pebble.
+  - Only tested: tabs take turns. They do that by a lock, which browsers only offer on https and
+    localhost. Anywhere else, two tabs that save at the same moment could lose a pebble or a mark.
 - **Nothing on the shelf changes how a race goes.**
   - Proved: a `Tumbler` that's given no pebble starts from the race that the stone's number gives.
   - Only tested: "Race this one again" gives it none, and a race beside a full shelf ends on the
@@ -187,7 +196,8 @@ plain function that's added to tumbler.stet. That a height is between 0 and 1 is
 - **"Next eye" shows every eye.**
   - Proved: the round has all nine eyes. It begins with the race's claims as they're listed, and
     the rest are eyes that nobody claimed.
-  - Only tested: that list's order and times, where the round starts, the turning and the captions.
+  - Only tested: the claims' order and times, where the round starts, the captions, and that each
+    press turns to the round's next eye.
 
 Flight, the rivals' skill, the controls and the rest of the picture are only tested.
 
