@@ -33,8 +33,8 @@ except in the case on plain http that README.md already gives.
   accepts. It happened three times of three, and both tabs said "Kept on your shelf."
 - **The workbench goes on saying "Kept on your shelf."** after another tab has removed that pebble.
 - **A second finger can't press Pause** while the first holds Dive, though it can press "Hint".
-- **The frame rate changes a race.** With about the same keys, stone 42 had three different results at
-  three frame rates. So one number gives friends the same agate, and not the same race.
+- **The frame rate changes a race.** With hands off, Emery won stone 42 at 4 frames a second, and Garnet
+  won it at 8 and at 20, by different scores. So one number gives the same agate, and not the same race.
 
 ### Tried, and found right
 
