@@ -182,3 +182,24 @@ test "a full shelf doesn't change a race, and what's saved is that race's rock t
   expect pebble_file.contents_in(saved)
     == Contents { pebble: alone.pebble(), picture: alone.portrait() }
 }
+
+fn asks_at_reload(tab: BrowserTab) -> Bool {
+  tab.reload()
+  tab.browser_messages() == ["Leave site?"]
+}
+
+test "leaving asks first if, and only if, a pebble that could still be kept would be lost" {
+  set_time_limit(10m)
+  (favorite_count, button, is_at_risk) = each<(Int, Text?, Bool)>(
+    (11, none, false),
+    (12, none, true),
+    (12, "Tumble another stone", false),
+  )
+
+  tab = open_game(address: "/?stone=42")
+  fill_shelf(tab, favorites: favorite_count)
+  tab.press("enter")
+  fly_to_end(tab)
+  if button is some(label) { tab.click(label) }
+  expect asks_at_reload(tab) == is_at_risk
+}
