@@ -41,9 +41,10 @@ def finish_on_slow_phone(browser, tab):
 
 
 def fill_with_favorites(browser, tab):
-    """Marks the shelf's one pebble, and copies it to every place."""
+    """Marks the shelf's oldest pebble, and copies it to every place."""
     browser.click(tab, "Shelf")
-    browser.click(tab, "Favorite")
+    browser.wait_for(tab, ".favorite", "Favorite")
+    browser.run(tab, "document.querySelector('.boards li:last-child .favorite').click()")
     wait_until(browser, tab, "document.querySelector('[aria-pressed=true]')")
     browser.click(tab, "Close")
     browser.run(tab, f"""(async () => {{ {OPEN_FILES}

@@ -9,17 +9,17 @@ NOT_YET = "This pebble isn't kept yet. The browser is still saving it."
 PAGE_SCRIPT = """{
   const realFrame = window.requestAnimationFrame.bind(window);
   const shows = words => document.querySelector('.advice')?.textContent.includes(words);
-  let now = 0, lead;
+  let now = 0, lead = 0, isFast = true;
   window.requestAnimationFrame = callback => {
-    if (lead !== undefined) return realFrame(time => callback(now = time + lead));
+    if (!isFast) return realFrame(time => callback(now = time + lead));
     if (!shows('polish')) return setTimeout(() => callback(now += 250));
-    window.goOn = () => { lead = now - performance.now(); window.goOn = null; requestAnimationFrame(callback) };
+    window.goOn = () => { lead = now - performance.now(); isFast = window.goOn = false; requestAnimationFrame(callback) };
   };
   window.cancelAnimationFrame = () => {};
-  window.goFast = () => { lead = window.lidAt = window.verdictAt = undefined };
+  window.goFast = () => { isFast = true; window.lidAt = window.verdictAt = undefined };
   new MutationObserver(() => {
     if (shows('The lid opens.')) window.lidAt ??= performance.now();
-    if (!document.querySelector('.results') || window.verdictAt) return;
+    if (!window.lidAt || window.verdictAt || !document.querySelector('.results')) return;
     window.verdictAt = performance.now();
     window.fateAtVerdict = [...document.querySelectorAll('.fate > *')].map(it => it.textContent);
   }).observe(document, { childList: true, characterData: true, subtree: true });

@@ -85,7 +85,12 @@ task pause_when_away {
   }
 }
 
+// The verdict only shows once the workbench can say where its pebble stands.
+pub fn holds_back_verdict(news: Status) -> Bool { news.phase == :finished and keeping.is_awaited }
+
 pub fn report(news: Status, events: [Event]) {
+  if holds_back_verdict(news) { return }
+
   // Steering that's left over from the race would turn the pebble away from its first eye.
   if news.phase == :finished and @latest.phase != :finished { input.release_all() }
   @latest = news

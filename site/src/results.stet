@@ -52,6 +52,7 @@ fn fate_words(fate: Fate) -> Text {
     :kept(some(went)) => "Kept on your shelf. Stone no. {went} went to make room."
     :full => "The shelf is full. Remove or unmark a pebble first."
     :refused => "This pebble wasn't kept. The browser wouldn't save it."
+    :unanswered => "This pebble isn't kept yet. The browser is still saving it."
   }
 }
 

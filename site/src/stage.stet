@@ -61,8 +61,10 @@ fn run(canvas: HTMLCanvasElement) {
     size_before = (canvas.width, canvas.height)
     screen = fit_to_window(canvas, pen)
 
+    // Painting holds up a save, so the picture also stands still while the verdict waits for one.
+    is_still = game.is_paused or shelf.is_open or game.holds_back_verdict(machine.status())
+
     // A still picture only has to be drawn again if a new size has wiped it.
-    is_still = game.is_paused or shelf.is_open
     if is_still and (canvas.width, canvas.height) == size_before { continue }
     if game.has_started { machine.start() }
     if not is_still {

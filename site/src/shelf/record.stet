@@ -18,8 +18,9 @@ pub fn save_again() {
   if @latest is some((race_id, outcome)) { @races.set(race_id, outcome) }
 }
 
+// A save that's only slow is left to finish, since each new try would keep the race unsaved.
 task retry_refused_saves {
-  run while not @races.is_saved
+  run while @races.has_failed and not @races.is_saved
 
   loop {
     await sleep(2s)
