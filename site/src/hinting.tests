@@ -1,5 +1,5 @@
 // Hints, as the page gives them. Stone 7 has gold showing from the start, and stone 5 has none.
-import test_tabs { BrowserTab, css, wait }
+import test_tabs { BrowserTab, becomes_true, css, wait }
 import ./helpers { has_dive_button, is_diving, open_game, start_race }
 
 with test_tabs
@@ -165,6 +165,28 @@ test "while no gold shows a press costs nothing, and one notice says why" {
     expect hints_shown(tab) == "3" and tab.count(css(".toast")) == 1
   }
 
-  expect tab.is_visible("No unclaimed eye shows any gold yet. You keep your hint.")
+  expect tab.is_visible(no_gold)
   expect not has_arrow(tab)
+}
+
+const no_gold = "No unclaimed eye shows any gold yet. You keep your hint."
+
+// On stone 6, the first gold shows between 2:59 and 2:58.
+fn phone_on_stone_six(clock_reading: Str) -> BrowserTab {
+  tab = open_game(address: "/?stone=6", has_touch: true)
+  tab.resize(320, 568)
+  tab.tap("Start the tumbler")
+  expect becomes_true(5s, () => tab.texts(css("[role=timer]")) == [clock_reading])
+  tab
+}
+
+test "the notice that a hint was kept goes as soon as one is spent" {
+  set_time_limit(3m)
+  tab = phone_on_stone_six("2:59")
+  tab.tap(place)
+  expect hints_shown(tab) == "3" and tab.is_visible(no_gold)
+  wait(1s)
+  tab.tap(place)
+  expect hints_shown(tab) == "2" and not tab.screen().contains("You keep your hint")
+  expect has_arrow(tab)
 }
