@@ -190,3 +190,21 @@ test "the notice that a hint was kept goes as soon as one is spent" {
   expect hints_shown(tab) == "2" and not tab.screen().contains("You keep your hint")
   expect has_arrow(tab)
 }
+
+// On stone 11 gold shows from 2:58, is claimed within seconds, and next shows at about 2:49.
+test "however quickly presses come, the notice shows just when the latest answer was that there's no gold" {
+  set_time_limit(5m)
+  frames_between = each(2, 5, 7)
+  tab = open_game(address: "/?stone=11")
+  tab.press("enter")
+  wait(1s)
+  var seen = List<(Text, Int)>()
+  while seen.size < 4 and helpers.clock(tab) > "2:45" {
+    tab.press("h")
+    now = (hints_shown(tab), tab.count(css(".toast"), showing: no_gold))
+    if seen.last() != now { seen.push(now) }
+    wait(250ms * (frames_between - 1))
+  }
+
+  expect seen == [("3", 1), ("2", 0), ("2", 1), ("1", 0)]
+}
