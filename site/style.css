@@ -97,6 +97,10 @@ button.primary:hover { background: #ffd679 }
 .toasts { --toasts-inset: 4rem 0.9rem auto auto; max-width: 15rem }
 .toasts, .toasts * { pointer-events: none }
 .toasts button { pointer-events: auto }
+
+/* game.stet gives a notice a button only so that it can take the notice back. */
+.toast button:not(.toast-dismiss) { display: none }
+
 .paused { max-width: min(24rem, 90vw) }
 
 .scoreboard { display: grid; gap: 0.15em; margin: 0; padding: 0; list-style: none }

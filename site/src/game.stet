@@ -105,15 +105,20 @@ pub fn report(news: Status, events: [Event]) {
 }
 
 pub fn hear_answer(answer: Answer) {
-  if answer == :no_gold_showing { announce_no_hint() }
+  match answer {
+    :no_gold_showing => announce_no_hint()
+    :given => announce_no_hint.stop()
+    :ignored => {}
+  }
 }
 
-// More presses don't pile up more notices.
+// More presses don't pile up more notices. Only a toast that has a button goes when its caller is
+// stopped, so this one has a button, which style.css hides.
 action announce_no_hint() {
   skip if running
 
-  toasts.show("No unclaimed eye shows any gold yet. You keep your hint.", duration: notice_time)
-  await sleep(notice_time)
+  words = "No unclaimed eye shows any gold yet. You keep your hint."
+  _ = await toasts.show_with_button(words, "OK", duration: notice_time)
 }
 
 fn announce_claim(finder: Racer) {
