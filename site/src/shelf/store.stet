@@ -74,19 +74,26 @@ pub fn remove(at: Int, race_id: Text?) {
 
 fn key_of(at: Int) -> Text { "{folder}{at}" }
 
-// Each wait can take a whole frame, so the places are read side by side.
+// Each wait can take a whole frame, and a tab's calls to its storage take turns. So this makes one
+// call, and reads the files side by side.
 fn read_all() -> Snapshot {
-  found = await all_of(List.filled_by(place_count, at => at), at => await read_place(at))
+  stored = await Storage.files(folder) else fail Refused {}
+  files = List.filled_by(place_count, at => stored.first_where(((key, _)) => key == key_of(at)))
+  found = await all_of(files, file => await place_with(file.map(((_, it)) => it)))
   Snapshot { places: found.map(((place, _)) => place), files: found.map(((_, saved)) => saved) }
 }
 
 fn read_place(at: Int) -> (Place, List<u8>) {
-  saved = match await Storage.get_file(key_of(at)) {
-    :found(file) => await Files.read_bytes(file) else return (:unlabeled, [])
-    :missing => return (:empty, [])
+  match await Storage.get_file(key_of(at)) {
+    :found(file) => await place_with(file)
+    :missing => (:empty, [])
     :failed(_) => fail Refused {}
   }
+}
 
+fn place_with(file: File?) -> (Place, List<u8>) {
+  there = file else return (:empty, [])
+  saved = await Files.read_bytes(there) else return (:unlabeled, [])
   (pebble_file.label_in(saved).map(named => Place.labeled(named)) else :unlabeled, saved)
 }
 
