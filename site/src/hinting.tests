@@ -1,5 +1,5 @@
 // Hints, as the page gives them. Stone 7 has gold showing from the start, and stone 5 has none.
-import test_tabs { BrowserTab, becomes_true, css, wait }
+import test_tabs { BoundingBox, BrowserTab, becomes_true, css, wait }
 import ./helpers { has_dive_button, is_diving, open_game, start_race }
 
 with test_tabs
@@ -14,13 +14,17 @@ fn hints_shown(tab: BrowserTab) -> Text {
   tab.texts(css(".hint b"))[0]
 }
 
-// Looks for the arrow's own gold. A knock can throw the ring far from the middle of the canvas.
+fn is_arrows_gold(tab: BrowserTab, x: Int, y: Int) -> Bool {
+  color = tab.color_at(css("canvas"), F64(x), F64(y))
+  (color.r, color.g, color.b) == (0xff, 0xc9, 0x33)
+}
+
+// A knock can throw the ring far from the middle of the canvas.
 fn has_arrow(tab: BrowserTab) -> Bool {
   canvas = tab.bounding_box(css("canvas"))
   for y in 0..canvas.height.to_int_clamped() by 7 {
     for x in 0..canvas.width.to_int_clamped() by 7 {
-      color = tab.color_at(css("canvas"), F64(x), F64(y))
-      if (color.r, color.g, color.b) == (0xff, 0xc9, 0x33) { return true }
+      if is_arrows_gold(tab, x, y) { return true }
     }
   }
 
@@ -207,4 +211,61 @@ test "however quickly presses come, the notice shows just when the latest answer
   }
 
   expect seen == [("3", 1), ("2", 0), ("2", 1), ("1", 0)]
+}
+
+// The box around the arrow and its dark edge, if it's near the middle of a small screen.
+fn arrow_box(tab: BrowserTab, width: Int, height: Int) -> BoundingBox {
+  var gold = List<(Int, Int)>()
+  for y in height * 6 / 10 - 66..height * 6 / 10 + 66 by 3 {
+    for x in width / 2 - 45..width / 2 + 45 by 3 {
+      if is_arrows_gold(tab, x, y) { gold.push((x, y)) }
+    }
+  }
+
+  (xs, ys) = (gold.map(at => F64(at.0)), gold.map(at => F64(at.1)))
+  (left, right) = (xs.min() else panic("there's no arrow"), xs.max() else 0.0)
+  (top, bottom) = (ys.min() else 0.0, ys.max() else 0.0)
+  BoundingBox {
+    x: left - 5.0,
+    y: top - 5.0,
+    width: right - left + 10.0,
+    height: bottom - top + 10.0,
+  }
+}
+
+fn is_all_in_view(tab: BrowserTab, arrow: BoundingBox, width: Int, height: Int) -> Bool {
+  parts = tab.bounding_boxes(css(".advice span, .toast, .tally, .dashboard button")) + [arrow]
+  for i, box in parts {
+    is_on_screen =
+      0.0 <= box.x <= F64(width) - box.width and 0.0 <= box.y <= F64(height) - box.height
+    if not is_on_screen or parts[..i].any(other => other.overlaps(box)) { return false }
+  }
+
+  true
+}
+
+test "on a small phone, an arrow that points down and the warning of a knock are both in view" {
+  set_time_limit(3m)
+  (width, height) = each((320, 568), (568, 320))
+  tab = phone_on_stone_six("2:58")
+  tab.resize(width, height)
+  tab.tap(place)
+  expect hints_shown(tab) == "2"
+  expect becomes_true(2s, () => tab.is_visible("A stone is coming down. Get out of its shadow!"))
+  arrow = arrow_box(tab, width, height)
+  expect is_all_in_view(tab, arrow, width, height) and arrow.y > 0.6 * F64(height) + 15.0
+}
+
+test "on a small phone, an arrow that points up is in view while two claims are announced" {
+  set_time_limit(3m)
+  (width, height) = each((320, 568), (568, 320))
+  tab = open_game(address: "/?stone=33", has_touch: true)
+  tab.resize(160, 100)
+  tab.press("enter")
+  expect becomes_true(45s, () => tab.count(css(".toast")) == 2)
+  tab.resize(width, height)
+  tab.tap(place)
+  expect hints_shown(tab) == "2" and tab.count(css(".toast")) == 2
+  arrow = arrow_box(tab, width, height)
+  expect is_all_in_view(tab, arrow, width, height) and arrow.y + arrow.height < 0.6 * F64(height)
 }
