@@ -1,0 +1,70 @@
+#!/usr/bin/env python3
+"""No advice or notice covers any of the arrow, in any frame.
+
+The grain is flown about at random with three claims announced, on a new size of screen each frame.
+This is a script since a page test reads the canvas one pixel at a time.
+"""
+import random
+from chromium import browser_and_site
+
+SCREENS = [(320, 568), (568, 320), (375, 667), (667, 375), (320, 701), (568, 481), (600, 600), (1000, 320), (1024, 768)]
+
+# A frame comes at each `await step()`, and a notice never times out.
+PAGE_SCRIPT = """{
+  const realTimeout = window.setTimeout.bind(window);
+  let now = 0, waiting = [];
+  window.requestAnimationFrame = callback => waiting.push(callback);
+  window.setTimeout = (callback, time, ...rest) => time > 1000 ? 0 : realTimeout(callback, time, ...rest);
+  window.step = async () => {
+    now += 250;
+    for (const callback of waiting.splice(0)) callback(now);
+    await new Promise(done => realTimeout(done));
+  };
+  window.key = (type, code, key) =>
+    document.querySelector('main').dispatchEvent(new KeyboardEvent(type, { code, key, bubbles: true }));
+
+  // Gives what covers the arrow's gold or its dark edge, or null if there's no arrow.
+  window.covers = () => {
+    const { width, height, data } = document.querySelector('canvas').getContext('2d').getImageData(0, 0, innerWidth, innerHeight);
+    const gold = [], pixels = new Uint32Array(data.buffer);
+    for (let at = 0; at < pixels.length; at++) if (pixels[at] == 0xff33c9ff) gold.push([at % width, Math.floor(at / width)]);
+    if (gold.length < 50) return null;
+    const isUnder = box => gold.some(([x, y]) => box.left - 3 < x && x < box.right + 2 && box.top - 3 < y && y < box.bottom + 2);
+    const isCutOff = gold.some(([x, y]) => Math.min(x, y, width - 1 - x, height - 1 - y) < 3);
+    const over = [...document.querySelectorAll('.advice span, .toast, .tally, .dashboard button')];
+    return over.filter(it => isUnder(it.getBoundingClientRect())).map(it => it.textContent).concat(isCutOff ? ['the edge'] : []);
+  };
+}"""
+
+
+def arrow_frames(browser, site, stone, font_size):
+    """Yields the screen, and what covers the arrow, for each frame that has one."""
+    tab = browser.open(f"{site}/?stone={stone}", PAGE_SCRIPT)
+    browser.call("Emulation.setTouchEmulationEnabled", tab, enabled=True)
+    browser.click(tab, "Start the tumbler")
+
+    def run(script):
+        reply = browser.call("Runtime.evaluate", tab, expression=f"(async () => {{ {script} }})()", awaitPromise=True, returnByValue=True)
+        return reply["result"].get("value")
+
+    run(f"document.documentElement.style.fontSize = '{font_size}px'; while (!document.querySelector('.hint')) await step()")
+    for hint in range(3):
+        # The first is asked for while the camera is still coming down.
+        if hint == 1:
+            browser.resize(tab, 160, 100)
+            run("while (document.querySelectorAll('.toast[data-kind=info]').length < 3) await step()")
+        run("key('keydown', 'KeyH', 'h')")
+        for _ in range(27):
+            screen, code = random.choice(SCREENS), random.choice(["KeyW", "KeyA", "KeyS", "KeyD"])
+            browser.resize(tab, *screen)
+            covers = run(f"key('keydown', '{code}', ''); await step(); key('keyup', '{code}', ''); return covers()")
+            if covers is not None:
+                yield screen, covers
+
+
+random.seed(1)
+with browser_and_site() as (browser, site):
+    frames = [frame for race in [(7, 16), (2, 16), (3, 20)] for frame in arrow_frames(browser, site, *race)]
+covered = [frame for frame in frames if frame[1]]
+assert len(frames) >= 100, f"only {len(frames)} frames had an arrow"
+assert not covered, f"the arrow was covered in {len(covered)} of {len(frames)} frames, as in {covered[:3]}"
