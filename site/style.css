@@ -199,3 +199,18 @@ dialog.shelf {
   .advice { bottom: 7.5rem; font-size: 0.95rem }
   .toasts { --toasts-inset: 11rem 0.9rem auto auto }
 }
+
+/* On a short screen, the advice and the notices keep out of the middle, where a hint's arrow is. */
+@media (max-width: 900px) and (max-height: 700px) {
+  .toasts { max-width: 12.5rem; font-size: 0.85rem }
+  .toast { gap: 0.2em; margin-top: 0.25rem; padding-block: 0.15em; padding-inline-end: 0.2em }
+}
+
+@media (orientation: portrait) and (max-height: 700px) {
+  .tally ~ .advice { inset: auto 7rem 0 0 }
+  .tally ~ .advice span { padding-inline: 0.7em }
+}
+
+@media (orientation: landscape) and (max-height: 480px) {
+  .dashboard .tally ~ .advice { inset: auto 7rem 0 clamp(0rem, 100% - 31rem, 7rem); font-size: 0.95rem }
+}

@@ -16,6 +16,7 @@ import ./render/camera { Point }
 import ./shelf/keeping
 import ./shelf/pebble_file { Contents }
 import ./shelf/shelf
+import ./show/names { Area }
 import ./tumbler { Frame, Tumbler }
 
 // A hidden tab gets no frames, so a long gap counts as a short one.
@@ -79,11 +80,21 @@ fn run(canvas: HTMLCanvasElement) {
       keeping.finish_race(game.stone_number, left)
     }
 
+    // The arrow has to clear this frame's advice and notices, and not the last one's.
+    await next_draw()
     began = Clock.monotonic()
-    frame = machine.frame(screen, allowance.sharpness(screen, pixel_density()))
+    frame = machine.frame(screen, allowance.sharpness(screen, pixel_density()), covers: covers())
     draw(pen, frame, edit layer, screen)
     allowance.record(Clock.monotonic() - began)
   }
+}
+
+// Where the page lies over the canvas, which fills the window.
+fn covers() -> List<Area> {
+  document.query_selector_all(".advice span, .toast, .tally, .dashboard button").map(element => {
+    box = element.get_bounding_client_rect()
+    Area { left: box.left, top: box.top, right: box.right, bottom: box.bottom }
+  })
 }
 
 fn pixel_density() -> F64 { min(window.device_pixel_ratio, 2.0) }

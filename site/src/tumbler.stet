@@ -4,10 +4,12 @@ import ./rules/pebble { Pebble }
 import ./rules/race { Event, Race, follows_from, is_pebble_of }
 import ./show/hints { Answer, Hints, are_spent_from }
 import ./show/marks { Marks }
+import ./show/names { Area }
 import ./show/portrait
 import ./show/scenery { Scenery }
 import ./show/show { Input, Show }
 import ./show/status { Status }
+import ./show/uncovering
 
 // The stone has 40,962 spots at this detail.
 const detail = 6
@@ -65,8 +67,10 @@ export fn Tumbler.ask_for_hint(edit self) -> Answer {
   if @show.phase() == :racing { @hints.ask(@show.race) } else { :ignored }
 }
 
-// The picture gets `sharpness` pixels across for each of the screen's.
-export fn Tumbler.frame(edit self, screen: Point, sharpness: F64) -> Frame {
+// The picture gets `sharpness` pixels across for each of the screen's. `covers` has the parts of
+// the page that will lie over it.
+export fn Tumbler.frame(edit self, screen: Point, sharpness: F64, covers: [Area] = []) -> Frame {
+  claim if result.marks.arrow is some(arrow) { uncovering.is_clear(arrow, covers) }
   claim identical(@show, old @show) and result.pixels == @scenery.picture.bytes
   claim Scenery.paint.calls.size == 1
   claim before Scenery.paint(_, shown) { identical(shown, old @show) }
@@ -78,7 +82,7 @@ export fn Tumbler.frame(edit self, screen: Point, sharpness: F64) -> Frame {
     pixels: picture.bytes,
     width: picture.width,
     height: picture.height,
-    marks: marks.marks_of(@show, @hints, screen, picture),
+    marks: marks.marks_of(@show, @hints, screen, picture, covers: covers),
   }
 }
 

@@ -8,8 +8,9 @@ import ../rules/racer { Racer }
 import ../rules/sphere { Vec }
 import ./dust { Speck, Stuff }
 import ./hints { Hints }
-import ./names { NameMark }
+import ./names { Area, NameMark }
 import ./show { Show }
+import ./uncovering
 
 // These are in pixels.
 pub const flag_height = 20.0
@@ -52,7 +53,15 @@ pub data Marks {
 // The picture may have more or fewer pixels than the screen that the lens is for.
 type Viewer { lens: Lens, picture: read Raster, picture_scale: F64 }
 
-pub fn marks_of(show: Show, hints: Hints, screen: Point, picture: Raster) -> Marks {
+pub fn marks_of(
+  show: Show,
+  hints: Hints,
+  screen: Point,
+  picture: Raster,
+  covers: [Area] = [],
+) -> Marks {
+  claim if result.arrow is some(arrow) { uncovering.is_clear(arrow, covers) }
+
   viewer = Viewer {
     lens: show.camera.lens(screen),
     picture,
@@ -61,7 +70,7 @@ pub fn marks_of(show: Show, hints: Hints, screen: Point, picture: Raster) -> Mar
 
   racers = if show.phase() is :racing { Racer.all.reversed() } else { [] }
   grains = racers.filter_map(racer => grain_mark(show, racer, viewer))
-  arrow = arrow_mark(show, hints, grains, viewer.lens)
+  arrow = arrow_mark(show, hints, grains, screen, covers)
   flags = show.race.flags().filter_map(flag => flag_mark(show, flag, viewer))
   Marks {
     seconds: show.seconds,
@@ -124,13 +133,23 @@ fn grain_mark(show: Show, racer: Racer, viewer: Viewer) -> GrainMark? {
 }
 
 // It points along the first step of the way, since the eye itself may be behind the stone.
-fn arrow_mark(show: Show, hints: Hints, grains: [GrainMark], lens: Lens) -> ArrowMark? {
+fn arrow_mark(
+  show: Show,
+  hints: Hints,
+  grains: [GrainMark],
+  screen: Point,
+  covers: [Area],
+) -> ArrowMark? {
+  claim if result is some(arrow) { uncovering.is_clear(arrow, covers) }
+
   target = try hints.target(show.race)
   player = try grains.first_where(grain => grain.racer == :you)
+  lens = show.camera.lens(screen)
   step = sphere.bearing(show.race.grain(:you).place, target) * 0.01
   way = try ((try lens.project(show.grain_point(:you) + step)).at - player.at).normalize()
 
   // A phone's ring is tiny, so the arrow doesn't shrink as far.
   half_length = 9.0 + 0.25 * player.ring_radius()
-  ArrowMark { at: player.at + way * (player.reach() + 3.0 + half_length), way, half_length }
+  at = player.at + way * (player.reach() + 3.0 + half_length)
+  uncovering.uncovered(ArrowMark { at, way, half_length }, names.area_of(player), covers, screen)
 }

@@ -16,13 +16,13 @@ pub data NameMark { racer: Racer, area: Area }
 
 pub fn Area.center(self) -> Point { vec2(@left + @right, @top + @bottom) / 2.0 }
 
-fn Area.overlaps(self, other: Area) -> Bool {
+pub fn Area.overlaps(self, other: Area) -> Bool {
   @left < other.right and other.left < @right and @top < other.bottom and other.top < @bottom
 }
 
-fn area_of(grain: GrainMark) -> Area { square(grain.at, grain.reach()) }
+pub fn area_of(grain: GrainMark) -> Area { square(grain.at, grain.reach()) }
 
-fn square(at: Point, reach: F64) -> Area {
+pub fn square(at: Point, reach: F64) -> Area {
   Area { left: at.x - reach, top: at.y - reach, right: at.x + reach, bottom: at.y + reach }
 }
 
