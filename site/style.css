@@ -99,7 +99,7 @@ button.primary:hover { background: #ffd679 }
 .toasts button { pointer-events: auto }
 
 /* game.stet gives a notice a button only so that it can take the notice back. */
-.toast button:not(.toast-dismiss) { display: none }
+.toast > :is(kbd, button:not(.toast-dismiss)) { display: none }
 
 .paused { max-width: min(24rem, 90vw) }
 

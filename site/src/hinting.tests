@@ -169,7 +169,7 @@ test "while no gold shows a press costs nothing, and one notice says why" {
     expect hints_shown(tab) == "3" and tab.count(css(".toast")) == 1
   }
 
-  expect tab.is_visible(no_gold)
+  expect tab.is_visible(no_gold) and tab.texts(css(".toast > *")) == [no_gold, "×"]
   expect not has_arrow(tab)
 }
 
