@@ -1,5 +1,5 @@
-import test_tabs { becomes_true, css }
-import ./helpers { screen_sizes, start_race }
+import test_tabs { BrowserTab, becomes_true, css, wait }
+import ./helpers { is_diving, screen_sizes, start_race }
 import ./show/status { Advice }
 
 with test_tabs
@@ -48,4 +48,27 @@ test "on any screen, each part of the dashboard is in view and clear of the othe
   }
 
   expect crowded == Set()
+}
+
+const paused = "The tumbler is paused"
+
+fn tap_with(tab: BrowserTab, target: Str, finger: Int) {
+  tab.finger_down(target, 20.0, 20.0, finger: finger)
+  tab.finger_up(finger: finger)
+  wait(250ms)
+}
+
+test "while one finger dives, another can switch the sound and pause" {
+  set_time_limit(2m)
+  tab = start_race(has_touch: true)
+  tab.resize(320, 568)
+  tab.finger_down("Dive", 40.0, 40.0)
+  tap_with(tab, "Sound on", 2)
+  expect tab.is_visible("Sound off") and is_diving(tab)
+  tap_with(tab, "Pause", 2)
+  tab.finger_up()
+  wait(1s)
+  expect tab.is_visible(paused)
+  tab.tap("Resume")
+  expect not tab.is_visible(paused)
 }
