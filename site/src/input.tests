@@ -209,3 +209,63 @@ test "a mouse that was left lying on the stone doesn't pull a finger's drill off
   tab.point_at(css("canvas"), 600.0, 280.0)
   expect picture_after_drilling(tab) == undisturbed
 }
+
+// The words on all the buttons that can be pressed.
+fn buttons(tab: BrowserTab) -> Text {
+  wait(250ms)
+  tab.texts(css(if tab.is_visible(css("dialog")) { "dialog button" } else { ".switches button" }))
+    .join(", ")
+}
+
+test "each button of a race acts once a tap, whatever other fingers are down" {
+  set_time_limit(5m)
+  held = each<List<Text>>([], ["Dive"], [css("canvas")], ["Dive", css("canvas")])
+  tab = start_race(has_touch: true)
+  for finger, control in held {
+    tab.finger_down(control, 50.0, if control == "Dive" { 50.0 } else { 280.0 }, finger: finger + 1)
+  }
+
+  for (button, shown) in [
+    ("Sound on", "Sound off, Pause, Hint 3"),
+    ("Sound off", "Sound on, Pause, Hint 3"),
+    ("Hint, 3 left", "Sound on, Pause, Hint 2"),
+    ("Pause", "Resume"),
+    ("Resume", "Sound on, Pause, Hint 2"),
+    ("Pause", "Resume"),
+  ] {
+    // This is on the button's icon, which Sound replaces as it acts.
+    tab.finger_down(button, 24.0, 22.0, finger: 3)
+    tab.finger_up(finger: 3)
+    expect buttons(tab) == shown
+  }
+
+  for finger, _ in held { tab.finger_up(finger: finger + 1) }
+  expect buttons(tab) == "Resume"
+}
+
+test "a tap on Sound leaves the dive and the steering going" {
+  set_time_limit(2m)
+  tab = start_race(has_touch: true)
+  tab.finger_down(css("canvas"), 400.0, 280.0)
+  tab.finger_move(css("canvas"), 330.0, 280.0)
+  tab.finger_down("Dive", 40.0, 40.0, finger: 2)
+  tab.finger_down("Sound on", 20.0, 20.0, finger: 3)
+  tab.finger_up(finger: 3)
+  expect tab.is_visible("Sound off") and is_diving(tab)
+  tab.finger_up(finger: 2)
+  expect course(tab) == "left"
+}
+
+test "a click or Enter switches the sound once, and a finger that slides on or off it doesn't" {
+  set_time_limit(2m)
+  tab = start_race(has_touch: true)
+  tab.click("Sound on")
+  tab.press_in("Sound off", "enter")
+  expect tab.is_visible("Sound on")
+  for (from, to) in [("Sound on", "Dive"), ("Dive", "Sound on")] {
+    tab.finger_down(from, 30.0, 30.0)
+    tab.finger_move(to, 30.0, 30.0)
+    tab.finger_up()
+    expect tab.is_visible("Sound on")
+  }
+}
