@@ -6,6 +6,7 @@ import ./input
 import ./race_clock
 import ./scoreboard { Scoreboard }
 import ./sounds
+import ./tap_button { TapButton }
 import ./welcome { ControlsHelp }
 import ./keys
 
@@ -21,14 +22,14 @@ pub view Dashboard() {
       <Scoreboard/>
     </div>
     <div class="switches">
-      <button on.click={sounds.toggle()}>
+      <TapButton on.press={sounds.toggle()}>
         if sounds.is_on {
           <Icon name={icons.volume_2}/>"Sound on"
         } else {
           <Icon name={icons.volume_x}/>"Sound off"
         }
-      </button>
-      <button on.click={game.pause()}><Icon name={icons.pause}/>"Pause"</button>
+      </TapButton>
+      <TapButton on.press={game.pause()}><Icon name={icons.pause}/>"Pause"</TapButton>
       <HintButton left={game.latest.hints_left}/>
     </div>
     <p class="advice" role="status">
@@ -56,7 +57,7 @@ pub view Dashboard() {
       <h2>"The tumbler is paused"</h2>
       <p class="kicker">"Stone no. {game.stone_number}"</p>
       <ControlsHelp/>
-      <button class="primary" autofocus on.click={game.resume()}>"Resume"</button>
+      <TapButton class="primary" autofocus on.press={game.resume()}>"Resume"</TapButton>
     </dialog.Dialog>
   }
 }

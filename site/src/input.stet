@@ -77,6 +77,8 @@ pub fn notice_finger(event: PointerEvent) {
   if not @has_touched { add_touch_controls_after_tap() }
 }
 
+pub fn add_touch_controls() { @has_touched = true }
+
 // The touch help moves the buttons, so showing it sooner could make the tap miss.
 action add_touch_controls_after_tap() {
   skip if running
