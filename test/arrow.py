@@ -4,24 +4,15 @@
 The grain is flown about at random with three claims announced, on a new size of screen each frame.
 This is a script since a page test reads the canvas one pixel at a time.
 """
-import random
-from chromium import browser_and_site
+import functools, random
+from chromium import STEPPED_FRAMES, browser_and_site
 
 SCREENS = [(320, 568), (568, 320), (375, 667), (667, 375), (320, 701), (568, 481), (600, 600), (1000, 320), (1024, 768)]
 
-# A frame comes at each `await step()`, and a notice never times out.
-PAGE_SCRIPT = """{
+PAGE_SCRIPT = STEPPED_FRAMES + """{
+  // A notice never times out.
   const realTimeout = window.setTimeout.bind(window);
-  let now = 0, waiting = [];
-  window.requestAnimationFrame = callback => waiting.push(callback);
   window.setTimeout = (callback, time, ...rest) => time > 1000 ? 0 : realTimeout(callback, time, ...rest);
-  window.step = async () => {
-    now += 250;
-    for (const callback of waiting.splice(0)) callback(now);
-    await new Promise(done => realTimeout(done));
-  };
-  window.key = (type, code, key) =>
-    document.querySelector('main').dispatchEvent(new KeyboardEvent(type, { code, key, bubbles: true }));
 
   // Gives what covers the arrow's gold or its dark edge, or null if there's no arrow.
   window.covers = () => {
@@ -42,22 +33,20 @@ def arrow_frames(browser, site, stone, font_size):
     tab = browser.open(f"{site}/?stone={stone}", PAGE_SCRIPT)
     browser.call("Emulation.setTouchEmulationEnabled", tab, enabled=True)
     browser.click(tab, "Start the tumbler")
-
-    def run(script):
-        reply = browser.call("Runtime.evaluate", tab, expression=f"(async () => {{ {script} }})()", awaitPromise=True, returnByValue=True)
-        return reply["result"].get("value")
-
+    run = functools.partial(browser.run_async, tab)
     run(f"document.documentElement.style.fontSize = '{font_size}px'; while (!document.querySelector('.hint')) await step()")
     for hint in range(3):
         # The first is asked for while the camera is still coming down.
         if hint == 1:
             browser.resize(tab, 160, 100)
             run("while (document.querySelectorAll('.toast[data-kind=info]').length < 3) await step()")
-        run("key('keydown', 'KeyH', 'h')")
+        browser.key(tab, "keyDown", "KeyH", "h")
         for _ in range(27):
             screen, code = random.choice(SCREENS), random.choice(["KeyW", "KeyA", "KeyS", "KeyD"])
             browser.resize(tab, *screen)
-            covers = run(f"key('keydown', '{code}', ''); await step(); key('keyup', '{code}', ''); return covers()")
+            browser.key(tab, "keyDown", code, code[-1])
+            covers = run("await step(); return covers()")
+            browser.key(tab, "keyUp", code, code[-1])
             if covers is not None:
                 yield screen, covers
 

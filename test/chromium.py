@@ -8,6 +8,17 @@ FAST_FRAMES = """{
   window.cancelAnimationFrame = clearTimeout;
 }"""
 
+# A frame of a quarter of a second comes at each `await step()`.
+STEPPED_FRAMES = """{
+  let now = 0, waiting = [];
+  window.requestAnimationFrame = callback => waiting.push(callback);
+  window.step = async () => {
+    now += 250;
+    for (const callback of waiting.splice(0)) callback(now);
+    await new Promise(done => setTimeout(done));
+  };
+}"""
+
 
 class QuietHandler(http.server.SimpleHTTPRequestHandler):
     def log_message(self, *_):
@@ -60,6 +71,14 @@ class Browser:
         """The script counts as something that the player did, without which a page may not ask before it's left."""
         reply = self.call("Runtime.evaluate", tab, expression=script, returnByValue=True, userGesture=True)
         return reply.get("result", {}).get("value")
+
+    def run_async(self, tab, body):
+        reply = self.call("Runtime.evaluate", tab, expression=f"(async () => {{ {body} }})()", awaitPromise=True, returnByValue=True)
+        return reply["result"].get("value")
+
+    def key(self, tab, motion, code, letter):
+        """`motion` is "keyDown" or "keyUp", `code` is the key's place, and `letter` is what it types."""
+        self.call("Input.dispatchKeyEvent", tab, type=motion, code=code, key=letter)
 
     def texts(self, tab, selector):
         return self.run(tab, f"[...document.querySelectorAll('{selector}')].map(it => it.textContent)") or []
