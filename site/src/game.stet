@@ -104,21 +104,19 @@ pub fn report(news: Status, events: [Event]) {
   }
 }
 
+var says_no_gold = false
+
 pub fn hear_answer(answer: Answer) {
-  match answer {
-    :no_gold_showing => announce_no_hint()
-    :given => announce_no_hint.stop()
-    :ignored => {}
-  }
+  if answer != :ignored { @says_no_gold = answer == :no_gold_showing }
 }
 
-// More presses don't pile up more notices. Only a toast that has a button goes when its caller is
-// stopped, so this one has a button, which style.css hides.
-action announce_no_hint() {
-  skip if running
+// Only a toast that has a button goes when its caller is stopped. style.css hides the button.
+task announce_no_hint {
+  run while @says_no_gold
 
   words = "No unclaimed eye shows any gold yet. You keep your hint."
   _ = await toasts.show_with_button(words, "OK", duration: notice_time)
+  @says_no_gold = false
 }
 
 fn announce_claim(finder: Racer) {
