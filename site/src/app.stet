@@ -19,6 +19,9 @@ const config = site.Config { wasm: ["site/src/tumbler"] }
 claim never uses store.remove except [shelf.ask_to_remove]
 claim never uses store.put except [store.keep, store.mark]
 
+// Only the keys and the button ask for a hint.
+claim never uses input.ask_for_hint except [keys.press, dashboard.HintButton]
+
 view Page() {
   <main
     class="dark"

@@ -16,6 +16,11 @@ live commands = [
 var listener = shortcuts.Listener()
 
 pub fn press(event: KeyEvent) {
+  // A key in WASD's place only steers, whatever it types.
+  claim if event.code is "KeyW" | "KeyA" | "KeyS" | "KeyD" {
+    input.ask_for_hint never called and sounds.toggle never called and game.pause never called
+  }
+
   // Outside a race Space is left alone, so that it can work the buttons. A key only turns the
   // pebble if it's pressed there, and isn't just still down from the race.
   turns_pebble = game.latest.phase == :finished and event.code != "Space" and not event.repeat

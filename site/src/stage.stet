@@ -50,12 +50,17 @@ fn run(canvas: HTMLCanvasElement) {
   // It puts at most one pebble on the shelf, and one race in the record.
   claim keeping.finish_race.calls.size <= 1
 
+  // A hint is only spent for a press.
+  claim before Tumbler.ask_for_hint(_) { last input.take_hint_press returned true }
+
   pen = canvas.get_context("2d", alpha: false) else return
   var machine = Tumbler(game.stone_number, shelved: game.taken_down)
   var layer = RockLayer(1, 1), allowance = Budget()
   var is_race_over = game.taken_down is not none
   var last_frame = await Window.next_frame()
   loop {
+    invariant keeping.finish_race.calls.size <= (if is_race_over { 1 } else { 0 })
+
     now = await Window.next_frame()
     seconds = min(now - last_frame, longest_frame_ms) / 1000.0
     last_frame = now
