@@ -6,6 +6,7 @@ from chromium import STEPPED_FRAMES, browser_and_site
 def after_holding(browser, site, code, letter):
     """Holds a key for a second of flight on stone 7, which shows gold. Gives the buttons and the picture."""
     tab = browser.open(f"{site}/?stone=7", STEPPED_FRAMES)
+    browser.resize(tab, 640, 480)
     browser.click(tab, "Start the tumbler")
     browser.run_async(tab, "while (document.querySelector('[role=timer]')?.textContent != '2:59') await step()")
     browser.key(tab, "keyDown", code, letter)

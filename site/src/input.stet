@@ -16,6 +16,8 @@ table command_for(code: Str) -> Command? {
   else                   => none
 }
 
+pub fn is_control(code: Str) -> Bool { command_for(code) is not none }
+
 // A thumb is at full throttle once it has slid this many pixels from where it landed.
 const thumb_travel = 48.0
 

@@ -32,10 +32,13 @@ pub fn press(event: KeyEvent) {
     return
   }
 
-  match @listener.press(event, @commands) {
+  if input.is_control(event.code) { return }
+  match shortcut_for(event) {
     some(:pause) => game.pause()
     some(:mute) => sounds.toggle()
     some(:hint) => input.ask_for_hint()
     none => {}
   }
 }
+
+fn shortcut_for(event: KeyEvent) -> Shortcut? { @listener.press(event, @commands) }
