@@ -64,7 +64,7 @@ pub fn take_down(number: StoneNumber, take kept: Pebble) {
 
 fn begin_round(take kept: Pebble?) {
   @taken_down = kept
-  input.release_all()
+  input.begin_round()
   keeping.leave_workbench()
   @latest = Status {}
   @round += 1

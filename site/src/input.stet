@@ -31,27 +31,40 @@ var diving_pointers = Set<Int>()
 // A device whose main pointer is a mouse gets the touch controls too, once a finger is used.
 pub var has_touched = false
 
-// These are for turning the finished stone.
+// This is for turning the finished stone.
 var grip = gestures.Pointers()
-var unused_drag = vec2(0.0, 0.0)
-var unused_next_eyes = 0
 
-var has_unused_hint_press = false
+// These outlast a pause or an open shelf, but not their race or pebble.
+type Round {
+  // A key or a finger that's still down from an earlier round isn't here, and does nothing.
+  pressed_keys: Set<Text> = Set(),
+  fingers: Set<Int> = Set(),
+  unused_drag: Point = vec2(0.0, 0.0),
+  unused_next_eyes: Int = 0,
+  has_unused_hint_press: Bool = false,
+}
+
+var round = Round {}
+
+pub fn begin_round() {
+  release_all()
+  @round = Round {}
+}
 
 // Each call uses up the dragging and the presses of "Next eye" since the last.
 pub fn for_frame() -> Input {
   keys = vec2(strength(:right) - strength(:left), strength(:down) - strength(:up))
   aim = if keys.normalize() is some(direction) { Aim.along(direction) } else { @pointer_aim }
-  drag = replace(edit @unused_drag, vec2(0.0, 0.0))
-  next_eyes = replace(edit @unused_next_eyes, 0)
+  drag = replace(edit @round.unused_drag, vec2(0.0, 0.0))
+  next_eyes = replace(edit @round.unused_next_eyes, 0)
   Input { aim, dive: @diving_pointers.size > 0 or is_held(:dive), drag, next_eyes }
 }
 
-pub fn ask_for_next_eye() { @unused_next_eyes += 1 }
+pub fn ask_for_next_eye() { @round.unused_next_eyes += 1 }
 
-pub fn ask_for_hint() { @has_unused_hint_press = true }
+pub fn ask_for_hint() { @round.has_unused_hint_press = true }
 
-pub fn take_hint_press() -> Bool { replace(edit @has_unused_hint_press, false) }
+pub fn take_hint_press() -> Bool { replace(edit @round.has_unused_hint_press, false) }
 
 fn is_held(command: Command) -> Bool { @held_keys.any(code => command_for(code) == command) }
 
@@ -59,10 +72,15 @@ fn strength(command: Command) -> F64 {
   if is_held(command) { 1.0 } else { 0.0 }
 }
 
+// The page calls this for every key, even one that has nothing to steer yet.
+pub fn notice_key(event: KeyEvent) {
+  if not event.repeat { @round.pressed_keys.add(event.code) }
+}
+
 // Steering by the keys takes over from the mouse, until that moves again.
 pub fn press_key(event: KeyEvent) {
   command = command_for(event.code) else return
-  if event.ctrl or event.meta or event.alt { return }
+  if event.ctrl or event.meta or event.alt or not @round.pressed_keys.has(event.code) { return }
   event.prevent_default()
   @held_keys.add(event.code)
   if command != :dive { @pointer_aim = :nowhere }
@@ -91,17 +109,21 @@ action add_touch_controls_after_tap() {
 
 pub fn press_pointer(event: PointerEvent, phase: Phase) {
   // A finger on the stone has no button to miss, and may stay down for the whole race.
-  if event.touch { @has_touched = true }
+  if event.touch {
+    add_touch_controls()
+    @round.fingers.add(event.id)
+  }
+
   if phase == :finished { @grip.press(event) } else if not event.touch { hold_dive(event) }
 
   move_pointer(event, phase)
 }
 
 pub fn move_pointer(event: PointerEvent, phase: Phase) {
-  if @grip.move(event) is some(motion) { @unused_drag += vec2(motion.dx, motion.dy) }
+  if @grip.move(event) is some(motion) { @round.unused_drag += vec2(motion.dx, motion.dy) }
 
   at = vec2(event.x, event.y)
-  if event.touch and @thumb is none and phase != :finished {
+  if @round.fingers.has(event.id) and @thumb is none and phase != :finished {
     @thumb = Thumb { id: event.id, start: at }
   }
 
@@ -115,6 +137,7 @@ pub fn move_pointer(event: PointerEvent, phase: Phase) {
 pub fn release_pointer(event: PointerEvent) {
   @grip.cancel(event)
   @diving_pointers.swap_remove(event.id)
+  @round.fingers.swap_remove(event.id)
   if @thumb?.id == event.id {
     @thumb = none
     @pointer_aim = :nowhere

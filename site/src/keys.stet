@@ -21,6 +21,8 @@ pub fn press(event: KeyEvent) {
     input.ask_for_hint never called and sounds.toggle never called and game.pause never called
   }
 
+  input.notice_key(event)
+
   // Outside a race Space is left alone, so that it can work the buttons. A key only turns the
   // pebble if it's pressed there, and isn't just still down from the race.
   turns_pebble = game.latest.phase == :finished and event.code != "Space" and not event.repeat
