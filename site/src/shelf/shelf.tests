@@ -1,5 +1,5 @@
 import json
-import test_tabs { BrowserTab, TestColor, css, wait }
+import test_tabs { BoundingBox, BrowserTab, TestColor, css, wait }
 import ../helpers {
   caption_shown, clock, fill_shelf, favorites, remove_pebble, toggle_favorite, fly_to_end, on_shelf,
   open_game, open_shelf, record_shown, saved_files, shelve, shelved_stones, shows_stone, take_down,
@@ -246,4 +246,18 @@ test "on a small phone, either way up, a finger alone can work a full shelf and 
   tab.tap("Race this one again")
   wait(1s)
   expect clock(tab) == "3:00"
+}
+
+// Stet's look draws a ring of 2 pixels, 2 pixels out from a button.
+fn with_focus_ring(box: BoundingBox) -> BoundingBox {
+  BoundingBox { x: box.x - 4.0, y: box.y - 4.0, width: box.width + 8.0, height: box.height + 8.0 }
+}
+
+test "on a small phone, the focus ring of Close is clear of the record" {
+  tab = open_game()
+  tab.resize(320, 568)
+  tab.press_in("Shelf", "enter")
+  ring = with_focus_ring(tab.bounding_box("Close"))
+  expect tab.is_focused("Close")
+  expect not tab.bounding_boxes(css(".record li")).any(words => words.overlaps(ring))
 }
