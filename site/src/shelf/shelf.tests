@@ -261,3 +261,20 @@ test "on a small phone, the focus ring of Close is clear of the record" {
   expect tab.is_focused("Close")
   expect not tab.bounding_boxes(css(".record li")).any(words => words.overlaps(ring))
 }
+
+test "on any screen, no button of the shelf has words within its focus ring" {
+  set_time_limit(3m)
+  tab = open_game()
+  shelve(tab, 0, 1)
+  open_shelf(tab)
+  var crowded = Set<(Int, Int)>()
+  for (width, height) in helpers.screen_sizes() {
+    tab.resize(width, height)
+    words = tab.bounding_boxes(css(".shelf h2, .record li, .shelf p"))
+    for ring in tab.bounding_boxes(css(".shelf button")).map(with_focus_ring) {
+      if words.any(box => box.overlaps(ring)) { crowded.add((width, height)) }
+    }
+  }
+
+  expect crowded == Set()
+}
