@@ -126,7 +126,7 @@ dialog.shelf {
   color: var(--cream);
 }
 
-.shelf header { display: grid; grid-template-columns: 1fr auto; gap: 0 0.6rem; align-items: center; margin: 0; padding: 0.5rem 0.8rem }
+.shelf header { display: grid; grid-template-columns: 1fr auto; gap: 0.4rem 0.6rem; align-items: center; margin: 0; padding: 0.5rem 0.8rem }
 .shelf h2 { margin: 0; font: 700 1.5rem / 1.2 var(--font-heading); color: var(--cream) }
 .record { grid-column: 1 / -1; display: flex; flex-wrap: wrap; gap: 0 1em; margin: 0; padding: 0; list-style: none; color: var(--gold); font-size: 0.85rem }
 .record li { margin: 0 }
