@@ -1,5 +1,6 @@
 // A button that any finger can tap. A browser sends no click while another finger is down, so a
-// finger acts as it lifts, and is kept from clicking as well.
+// finger acts as it lifts, and is kept from clicking as well. A stylus still clicks, though a
+// tablet sends a touchstart for it too.
 import ./input
 
 pub view TapButton(on.press, children: view(), ...button) {
@@ -14,7 +15,7 @@ pub view TapButton(on.press, children: view(), ...button) {
 
   <button
     on.click={on.press()}
-    on.touchstart={event.prevent_default()}
+    on.touchstart={if @fingers.size > 0 { event.prevent_default() }}
     on.pointerdown={if event.touch { @fingers.add(event.id) }}
     on.pointerup={lift(event)}
     on.pointercancel={@fingers.swap_remove(event.id)}
