@@ -6,11 +6,6 @@ drill there. Three rivals read the same bands, and will finish your digging if y
 when a shadow spreads, since another stone is about to shear off the mountain under it. After three
 minutes, or sooner if every eye is claimed, the lid opens on your polished stone.
 
-**Open question for the owner: should a hint give away an eye that's still wholly buried?** The ticket
-for hints says "the nearest unclaimed eye", but one of the rules below is that the player's advice, like
-a rival, goes only by what's exposed, and the ticket doesn't lift it. So for now a hint only knows an eye
-that has some gold showing, which means that there's sometimes none to be had, mostly early in a race.
-
 | | Steer | Dive | Drill in one place |
 |-|-|-|-|
 | Keys | The arrows or WASD | Hold Space | Dive without steering |
@@ -21,10 +16,19 @@ A phone has Dive and the touch help from the start. Any other device gets them o
 touched the page anywhere, and keeps them until it's reloaded, beside the mouse, the keys and their
 help. That first touch still does its own job: on the stone it brings them at once, and elsewhere
 when the tap is over, so that no button moves from under it. A finger anywhere but on Dive takes over
-the steering from the mouse, until that moves again.
+the steering from the mouse, until that moves again. Sound, Pause and Resume act once a tap, as the
+finger lifts, whatever other fingers are down. A stylus works as a mouse does, so it dives whenever it
+touches the stone.
 
 The ring around your grain is its bite, which a dive uses up and skimming restores. A drill that's
 held waits over its hole until its bite is back. H gives a hint, Esc pauses, and M mutes.
+
+WASD goes by where the keys are, and those four only steer, whatever they type. H and M go by the letter
+that's typed. Where a layout leaves no such key, the button is the way: Workman has none for H, and
+Russian has none for either.
+
+No press or drag carries over to another pebble or race. A key or a finger that's still down does
+nothing there until it's pressed again.
 
 In flight each rival's name is just above its grain, in its own color. If a grain, your ring or
 another name is in the way, it takes the nearest clear place above or below.
@@ -45,9 +49,14 @@ far off that is. It keeps to that eye, and goes early if anyone claims it. Meanw
 
 - **Each race has three.** The button shows how many are left, and is disabled at none.
 - **A press that brings no arrow costs nothing.** If no unclaimed eye shows any gold, a notice says so.
-  While the arrow shows, during a pause and outside flight, a press does nothing at all.
-- **The arrow goes by what's exposed,** so it aims at the middle of the eye's innermost ring that showed
-  at the press, and "nearest" is measured to there. The pupil may be a little to one side.
+  That goes as soon as a hint is given, and a later press with no gold brings it back. While the arrow
+  shows, during a pause and outside flight, a press does nothing at all.
+- **The arrow goes by what's exposed,** so a hint never gives away a wholly buried eye. It aims at the
+  middle of the eye's innermost ring that showed at the press, and "nearest" is measured to there. The
+  pupil may be a little to one side.
+- **Nothing covers the arrow.** On a short screen the advice is at the very bottom and the notices are
+  smaller, to leave it room. If it would still be under one of them, the scores or a button, it takes the
+  nearest clear place, and points the same way.
 - **The button acts as it's pressed,** so a second finger can work it during a dive.
 - **Rivals' names make way for the arrow,** as they do for your ring.
 
@@ -65,6 +74,12 @@ As the lid opens, the pebble goes on the shelf, which lasts between visits and i
 browser's tabs. "Shelf", on the welcome and the workbench, shows it, and choosing a pebble puts that
 on the workbench and its stone in the address.
 
+- **The verdict waits for the save,** which is usually over before the lid is fully open. If the browser
+  hasn't answered after ten seconds, the workbench says that the pebble isn't kept yet, and the save goes
+  on, even into another race. Should it then fail, a notice says so.
+- **The browser asks before the page is left** while a pebble is being saved, or "Keep this one" is
+  offered. Once everything is saved, it doesn't.
+- **"Kept on your shelf."** doesn't change when another tab removes that pebble.
 - **Room.** The shelf holds twelve, and a thirteenth replaces the oldest that isn't a favorite. A
   pebble's age counts from when it was shelved, whatever the device's clock says, and its date is the
   day of its race.
@@ -82,6 +97,7 @@ on the workbench and its stone in the address.
     stet run --watch    # serves the page (it needs Node 22.15 or later)
     stet test           # runs the tests, some of them in Chromium (--scripts adds those in test/)
     stet prove          # proves the claims
+    stet build && SITE=site/tmp/site slow/lid.py    # leaves as the lid opens, in real time (5 minutes)
 
 It's written in Stet, whose pages are experimental. This one has only been tried in Chromium, with
 simulated touch, and nobody has listened to its sounds.
@@ -161,6 +177,15 @@ The rules are these.
   - Only tested: a hint is given when gold shows. The arrow only shows for a hint, points to the right
     eye, keeps to it, and goes after five seconds or at a claim. Its colors, "Follow the arrow.", the
     button, H and the pause are only tested too.
+- **A hint is only spent when you ask for one.**
+  - Proved: the frame loop only spends one when it finds a press waiting. Only the keys and the Hint
+    button make such a press, and a key in WASD's place never does. Nor does it mute or pause.
+  - Only tested: H is the key that does, those four still steer, and one press counts once.
+- **No advice or notice covers the arrow.**
+  - Checked on every call: the arrow's box in a frame is clear of every box that the page says lies over it.
+  - Proved: an arrow that's clear already isn't moved, and one that's moved points the same way.
+  - Only tested: there's always such a place, and it's in view at 320x568, 568x320 and larger. So are that
+    the page gives the right boxes, that the arrow is drawn inside its own, and that the advice is in view.
 - **A hint changes nothing in the race.**
   - Proved: asking leaves the race and the camera exactly as they were, and what a frame then does to
     them doesn't depend on the hints. It does depend on how long the frame took, so the same flying at
@@ -185,6 +210,8 @@ The rules are these.
     is read rightly, a removal is asked about first, and a mark or a removal touches the right pebble.
   - Only tested: tabs take turns. They do that by a lock, which browsers only offer on https and
     localhost. Anywhere else, two tabs that save at the same moment could lose a pebble or a mark.
+- **Once the lid opens, you never lose a pebble without having been told or asked first.** That's only
+  tested, with slow saves too. A phone's browser may close a tab without letting the page ask.
 - **Nothing on the shelf changes how a race goes.**
   - Proved: a `Tumbler` that's given no pebble starts from the race that the stone's number gives.
   - Only tested: "Race this one again" gives it none, and a race beside a full shelf ends on the
