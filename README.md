@@ -179,10 +179,11 @@ The rules are these.
     button, H and the pause are only tested too.
 - **A hint is only spent when you ask for one.**
   - Proved: the frame loop only spends one when it finds a press waiting. Only the keys and the Hint
-    button make such a press, and a key in WASD's place never does. Nor does it mute or pause.
-  - Only tested: H is the key that does, those four still steer, and one press counts once.
+    button ask for one, and a key in WASD's place never does. Nor does it mute or pause.
+  - Only tested: a press is only waiting if one was asked for, and counts once. So are that H is the key
+    that asks, and that those four still steer.
 - **No advice or notice covers the arrow.**
-  - Checked on every call: the arrow's box in a frame is clear of every box that the page says lies over it.
+  - Checked on every call: the arrow's box is clear of every box that the page says lies over that frame.
   - Proved: an arrow that's clear already isn't moved, and one that's moved points the same way.
   - Only tested: there's always such a place, and it's in view at 320x568, 568x320 and larger. So are that
     the page gives the right boxes, that the arrow is drawn inside its own, and that the advice is in view.
