@@ -5,6 +5,7 @@ Stet's page tests run one tab at a time, so they'd pass even if the shelf had no
 """
 import time
 from chromium import browser_and_site
+from workbench import NOT_YET
 
 
 def check(browser, site):
@@ -18,7 +19,7 @@ def check(browser, site):
     for tab in tabs:
         browser.wait_for(tab, "button", "Next eye")
     time.sleep(1)
-    assert not any(browser.texts(tab, ".fate p") for tab in tabs), "a tab saved without the lock"
+    assert all(browser.texts(tab, ".fate p") == [NOT_YET] for tab in tabs), "a tab saved without the lock"
     browser.run(tabs[0], "letGo()")
 
     for tab in tabs:
