@@ -4,8 +4,8 @@
 The grain is flown about at random with three claims announced, on a new size of screen each frame.
 This is a script since a page test reads the canvas one pixel at a time.
 """
-import functools, random
-from chromium import STEPPED_FRAMES, browser_and_site
+import random
+from chromium import STEPPED_FRAMES, Tab, new_browser
 
 SCREENS = [(320, 568), (568, 320), (375, 667), (667, 375), (320, 701), (568, 481), (600, 600), (1000, 320), (1024, 768)]
 
@@ -28,32 +28,32 @@ PAGE_SCRIPT = STEPPED_FRAMES + """{
 }"""
 
 
-def arrow_frames(browser, site, stone, font_size):
+def arrow_frames(browser, stone, font_size):
     """Yields the screen, and what covers the arrow, for each frame that has one."""
-    tab = browser.open(f"{site}/?stone={stone}", PAGE_SCRIPT)
-    browser.call("Emulation.setTouchEmulationEnabled", tab, enabled=True)
-    browser.click(tab, "Start the tumbler")
-    run = functools.partial(browser.run_async, tab)
-    run(f"document.documentElement.style.fontSize = '{font_size}px'; while (!document.querySelector('.hint')) await step()")
+    tab = Tab(browser, f"/?stone={stone}", PAGE_SCRIPT)
+    tab.add_touch_screen()
+    tab.click("Start the tumbler")
+    tab.run(f"document.documentElement.style.fontSize = '{font_size}px'")
+    tab.step_until(lambda: tab.texts(".hint"))
     for hint in range(3):
         # The first is asked for while the camera is still coming down.
         if hint == 1:
-            browser.resize(tab, 160, 100)
-            run("while (document.querySelectorAll('.toast[data-kind=info]').length < 3) await step()")
-        browser.key(tab, "keyDown", "KeyH", "h")
+            tab.resize(160, 100)
+            tab.step_until(lambda: len(tab.texts(".toast[data-kind=info]")) >= 3)
+        tab.key("keyDown", "KeyH", "h")
         for _ in range(27):
             screen, code = random.choice(SCREENS), random.choice(["KeyW", "KeyA", "KeyS", "KeyD"])
-            browser.resize(tab, *screen)
-            browser.key(tab, "keyDown", code, code[-1])
-            covers = run("await step(); return covers()")
-            browser.key(tab, "keyUp", code, code[-1])
+            tab.resize(*screen)
+            tab.key("keyDown", code, code[-1])
+            covers = tab.run_async("await step(); return covers()")
+            tab.key("keyUp", code, code[-1])
             if covers is not None:
                 yield screen, covers
 
 
 random.seed(1)
-with browser_and_site() as (browser, site):
-    frames = [frame for race in [(7, 16), (2, 16), (3, 20)] for frame in arrow_frames(browser, site, *race)]
+with new_browser() as browser:
+    frames = [frame for race in [(7, 16), (2, 16), (3, 20)] for frame in arrow_frames(browser, *race)]
 covered = [frame for frame in frames if frame[1]]
 assert len(frames) >= 100, f"only {len(frames)} frames had an arrow"
 assert not covered, f"the arrow was covered in {len(covered)} of {len(frames)} frames, as in {covered[:3]}"

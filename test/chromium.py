@@ -20,6 +20,12 @@ STEPPED_FRAMES = """{
 }"""
 
 
+def wait_until(is_done):
+    """This is how every script waits for the page. `new_browser` ends one that waits too long."""
+    while not is_done():
+        time.sleep(0.02)
+
+
 class QuietHandler(http.server.SimpleHTTPRequestHandler):
     def log_message(self, *_):
         pass
@@ -28,18 +34,18 @@ class QuietHandler(http.server.SimpleHTTPRequestHandler):
 class Browser:
     """Chromium, driven through its debugging pipe, which is on descriptors 3 and 4."""
 
-    def __init__(self, program, profile):
+    def __init__(self, program, profile, site):
         command = 'exec "$@" 3<&0 4>&1 </dev/null >/dev/null 2>&1'
         flags = ["--headless", "--no-sandbox", "--remote-debugging-pipe", f"--user-data-dir={profile}"]
         self.process = subprocess.Popen(
             ["sh", "-c", command, "sh", program, *flags], stdin=subprocess.PIPE, stdout=subprocess.PIPE
         )
-        self.calls, self.unread = 0, b""
+        self.site, self.calls, self.unread = site, 0, b""
 
-    def send(self, method, tab=None, **params):
+    def send(self, method, session=None, **params):
         self.calls += 1
         request = {"id": self.calls, "method": method, "params": params}
-        self.process.stdin.write(json.dumps(request | ({"sessionId": tab} if tab else {})).encode() + b"\0")
+        self.process.stdin.write(json.dumps(request | ({"sessionId": session} if session else {})).encode() + b"\0")
         self.process.stdin.flush()
 
     def receive(self, is_wanted):
@@ -50,51 +56,83 @@ class Browser:
             if is_wanted(reply := json.loads(message)):
                 return reply
 
-    def call(self, method, tab=None, **params):
-        self.send(method, tab, **params)
+    def call(self, method, session=None, **params):
+        self.send(method, session, **params)
         return self.receive(lambda reply: reply.get("id") == self.calls).get("result", {})
 
-    def open(self, address, script=FAST_FRAMES):
-        target = self.call("Target.createTarget", url="about:blank", newWindow=True)["targetId"]
-        tab = self.call("Target.attachToTarget", targetId=target, flatten=True)["sessionId"]
-        self.call("Page.enable", tab)
-        self.call("Emulation.setFocusEmulationEnabled", tab, enabled=True)
-        self.resize(tab, 160, 100)
-        self.call("Page.addScriptToEvaluateOnNewDocument", tab, source=script)
-        self.call("Page.navigate", tab, url=address)
-        return tab
 
-    def resize(self, tab, width, height):
-        self.call("Emulation.setDeviceMetricsOverride", tab, width=width, height=height, deviceScaleFactor=1, mobile=False)
+class Tab:
+    """A page of the site, in a window that's small enough to be quick. `script` runs before each load."""
 
-    def run(self, tab, script):
+    def __init__(self, browser, path, script=FAST_FRAMES):
+        self.browser = browser
+        self.target = browser.call("Target.createTarget", url="about:blank", newWindow=True)["targetId"]
+        self.session = browser.call("Target.attachToTarget", targetId=self.target, flatten=True)["sessionId"]
+        self.call("Page.enable")
+        self.call("Emulation.setFocusEmulationEnabled", enabled=True)
+        self.resize(160, 100)
+        self.call("Page.addScriptToEvaluateOnNewDocument", source=script)
+        self.call("Page.navigate", url=browser.site + path)
+
+    def call(self, method, **params):
+        return self.browser.call(method, self.session, **params)
+
+    def close(self):
+        self.browser.call("Target.closeTarget", targetId=self.target)
+
+    def asks_at_reload(self):
+        """Reloads the page, unless the browser asks first. Then it stays."""
+        self.browser.send("Page.reload", self.session)
+        endings = ("Page.javascriptDialogOpening", "Page.loadEventFired")
+        ending = self.browser.receive(lambda news: news.get("sessionId") == self.session and news.get("method") in endings)
+        if asks := ending["method"] == endings[0]:
+            self.call("Page.handleJavaScriptDialog", accept=False)
+        return asks
+
+    def resize(self, width, height):
+        self.call("Emulation.setDeviceMetricsOverride", width=width, height=height, deviceScaleFactor=1, mobile=False)
+
+    def add_touch_screen(self):
+        self.call("Emulation.setTouchEmulationEnabled", enabled=True)
+
+    def run(self, script):
         """The script counts as something that the player did, without which a page may not ask before it's left."""
-        reply = self.call("Runtime.evaluate", tab, expression=script, returnByValue=True, userGesture=True)
+        reply = self.call("Runtime.evaluate", expression=script, returnByValue=True, userGesture=True)
         return reply.get("result", {}).get("value")
 
-    def run_async(self, tab, body):
-        reply = self.call("Runtime.evaluate", tab, expression=f"(async () => {{ {body} }})()", awaitPromise=True, returnByValue=True)
+    def run_async(self, body):
+        reply = self.call("Runtime.evaluate", expression=f"(async () => {{ {body} }})()", awaitPromise=True, returnByValue=True)
         return reply["result"].get("value")
 
-    def key(self, tab, motion, code, letter):
+    def step(self, frames=1):
+        """This and `step_until` need STEPPED_FRAMES."""
+        self.run_async(f"for (let i = 0; i < {frames}; i++) await step()")
+
+    def step_until(self, is_done):
+        while not is_done():
+            self.step()
+
+    def key(self, motion, code, letter, **more):
         """`motion` is "keyDown" or "keyUp", `code` is the key's place, and `letter` is what it types."""
-        self.call("Input.dispatchKeyEvent", tab, type=motion, code=code, key=letter)
+        self.call("Input.dispatchKeyEvent", type=motion, code=code, key=letter, **more)
 
-    def texts(self, tab, selector):
-        return self.run(tab, f"[...document.querySelectorAll('{selector}')].map(it => it.textContent)") or []
+    def mouse(self, motion, x, y, button="left", **more):
+        self.call("Input.dispatchMouseEvent", type=motion, x=x, y=y, button=button, **more)
 
-    def wait_for(self, tab, selector, text):
-        while text not in self.texts(tab, selector):
-            time.sleep(0.05)
+    def texts(self, selector):
+        return self.run(f"[...document.querySelectorAll('{selector}')].map(it => it.textContent)") or []
 
-    def click(self, tab, label):
-        self.wait_for(tab, "button", label)
-        self.run(tab, f"[...document.querySelectorAll('button')].find(it => it.textContent == '{label}').click()")
+    def picture(self):
+        return self.run("document.querySelector('canvas').toDataURL()")
+
+    def click(self, label):
+        wait_until(lambda: label in self.texts("button"))
+        self.run(f"[...document.querySelectorAll('button')].find(it => it.textContent == '{label}').click()")
 
 
 @contextlib.contextmanager
-def browser_and_site():
-    """Gives a browser that has nothing saved, and the site's address."""
+def new_browser():
+    """Gives a browser that has nothing saved, and serves the site to it."""
     program = os.environ.get("CHROME_PATH") or shutil.which("chromium")
     if not program:
         with open(os.environ["SKIP_FILE"], "w") as reason:
@@ -107,9 +145,9 @@ def browser_and_site():
     server = http.server.ThreadingHTTPServer(("127.0.0.1", 0), handler)
     threading.Thread(target=server.serve_forever, daemon=True).start()
     with tempfile.TemporaryDirectory(ignore_cleanup_errors=True) as profile:
-        browser = Browser(program, profile)
+        browser = Browser(program, profile, f"http://127.0.0.1:{server.server_port}")
         try:
-            yield browser, f"http://127.0.0.1:{server.server_port}"
+            yield browser
         finally:
             browser.process.terminate()
             browser.process.wait()

@@ -1,25 +1,25 @@
 #!/usr/bin/env python3
 """Keys that type other letters than they do on a US keyboard, which a page test can't press."""
-from chromium import STEPPED_FRAMES, browser_and_site
+from chromium import STEPPED_FRAMES, Tab, new_browser
 
 
-def after_holding(browser, site, code, letter):
+def after_holding(browser, code, letter):
     """Holds a key for a second of flight on stone 7, which shows gold. Gives the buttons and the picture."""
-    tab = browser.open(f"{site}/?stone=7", STEPPED_FRAMES)
-    browser.resize(tab, 640, 480)
-    browser.click(tab, "Start the tumbler")
-    browser.run_async(tab, "while (document.querySelector('[role=timer]')?.textContent != '2:59') await step()")
-    browser.key(tab, "keyDown", code, letter)
-    picture = browser.run_async(tab, "for (let i = 0; i < 4; i++) await step(); return document.querySelector('canvas').toDataURL()")
-    return browser.texts(tab, ".switches button"), picture
+    tab = Tab(browser, "/?stone=7", STEPPED_FRAMES)
+    tab.resize(640, 480)
+    tab.click("Start the tumbler")
+    tab.step_until(lambda: tab.texts("[role=timer]") == ["2:59"])
+    tab.key("keyDown", code, letter)
+    tab.step(4)
+    return tab.texts(".switches button"), tab.picture()
 
 
-with browser_and_site() as (browser, site):
-    buttons, straight_on = after_holding(browser, site, "KeyJ", "j")
-    _, steered_right = after_holding(browser, site, "ArrowRight", "ArrowRight")
+with new_browser() as browser:
+    buttons, straight_on = after_holding(browser, "KeyJ", "j")
+    _, steered_right = after_holding(browser, "ArrowRight", "ArrowRight")
     assert buttons == ["Sound on", "Pause", "Hint3"] and steered_right != straight_on
 
-    workman, picture = after_holding(browser, site, "KeyD", "h")
+    workman, picture = after_holding(browser, "KeyD", "h")
     assert workman == buttons and picture == steered_right, workman
-    dvorak, picture = after_holding(browser, site, "KeyJ", "h")
+    dvorak, picture = after_holding(browser, "KeyJ", "h")
     assert dvorak == ["Sound on", "Pause", "Hint2"] and picture != straight_on, dvorak

@@ -3,74 +3,70 @@
 
 This is a script since each step of a page test brings a frame, which would use the press up.
 """
-from chromium import STEPPED_FRAMES, browser_and_site
-
-
-def steps(count):
-    browser.run_async(tab, f"for (let i = 0; i < {count}; i++) await step()")
+from chromium import STEPPED_FRAMES, Tab, new_browser, wait_until
 
 
 def take_down():
-    browser.click(tab, "Shelf")
-    browser.click(tab, "Stone no. 42")
+    tab.click("Shelf")
+    tab.click("Stone no. 42")
 
 
 def finger(motion, x):
     points = [] if motion == "touchEnd" else [{"x": x, "y": 200}]
-    browser.call("Input.dispatchTouchEvent", tab, type=motion, touchPoints=points)
+    tab.call("Input.dispatchTouchEvent", type=motion, touchPoints=points)
 
 
 def mouse(motion, x):
-    browser.call("Input.dispatchMouseEvent", tab, type=motion, x=x, y=200, button="left")
+    tab.mouse(motion, x, 200)
 
 
 def key(motion, **more):
-    browser.call("Input.dispatchKeyEvent", tab, type=motion, code="KeyA", key="a", **more)
+    tab.key(motion, "KeyA", "a", **more)
 
 
 def nothing(*_):
     pass
 
 
-# Each has what's done on the workbench, what goes on in each frame of the next round, and its end.
+# Each has what's done on the workbench, what goes on in each frame of the next scene, and its end.
 DEEDS = {
-    "Next eye": (lambda: browser.click(tab, "Next eye"), nothing, nothing),
+    "Next eye": (lambda: tab.click("Next eye"), nothing, nothing),
     "a mouse's drag": (lambda: [mouse("mousePressed", 300), mouse("mouseMoved", 360), mouse("mouseReleased", 360)], nothing, nothing),
     "a held finger": (lambda: [finger("touchStart", 300), finger("touchMove", 340)], lambda frame: finger("touchMove", 350 + 8 * frame), lambda: finger("touchEnd", 0)),
     "a held key": (lambda: key("keyDown"), lambda _: key("keyDown", autoRepeat=True), lambda: key("keyUp")),
 }
 
-ROUNDS = {"pebble": take_down, "race": lambda: browser.click(tab, "Race this one again")}
+SCENES = {"pebble": take_down, "race": lambda: tab.click("Race this one again")}
 
 
-def round_after(begin_round, do=nothing, go_on=nothing, end=nothing):
-    """Gives the picture three seconds into the round."""
-    browser.call("Page.reload", tab)
-    browser.wait_for(tab, "button", "Start the tumbler")
+def scene_after(begin_scene, do=nothing, go_on=nothing, end=nothing):
+    """Gives the picture three seconds into the scene."""
+    tab.call("Page.reload")
+    wait_until(lambda: "Start the tumbler" in tab.texts("button"))
     take_down()
-    steps(3)
+    tab.step(3)
     do()
-    begin_round()
+    begin_scene()
     for frame in range(12):
         go_on(frame)
-        steps(1)
+        tab.step()
     end()
-    return browser.run(tab, "document.querySelector('canvas').toDataURL()")
+    return tab.picture()
 
 
-with browser_and_site() as (browser, site):
-    tab = browser.open(f"{site}/?stone=42", STEPPED_FRAMES)
-    browser.click(tab, "Start the tumbler")
-    browser.run_async(tab, "while (!document.querySelector('.results')) await step()")
-    browser.resize(tab, 480, 320)
-    first_eye = browser.texts(tab, ".eye-caption")
-    browser.click(tab, "Next eye")
+with new_browser() as browser:
+    tab = Tab(browser, "/?stone=42", STEPPED_FRAMES)
+    tab.click("Start the tumbler")
+    tab.step_until(lambda: tab.texts(".results"))
+    tab.resize(480, 320)
+    first_eye = tab.texts(".eye-caption")
+    tab.click("Next eye")
     take_down()
-    steps(4)
-    assert browser.texts(tab, ".eye-caption") == first_eye != [""], browser.texts(tab, ".eye-caption")
+    tab.step(4)
+    assert tab.texts(".eye-caption") == first_eye != [""], tab.texts(".eye-caption")
 
     carried = []
-    for kind, begin_round in ROUNDS.items():
-        undisturbed = round_after(begin_round)
-        carried += [f"{name} to a {kind}" for name, deed in DEEDS.items() if round_after(begin_round, *deed) != undisturbed]
+    for kind, begin_scene in SCENES.items():
+        undisturbed = scene_after(begin_scene)
+        carried += [f"{name} to a {kind}" for name, deed in DEEDS.items() if scene_after(begin_scene, *deed) != undisturbed]
     assert not carried, carried

@@ -4,33 +4,25 @@
 Stet's page tests run one tab at a time, so they'd pass even if the shelf had no lock.
 """
 import time
-from chromium import browser_and_site
-from workbench import NOT_YET
+from chromium import Tab, new_browser, wait_until
+from workbench import KEPT, NOT_YET
 
-
-def check(browser, site):
-    tabs = [browser.open(f"{site}/?stone={number}") for number in (5, 6)]
-    browser.wait_for(tabs[0], "button", "Shelf")
+with new_browser() as browser:
+    tabs = [Tab(browser, f"/?stone={number}") for number in (5, 6)]
+    wait_until(lambda: "Shelf" in tabs[0].texts("button"))
 
     # Holding the shelf's lock makes both tabs wait, until they're let go together.
-    browser.run(tabs[0], "navigator.locks.request('shelf/', () => new Promise(done => window.letGo = done))")
+    tabs[0].run("navigator.locks.request('shelf/', () => new Promise(done => window.letGo = done))")
     for tab in tabs:
-        browser.click(tab, "Start the tumbler")
-    for tab in tabs:
-        browser.wait_for(tab, "button", "Next eye")
+        tab.click("Start the tumbler")
+    wait_until(lambda: all("Next eye" in tab.texts("button") for tab in tabs))
     time.sleep(1)
-    assert all(browser.texts(tab, ".fate p") == [NOT_YET] for tab in tabs), "a tab saved without the lock"
-    browser.run(tabs[0], "letGo()")
+    assert all(tab.texts(".fate p") == [NOT_YET] for tab in tabs), "a tab saved without the lock"
+    tabs[0].run("letGo()")
 
+    wait_until(lambda: all(KEPT in tab.texts(".fate p") for tab in tabs))
     for tab in tabs:
-        browser.wait_for(tab, ".fate p", "Kept on your shelf.")
-    for tab in tabs:
-        browser.click(tab, "Shelf")
-        browser.wait_for(tab, ".record li", "2 races finished")
-        browser.wait_for(tab, ".favorite", "Favorite")
-        stones = sorted(browser.texts(tab, ".pebble strong"))
+        tab.click("Shelf")
+        wait_until(lambda: "2 races finished" in tab.texts(".record li") and "Favorite" in tab.texts(".favorite"))
+        stones = sorted(tab.texts(".pebble strong"))
         assert stones == ["Stone no. 5", "Stone no. 6"], stones
-
-
-with browser_and_site() as (browser, site):
-    check(browser, site)

@@ -1,7 +1,8 @@
 """What the scripts about keeping a pebble share."""
 import contextlib, time
+from chromium import Tab, wait_until
 
-LID, KEPT = "The lid opens.", "Kept on your shelf."
+KEPT = "Kept on your shelf."
 NOT_YET = "This pebble isn't kept yet. The browser is still saving it."
 
 # The race is flown in fast frames, which stop at the polish until `goOn()` brings the real ones.
@@ -30,53 +31,63 @@ OPEN_FILES = """const answer = request => new Promise(done => request.onsuccess 
   const files = database.transaction('files', 'readwrite').objectStore('files');"""
 
 
-def wait_until(browser, tab, script):
-    while not browser.run(tab, f"!!({script})"):
-        time.sleep(0.02)
+class RaceTab(Tab):
+    """A tab on stone 7, whose races are flown quickly but end in real time."""
 
+    def __init__(self, browser):
+        super().__init__(browser, "/?stone=7", PAGE_SCRIPT)
 
-def race_to_polish(browser, tab, button="Start the tumbler"):
-    browser.resize(tab, 160, 100)
-    browser.run(tab, "goFast()")
-    browser.click(tab, button)
-    wait_until(browser, tab, "window.goOn")
+    def race_to_polish(self, button="Start the tumbler"):
+        self.resize(160, 100)
+        self.run("goFast()")
+        self.click(button)
+        wait_until(lambda: self.run("!!window.goOn"))
 
+    def open_lid(self):
+        self.run("goOn()")
+        wait_until(lambda: self.run("window.lidAt"))
 
-def open_lid(browser, tab):
-    browser.run(tab, "goOn()")
-    wait_until(browser, tab, "window.lidAt")
+    def await_verdict(self):
+        """Gives how many seconds it came after "The lid opens.", and what was then said about the pebble."""
+        wait_until(lambda: self.run("window.verdictAt"))
+        return self.run("[(verdictAt - lidAt) / 1000, fateAtVerdict]")
 
+    def fate(self):
+        return self.texts(".fate p")
 
-def await_verdict(browser, tab):
-    """Gives how many seconds it came after "The lid opens.", and what was then said about the pebble."""
-    wait_until(browser, tab, "window.verdictAt")
-    return browser.run(tab, "[(verdictAt - lidAt) / 1000, fateAtVerdict]")
-
-
-def asks_at_reload(browser, tab):
-    """Reloads the page, unless the browser asks first. Then it stays."""
-    browser.send("Page.reload", tab)
-    endings = ("Page.javascriptDialogOpening", "Page.loadEventFired")
-    ending = browser.receive(lambda news: news.get("sessionId") == tab and news.get("method") in endings)
-    if asks := ending["method"] == endings[0]:
-        browser.call("Page.handleJavaScriptDialog", tab, accept=False)
-    return asks
-
-
-def shelf_and_record(browser, tab):
-    browser.click(tab, "Shelf")
-    wait_until(browser, tab, "document.querySelector('.boards > *')")
-    shown = browser.texts(tab, ".pebble strong"), browser.texts(tab, ".record li")[0]
-    browser.click(tab, "Close")
-    return shown
+    def shelf_and_record(self):
+        self.click("Shelf")
+        wait_until(lambda: self.texts(".boards > *"))
+        shown = self.texts(".pebble strong"), self.texts(".record li")[0]
+        self.click("Close")
+        return shown
 
 
 @contextlib.contextmanager
-def stalled_storage(browser, site):
+def stalled_storage(browser):
     """Another tab keeps the browser's storage busy, so that nothing is read or saved meanwhile."""
-    tab = browser.open(f"{site}/licenses.txt")
-    wait_until(browser, tab, "location.pathname == '/licenses.txt'")
-    browser.run(tab, f"(async () => {{ {OPEN_FILES} while (!window.isOver) window.isBusy = await answer(files.count()) + 1 }})()")
-    wait_until(browser, tab, "window.isBusy")
+    tab = Tab(browser, "/licenses.txt")
+    wait_until(lambda: tab.run("location.pathname") == "/licenses.txt")
+    tab.run(f"(async () => {{ {OPEN_FILES} while (!window.isOver) window.isBusy = await answer(files.count()) + 1 }})()")
+    wait_until(lambda: tab.run("window.isBusy"))
     yield
-    browser.run(tab, "window.isOver = true")
+    tab.run("window.isOver = true")
+
+
+def reload_after(browser, delay):
+    """Checks that a reload this many seconds after the lid opens loses neither the pebble nor the race.
+
+    Gives what `await_verdict` does if the browser asked first, and otherwise None.
+    """
+    tab, verdict = RaceTab(browser), None
+    tab.race_to_polish()
+    tab.resize(1280, 720)
+    tab.open_lid()
+    time.sleep(delay)
+    if tab.asks_at_reload():
+        verdict = tab.await_verdict()
+        wait_until(lambda: KEPT in tab.fate())
+        assert not tab.asks_at_reload(), "it asked though everything was saved"
+    shown = tab.shelf_and_record()
+    assert shown == (["Stone no. 7"], "1 race finished"), shown
+    return verdict
