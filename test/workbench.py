@@ -34,8 +34,8 @@ OPEN_FILES = """const answer = request => new Promise(done => request.onsuccess 
 class RaceTab(Tab):
     """A tab on stone 7, whose races are flown quickly but end in real time."""
 
-    def __init__(self, browser):
-        super().__init__(browser, "/?stone=7", PAGE_SCRIPT)
+    def __init__(self, browser, extra_script=""):
+        super().__init__(browser, "/?stone=7", PAGE_SCRIPT + extra_script)
 
     def race_to_polish(self, button="Start the tumbler"):
         self.resize(160, 100)

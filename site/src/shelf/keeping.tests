@@ -203,3 +203,41 @@ test "leaving asks first if, and only if, a pebble that could still be kept woul
   if button is some(label) { tab.click(label) }
   expect asks_at_reload(tab) == is_at_risk
 }
+
+test "leaving asks first while a refused pebble waits, and not once it's been kept" {
+  set_time_limit(5m)
+  tab = open_game()
+  tab.set_storage_full(true)
+  tab.press("enter")
+  fly_to_end(tab)
+  expect notice(tab) == "This pebble wasn't kept. The browser wouldn't save it."
+  if each("leave", "keep") == "leave" {
+    expect asks_at_reload(tab)
+    return
+  }
+
+  tab.set_storage_full(false)
+  tab.click("Keep this one")
+  wait(250ms)
+  expect notice(tab) == "Kept on your shelf."
+  wait(3s)
+  expect not asks_at_reload(tab)
+  open_shelf(tab)
+  expect shelved_stones(tab) == [7]
+  expect record_shown(tab) == "1 race finished, 0 wins, 0 eyes claimed"
+}
+
+test "a damaged pebble goes in its turn if its label can be read, and stays if it can't" {
+  set_time_limit(5m)
+  tab = open_game(address: "/?stone=13")
+  for stone in 1..=12 { helpers.shelve(tab, stone - 1, stone) }
+  files = saved_files(tab)
+  tab.store_file("shelf/0", files[0][..3])
+  tab.store_file("shelf/1", files[1][..1000])
+  tab.press("enter")
+  fly_to_end(tab)
+  expect notice(tab) == "Kept on your shelf. Stone no. 2 went to make room."
+  open_shelf(tab)
+  expect tab.texts(css(".pebble"))
+    == List.filled_by(11, at => "Stone no. {13 - at}") + ["Damaged Unknown stone"]
+}
