@@ -1,17 +1,15 @@
 #!/usr/bin/env python3
 """Keys that type other letters than they do on a US keyboard, which a page test can't press."""
-from chromium import STEPPED_FRAMES, Tab, new_browser
+from chromium import new_browser
+from flight import FlightTab
 
 
 def after_holding(browser, code, letter):
-    """Holds a key for a second of flight on stone 7, which shows gold. Gives the buttons and the picture."""
-    tab = Tab(browser, "/?stone=7", STEPPED_FRAMES)
-    tab.resize(640, 480)
-    tab.click("Start the tumbler")
-    tab.step_until(lambda: tab.texts("[role=timer]") == ["2:59"])
+    """Holds a key for a second of flight. Gives the buttons and the picture."""
+    tab = FlightTab(browser, clock="2:59")
     tab.key("keyDown", code, letter)
     tab.step(4)
-    return tab.texts(".switches button"), tab.picture()
+    return tab.switches(), tab.picture()
 
 
 with new_browser() as browser:
@@ -23,3 +21,12 @@ with new_browser() as browser:
     assert workman == buttons and picture == steered_right, workman
     dvorak, picture = after_holding(browser, "KeyJ", "h")
     assert dvorak == ["Sound on", "Pause", "Hint2"] and picture != straight_on, dvorak
+
+    tab = FlightTab(browser)
+    for code, russian in [("KeyH", "р"), ("KeyM", "ь")]:
+        tab.press(code, russian)
+        assert tab.switches() == ["Sound on", "Pause", "Hint3"], tab.switches()
+
+    # This is where AZERTY has its M.
+    tab.press("Semicolon", "m")
+    assert tab.switches() == ["Sound off", "Pause", "Hint3"], tab.switches()
