@@ -1,5 +1,6 @@
 import test_tabs { BrowserTab, becomes_true, css, wait }
-import ./helpers { is_diving, screen_sizes, start_race }
+import ./helpers { is_diving, start_race }
+import ./layout { are_in_view_and_apart, screens_that_fail }
 import ./show/status { Advice }
 
 with test_tabs
@@ -36,18 +37,13 @@ test "on any screen, each part of the dashboard is in view and clear of the othe
   longest = Advice.all.max_by(advice => advice.words.size) else panic("there's some advice")
   expect becomes_true(60s, () => tab.is_visible(longest.words))
   tab.press("escape")
-  var crowded = Set<(Int, Int)>()
-  for (width, height) in screen_sizes() {
-    tab.resize(width, height)
+  crowded = screens_that_fail(tab, screen => {
     parts = tab.bounding_boxes(css(".tally, .advice span, .dashboard button"))
     expect parts.size == 6 and not tab.overflows_horizontally(css(".tally"))
-    for i, box in parts {
-      expect 0.0 <= box.x <= F64(width) - box.width and 0.0 <= box.y <= F64(height) - box.height
-      if parts[..i].any(other => other.overlaps(box)) { crowded.add((width, height)) }
-    }
-  }
+    are_in_view_and_apart(parts, screen)
+  })
 
-  expect crowded == Set()
+  expect crowded == []
 }
 
 const paused = "The tumbler is paused"

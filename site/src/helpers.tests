@@ -61,13 +61,6 @@ fn shows_frame(tab: BrowserTab, frame: Frame) -> Bool {
   true
 }
 
-// These start at the smallest phone, and fall on both sides of each break in style.css.
-pub fn screen_sizes() -> List<(Int, Int)> {
-  lengths = [320, 375, 480, 481, 568, 640, 641, 900, 901, 1400]
-  sizes = lengths.flat_map(width => lengths.map(height => (width, height)))
-  sizes.filter(((width, height)) => max(width, height) >= 568)
-}
-
 // Flies the race that's about to start to its end, in a window that's small enough to be quick.
 pub fn fly_to_end(tab: BrowserTab) {
   tab.resize(160, 100)

@@ -1,6 +1,7 @@
 // Hints, as the page gives them. Stone 7 has gold showing from the start, and stone 5 has none.
 import test_tabs { BoundingBox, BrowserTab, becomes_true, css, wait }
 import ./helpers { has_dive_button, is_diving, open_game, start_race }
+import ./layout { are_in_view_and_apart, screen_box }
 
 with test_tabs
 
@@ -235,13 +236,7 @@ fn arrow_box(tab: BrowserTab, width: Int, height: Int) -> BoundingBox {
 
 fn is_all_in_view(tab: BrowserTab, arrow: BoundingBox, width: Int, height: Int) -> Bool {
   parts = tab.bounding_boxes(css(".advice span, .toast, .tally, .dashboard button")) + [arrow]
-  for i, box in parts {
-    is_on_screen =
-      0.0 <= box.x <= F64(width) - box.width and 0.0 <= box.y <= F64(height) - box.height
-    if not is_on_screen or parts[..i].any(other => other.overlaps(box)) { return false }
-  }
-
-  true
+  are_in_view_and_apart(parts, screen_box(width, height))
 }
 
 test "on a small phone, an arrow that points down and the warning of a knock are both in view" {

@@ -8,9 +8,10 @@ import ./show/hints { Hints }
 import ./show/marks
 import ./show/show { Input, Show }
 import ./helpers {
-  caption_shown, clock, fill_shelf, fly_to_end, has_dive_button, open_game, screen_sizes,
-  shown_number, shows_stone, start_race,
+  caption_shown, clock, fill_shelf, fly_to_end, has_dive_button, open_game, shown_number,
+  shows_stone, start_race,
 }
+import ./layout { are_clear_of, are_in_view_and_apart, are_inside, screens_that_fail }
 
 // These points are all on the whole stone, in a window of 640 by 480.
 fn stone_colors(tab: BrowserTab) -> List<TestColor> {
@@ -174,25 +175,23 @@ fn boxes_on_workbench(show: Show, screen: Point) -> List<BoundingBox> {
 // The welcome's sheet stands in for that of the results, which has the same limits.
 test "on any screen, the pebble and its flags stay in view as it's turned" with test_tabs {
   set_time_limit(3m)
-  var show = Show(race.with_eyes_claimed(Race(7, 3), 9)), cut_off = Set<(Int, Int)>()
+  var show = Show(race.with_eyes_claimed(Race(7, 3), 9))
   show.start()
   show.advance(Input {}, 20.0, vec2(640.0, 480.0))
   tab = open_game()
-  for (width, height) in screen_sizes() {
-    tab.resize(width, height)
-    (screen, sheet) = (vec2(F64(width), F64(height)), tab.bounding_box(css(".sheet")))
+  cut_off = screens_that_fail(tab, screen => {
+    (size, sheet) = (vec2(screen.width, screen.height), tab.bounding_box(css(".sheet")))
     with_edges = BoundingBox { ..sheet, width: sheet.width + paper_edge }
     for turn in 0..30 {
-      show.advance(Input { drag: vec2(90.0, 10.0 * F64(turn)) }, 0.01, screen)
-      for box in boxes_on_workbench(show, screen) {
-        is_on_screen =
-          0.0 <= box.x <= screen.x - box.width and 0.0 <= box.y <= screen.y - box.height
-        if not is_on_screen or box.overlaps(with_edges) { cut_off.add((width, height)) }
-      }
+      show.advance(Input { drag: vec2(90.0, 10.0 * F64(turn)) }, 0.01, size)
+      boxes = boxes_on_workbench(show, size)
+      if not (are_inside(boxes, screen) and are_clear_of(boxes, [with_edges])) { return false }
     }
-  }
 
-  expect cut_off == Set()
+    true
+  })
+
+  expect cut_off == []
 }
 
 test "Next eye captions all nine eyes, and steering that's held from the race doesn't stop it"
@@ -240,22 +239,14 @@ test "on any screen, all five of the workbench's buttons are in view and clear o
   fill_shelf(tab, favorites: 12)
   tab.tap("Start the tumbler")
   fly_to_end(tab)
-  var crowded = Set<(Int, Int)>()
-  for (width, height) in screen_sizes() {
-    tab.resize(width, height)
-    (screen, sheet) = (vec2(F64(width), F64(height)), tab.bounding_box(css(".sheet")))
+  crowded = screens_that_fail(tab, screen => {
+    (sheet, buttons) = (tab.bounding_box(css(".sheet")), tab.bounding_boxes(css(".sheet button")))
     parts = tab.bounding_boxes(css(".words, .fate p, .sheet button, .eye-caption span"))
     expect parts.size == 8 and not tab.overflows_horizontally(css(".sheet, .sheet button"))
-    for button in tab.bounding_boxes(css(".sheet button")) {
-      expect sheet.y <= button.y <= sheet.y + sheet.height - button.height and button.height >= 32.0
-    }
+    expect are_inside(buttons, sheet) and buttons.all(button => button.height >= 32.0)
+    are_in_view_and_apart(parts, screen)
+      and are_clear_of(parts, [box_around_eye(vec2(screen.width, screen.height))])
+  })
 
-    for i, box in parts {
-      is_on_screen = 0.0 <= box.x <= screen.x - box.width and 0.0 <= box.y <= screen.y - box.height
-      is_in_the_way = (parts[..i] + [box_around_eye(screen)]).any(other => other.overlaps(box))
-      if not is_on_screen or is_in_the_way { crowded.add((width, height)) }
-    }
-  }
-
-  expect crowded == Set()
+  expect crowded == []
 }

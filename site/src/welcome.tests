@@ -1,5 +1,6 @@
 import test_tabs { css, role, wait }
-import ./helpers { clock, open_game, screen_sizes, shown_number, shows_stone }
+import ./helpers { clock, open_game, shown_number, shows_stone }
+import ./layout { are_apart, are_inside, screens_that_fail }
 
 with test_tabs
 
@@ -7,22 +8,15 @@ test "on any screen, the welcome's buttons are in view and cover none of its wor
   set_time_limit(3m)
   tab = open_game(has_touch: each(true, false))
   tab.tap(css("h1"))
-  var crowded = Set<(Int, Int)>()
-  for (width, height) in screen_sizes() {
-    tab.resize(width, height)
-    (sheet, parts) = (tab.bounding_box(css(".sheet")), tab.bounding_boxes(css(".sheet > *")))
+  crowded = screens_that_fail(tab, screen => {
+    (sheet, buttons) = (tab.bounding_box(css(".sheet")), tab.bounding_boxes(css(".sheet button")))
     expect not tab.overflows_horizontally(css(".sheet, .pair, .sheet button"))
-    for button in tab.bounding_boxes(css(".sheet button")) {
-      expect 0.0 <= sheet.y <= button.y and button.height >= 32.0
-      expect button.y + button.height <= sheet.y + sheet.height <= F64(height)
-    }
+    expect buttons.size == 3 and buttons.all(button => button.height >= 32.0)
+    expect are_inside(buttons, sheet) and are_inside([sheet], screen)
+    are_apart(tab.bounding_boxes(css(".sheet > *")))
+  })
 
-    for i, box in parts {
-      if parts[..i].any(other => other.overlaps(box)) { crowded.add((width, height)) }
-    }
-  }
-
-  expect crowded == Set()
+  expect crowded == []
 }
 
 test "on a small phone, either way up, a finger can scroll to the last of the words" {

@@ -4,6 +4,7 @@ import ../helpers {
   caption_shown, clock, fill_shelf, favorites, remove_pebble, toggle_favorite, fly_to_end, on_shelf,
   open_game, open_shelf, record_shown, saved_files, shelve, shelved_stones, shows_stone, take_down,
 }
+import ../layout { are_clear_of, screens_that_fail }
 import ../show/tour
 import ./outcomes { Outcome }
 
@@ -259,7 +260,7 @@ test "on a small phone, the focus ring of Close is clear of the record" {
   tab.press_in("Shelf", "enter")
   ring = with_focus_ring(tab.bounding_box("Close"))
   expect tab.is_focused("Close")
-  expect not tab.bounding_boxes(css(".record li")).any(words => words.overlaps(ring))
+  expect are_clear_of([ring], tab.bounding_boxes(css(".record li")))
 }
 
 test "on any screen, no button of the shelf has words within its focus ring" {
@@ -267,14 +268,10 @@ test "on any screen, no button of the shelf has words within its focus ring" {
   tab = open_game()
   shelve(tab, 0, 1)
   open_shelf(tab)
-  var crowded = Set<(Int, Int)>()
-  for (width, height) in helpers.screen_sizes() {
-    tab.resize(width, height)
-    words = tab.bounding_boxes(css(".shelf h2, .record li, .shelf p"))
-    for ring in tab.bounding_boxes(css(".shelf button")).map(with_focus_ring) {
-      if words.any(box => box.overlaps(ring)) { crowded.add((width, height)) }
-    }
-  }
+  crowded = screens_that_fail(tab, _ => {
+    rings = tab.bounding_boxes(css(".shelf button")).map(with_focus_ring)
+    are_clear_of(rings, tab.bounding_boxes(css(".shelf h2, .record li, .shelf p")))
+  })
 
-  expect crowded == Set()
+  expect crowded == []
 }
