@@ -88,10 +88,8 @@ test "after a race, the address names the next stone, and a reload gives that on
   set_time_limit(5m)
   tab = open_game(address: "/?stone=42")
   tab.tap("Start the tumbler")
-  tab.resize(320, 200)
-  expect becomes_true(190s, () => tab.is_visible("Stone no. 42, polished"))
-  tab.resize(640, 480)
-  expect tab.address() == "/?stone=42"
+  fly_to_end(tab)
+  expect tab.is_visible("Stone no. 42, polished") and tab.address() == "/?stone=42"
 
   is_same_stone = each(true, false)
   tab.tap(if is_same_stone { "Race this one again" } else { "Tumble another stone" })
@@ -109,13 +107,18 @@ test "after a race, the address names the next stone, and a reload gives that on
   expect shown_number(tab) == number and shows_stone(tab, number)
 }
 
-// Left to themselves, the rivals miss one of this stone's eyes.
-test "when time runs out, the results say how many eyes went unclaimed" with test_tabs {
-  set_time_limit(5m)
-  tab = open_game(address: "/?stone=33")
+// Left to themselves, the rivals miss one of this stone's eyes, so the race runs its full time.
+fn race_to_last_second(has_touch: Bool = false) -> BrowserTab {
+  tab = open_game(address: "/?stone=33", has_touch: has_touch)
   tab.resize(320, 200)
   tab.press("enter")
   wait(181s)
+  tab
+}
+
+test "when time runs out, the results say how many eyes went unclaimed" with test_tabs {
+  set_time_limit(5m)
+  tab = race_to_last_second()
   expect clock(tab) == "0:01" and tab.is_visible("1 eye left")
   wait(3s)
   expect tab.is_visible("1 eye went unclaimed.") and tab.count(css(".pips i")) == 8
@@ -123,10 +126,7 @@ test "when time runs out, the results say how many eyes went unclaimed" with tes
 
 test "a finger that outlasts the Dive button lets go, wherever it lifts" with test_tabs {
   set_time_limit(5m)
-  tab = open_game(address: "/?stone=33", has_touch: true)
-  tab.resize(320, 200)
-  tab.press("enter")
-  wait(181s)
+  tab = race_to_last_second(has_touch: true)
   tab.resize(640, 480)
   tab.finger_down("Dive", 40.0, 40.0)
   wait(1s)
@@ -197,10 +197,7 @@ test "on any screen, the pebble and its flags stay in view as it's turned" with 
 test "Next eye captions all nine eyes, and steering that's held from the race doesn't stop it"
     with test_tabs {
   set_time_limit(5m)
-  tab = open_game(address: "/?stone=33")
-  tab.resize(320, 200)
-  tab.press("enter")
-  wait(181s)
+  tab = race_to_last_second()
   tab.key_down("left")
   tab.finger_down(css("canvas"), 250.0, 160.0)
   tab.finger_move(css("canvas"), 290.0, 160.0)

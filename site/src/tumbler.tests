@@ -50,15 +50,21 @@ test "no handling, on any screen, panics or takes a grain or the camera off the 
   }
 }
 
+// Races this stone at four frames a second, and dives at the clock readings that are chosen.
+pub fn raced_to_workbench(number: Int, dives_at: fn(Int) -> Bool) -> Tumbler {
+  var machine = Tumbler(number)
+  machine.start()
+  while machine.status().phase != :finished {
+    fly(edit machine, Input { dive: dives_at(machine.status().seconds_left) }, 0.25)
+  }
+
+  machine
+}
+
 test "a pebble that's put back on the workbench looks just as it did, at each of its eyes" {
   set_time_limit(5m)
   screen = vec2(400.0, 300.0)
-  var raced = Tumbler(42)
-  raced.start()
-  while raced.status().phase != :finished {
-    _ = raced.advance(Input { dive: raced.status().seconds_left % 20 < 5 }, 0.25, screen)
-  }
-
+  var raced = raced_to_workbench(42, seconds_left => seconds_left % 20 < 5)
   var shelved = Tumbler(42, shelved: raced.pebble())
   expect shelved.status().phase == :finished and shelved.show.race.stone == raced.show.race.stone
   expect shelved.status().finders == raced.status().finders

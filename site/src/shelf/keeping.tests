@@ -1,9 +1,7 @@
 import json
 import test_tabs { BrowserTab, becomes_true, css, wait }
-import vectors { vec2 }
-import ../show/show { Input }
 import ../show/tour
-import ../tumbler { Tumbler }
+import ../tumbler
 import ../helpers {
   favorites, fill_shelf, remove_pebble, shelved_stones, take_down, toggle_favorite, fly_to_end,
   open_game, open_shelf, record_shown, saved_files, saved_stones,
@@ -168,10 +166,7 @@ test "neither of two tabs undoes the other's race or favorite" {
 
 test "a full shelf doesn't change a race, and what's saved is that race's rock to the last bit" {
   set_time_limit(5m)
-  var alone = Tumbler(42)
-  alone.start()
-  while alone.status().phase != :finished { _ = alone.advance(Input {}, 0.25, vec2(160.0, 100.0)) }
-
+  alone = tumbler.raced_to_workbench(42, _ => false)
   tab = open_game()
   fill_shelf(tab)
   helpers.shelve(tab, 0, 42, made: tour.eight_claims())

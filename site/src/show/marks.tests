@@ -1,7 +1,7 @@
 import vectors { vec2 }
 import ../rules/race { Race }
 import ./scenery { Scenery }
-import ./show { Input }
+import ./show { Input, run_to_workbench }
 
 const screen = vec2(800.0, 600.0)
 
@@ -40,8 +40,7 @@ fn check_flags(show: Show) -> Int {
 test "on the workbench each flag stands on a pupil, names its finder, and hides behind the stone" {
   set_time_limit(3m)
   var show = Show(Race(5, 5))
-  show.start()
-  while show.phase() != :finished { show.advance(Input {}, 0.25, screen) }
+  run_to_workbench(edit show)
   var checked = 0
   for _ in 0..4 {
     checked += check_flags(show)

@@ -1,13 +1,12 @@
 import ./scenery { Scenery }
-import ./show { Input, Show }
+import ./show { Show, run_to_workbench }
 
 // On this screen the workbench draws the pebble as large as its picture does, around (139, 165).
 const screen = vec2(86.0 / 0.31, 660.0)
 
 test "the picture has the whole pebble, from the side that the workbench first shows" {
   var show = Show(Race(each(5, 8), 4)), painted = Scenery()
-  show.start()
-  while show.phase() != :finished { show.advance(Input {}, 0.25, screen) }
+  run_to_workbench(edit show)
   painted.paint(show, screen, 1.0)
 
   picture = paint(show.race)

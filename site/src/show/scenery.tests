@@ -1,6 +1,6 @@
 import vectors { vec2 }
 import ../rules/race { Race }
-import ./show { Input }
+import ./show { Input, run_to_workbench }
 
 const screen = vec2(400.0, 300.0)
 const hover = Input { aim: :along(vec2(0.0, 0.0)) }
@@ -25,7 +25,7 @@ test "the stone starts out matte, and ends with its full gloss" {
   var show = Show(Race(5, 3))
   show.start()
   expect gloss_of(show) == 0.0
-  while show.phase() != :finished { show.advance(hover, 0.25, screen) }
+  run_to_workbench(edit show, input: hover)
   expect gloss_of(show) == 1.0
 }
 

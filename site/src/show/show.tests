@@ -26,6 +26,19 @@ pub fn late_show() -> Show {
 
 pub fn with_race(take show: Show, take changed: Race) -> Show { Show { ..show, race: changed } }
 
+// Starts the race if need be, and runs it at four frames a second until the lid is open.
+fn watch_to_workbench(edit show: Show, input: Input, after_frame: fn(Show)) {
+  show.start()
+  while show.phase() != :finished {
+    show.advance(input, 0.25, screen)
+    after_frame(show)
+  }
+}
+
+pub fn run_to_workbench(edit show: Show, input: Input = Input {}) {
+  watch_to_workbench(edit show, input, _ => {})
+}
+
 test "the race's clock stands still until it's started and the camera has come down" {
   var show = Show(Race(5, 3))
   show.advance(Input { dive: true }, 5.0, screen)
@@ -83,7 +96,7 @@ test "once every eye is claimed the lid is open within 15 seconds, on a fully po
 }
 
 test "the clock keeps its pace until the ninth claim, and then the lid opens early" {
-  var show = Show(Race(8, 5)), phases = List<Phase>()
+  var show = Show(Race(8, 5))
   show.start()
   while show.race.finders.has(none) and not show.race.is_over() {
     expect show.phase() == :racing
@@ -92,24 +105,22 @@ test "the clock keeps its pace until the ninth claim, and then the lid opens ear
   }
 
   (claimed_at, time_left) = (show.seconds, 180.0 - show.race.seconds)
-  while show.phase() != :finished {
-    if phases.last() != show.phase() { phases.push(show.phase()) }
-    show.advance(Input {}, 0.25, screen)
-  }
+  var phases: List<Phase> = [show.phase()]
+  watch_to_workbench(edit show, Input {}, now => {
+    if phases.last() != now.phase() { phases.push(now.phase()) }
+  })
 
-  expect phases == [Phase.hurrying, :opening] and time_left > 10.0
+  expect phases == [Phase.hurrying, :opening, :finished] and time_left > 10.0
   expect (show.seconds - claimed_at).is_near(time_left / 14.0 + 2.0, 0.3)
 }
 
 test "each claim is reported once, with its finder, even in a frame of several steps" {
   var show = Show(Race(8, 5)), reported = List.filled(9, List<Racer>())
-  show.start()
-  while show.phase() != :finished {
-    show.advance(Input {}, 0.25, screen)
-    for event in show.events {
+  watch_to_workbench(edit show, Input {}, now => {
+    for event in now.events {
       if event is :claimed(eye, finder) { reported[eye].push(finder) }
     }
-  }
+  })
 
   for eye, found_by in show.race.finders {
     expect found_by is some(finder) and reported[eye] == [finder]

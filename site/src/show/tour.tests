@@ -2,7 +2,7 @@ import vectors { vec2 }
 import ../rules/race { Race }
 import ../rules/sphere { distance }
 import ../render/raster { Raster }
-import ./show { Input, Show }
+import ./show { Input, Show, run_to_workbench }
 import ./hints { Hints }
 import ./marks
 
@@ -24,8 +24,7 @@ pub fn eight_claims() -> List<Claim> {
 
 fn on_workbench(made: [Claim]) -> Show {
   var show = Show(race.with_clock_at(race.with_claims(Race(5, 3), made), 179.0))
-  show.start()
-  while show.phase() != :finished { show.advance(Input {}, 0.25, screen) }
+  run_to_workbench(edit show)
   show
 }
 
