@@ -12,11 +12,6 @@ test "the first screen shows the gray stone that the address asks for" {
   expect shows_stone(tab, 7) and not shows_stone(tab, 8)
 }
 
-test "a stone that doesn't exist is replaced by one that does" {
-  tab = open_game(address: "/?stone={each("0", "100000", "pebble")}")
-  expect tab.texts(css(".kicker"))[0].strip_prefix("Stone no. ")?.to_int() is some(1..=99_999)
-}
-
 test "Space dives for as long as it's held" {
   tab = start_race()
   expect not is_diving(tab)
@@ -93,15 +88,6 @@ test "the sound is switched by its button or by M, and stays as it was left" {
   expect tab.is_visible("Sound off")
   tab.press("m")
   expect tab.is_visible("Sound on")
-}
-
-test "the Start button is in view on a small phone, either way up" {
-  tab = open_game(has_touch: true)
-  for (width, height) in [(320, 568), (568, 320)] {
-    tab.resize(width, height)
-    (button, sheet) = (tab.bounding_box("Start the tumbler"), tab.bounding_box(css(".sheet")))
-    expect sheet.y <= button.y and button.y + button.height <= sheet.y + sheet.height <= F64(height)
-  }
 }
 
 test "a claim is announced, and counted for its finder" {

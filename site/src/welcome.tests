@@ -6,8 +6,9 @@ with test_tabs
 
 test "on any screen, the welcome's buttons are in view and cover none of its words" {
   set_time_limit(3m)
-  tab = open_game(has_touch: each(true, false))
-  tab.tap(css("h1"))
+  (is_phone, was_touched) = each((true, false), (true, true), (false, true))
+  tab = open_game(has_touch: is_phone)
+  if was_touched { tab.tap(css("h1")) }
   crowded = screens_that_fail(tab, screen => {
     (sheet, buttons) = (tab.bounding_box(css(".sheet")), tab.bounding_boxes(css(".sheet button")))
     expect not tab.overflows_horizontally(css(".sheet, .pair, .sheet button"))
