@@ -103,7 +103,7 @@ test "the help that a first tap brings is in view, and doesn't push Start under 
   expect help.y + help.height < sheet.y + sheet.height
 }
 
-// These are the heights that the words had before there was a Shelf button.
+// `room` is the height that's left for the words when the buttons take two rows.
 test "on a small phone, either way up, the Shelf button takes no room from the words" {
   (width, height, room) = each((320, 568, 96.0), (568, 320, 112.0))
   tab = open_game(has_touch: true)

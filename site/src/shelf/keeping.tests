@@ -11,7 +11,8 @@ with test_tabs
 
 fn notice(tab: BrowserTab) -> Text { tab.texts(css(".fate p")).join("") }
 
-test "the pebble is kept as the lid opens, so a reload just then doesn't lose it" {
+// Here a save is always over before the next step. test/leaving.py reloads in the middle of one.
+test "the pebble is saved as the lid opens and not before, and a finished save outlasts a reload" {
   set_time_limit(5m)
   tab = open_game(address: "/?stone=42")
   tab.resize(160, 100)

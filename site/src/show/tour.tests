@@ -8,7 +8,7 @@ import ./marks
 
 const screen = vec2(1000.0, 600.0)
 
-// These are the claims of the ticket's fourth case. Nobody finds eye 4.
+// Every racer has an eye, the player's earliest is the third claim, and nobody finds eye 4.
 pub fn eight_claims() -> List<Claim> {
   [
     Claim { eye: 6, finder: :flint, seconds_left: 167 },
