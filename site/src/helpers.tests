@@ -71,8 +71,8 @@ pub fn fly_to_end(tab: BrowserTab) {
 
 // Puts a made-up pebble of this stone in a place on the shelf, as another tab would.
 pub fn shelve(tab: BrowserTab, at: Int, stone: Int, is_favorite: Bool = false, made: [Claim] = []) {
-  named = pebble_file.label_for(stone, is_favorite: is_favorite)
-  tab.store_file("shelf/{at}", pebble_file.write(named, pebble_file.contents_with(made)))
+  label = pebble_file.label_for(stone, is_favorite: is_favorite)
+  tab.store_file("shelf/{at}", pebble_file.write(label, pebble_file.contents_with(made)))
 }
 
 // Stones 1 to 12, in that order, of which the first few are favorites.
@@ -127,5 +127,5 @@ pub fn caption_shown(tab: BrowserTab) -> Text { tab.texts(css(".eye-caption")).j
 // The stones that the browser has saved, newest first.
 pub fn saved_stones(tab: BrowserTab) -> List<Int> {
   labels = saved_files(tab).filter_map(file => pebble_file.label_in(file))
-  labels.sorted_by(named => -named.serial).map(named => Int(named.stone))
+  labels.sorted_by(label => -label.serial).map(label => Int(label.stone))
 }

@@ -16,7 +16,7 @@ const patience = 10s
 
 pub type Fate = kept(went: StoneNumber?) | full | refused | unanswered
 
-type Fresh { named: Label, contents: Contents }
+type Fresh { label: Label, contents: Contents }
 
 // This is none once another pebble has taken the workbench, or a race has started.
 var fresh: Fresh? = none
@@ -44,7 +44,7 @@ task ask_before_leaving {
 pub fn finish_race(stone: StoneNumber, take contents: Contents) {
   race_id = page.uuid()
   record.count(race_id, outcomes.outcome_of(claims.finders_in(contents.pebble.claims)))
-  @fresh = Fresh { named: Label { race_id, stone, raced_at: Clock.now() }, contents }
+  @fresh = Fresh { label: Label { race_id, stone, raced_at: Clock.now() }, contents }
   start_keeping()
 }
 
@@ -55,7 +55,7 @@ pub fn keep_this_one() {
 
 // The workbench stops saying that its pebble is on the shelf, once it isn't.
 pub fn note_removal(race_id: Text?) {
-  if @fate is some(:kept(_)) and @fresh?.named.race_id == race_id { leave_workbench() }
+  if @fate is some(:kept(_)) and @fresh?.label.race_id == race_id { leave_workbench() }
 }
 
 pub fn leave_workbench() {
@@ -65,8 +65,8 @@ pub fn leave_workbench() {
 
 fn start_keeping() {
   pebble = @fresh else return
-  if @being_saved.has(pebble.named.race_id) { return }
-  @being_saved.add(pebble.named.race_id)
+  if @being_saved.has(pebble.label.race_id) { return }
+  @being_saved.add(pebble.label.race_id)
   keep(pebble)
 }
 
@@ -80,19 +80,19 @@ action keep(pebble: Fresh) {
 
 // The workbench may have moved on while the pebble was being saved.
 fn settle(pebble: Fresh, outcome: Fate) {
-  @being_saved.swap_remove(pebble.named.race_id)
-  if @fresh?.named.race_id == pebble.named.race_id {
+  @being_saved.swap_remove(pebble.label.race_id)
+  if @fresh?.label.race_id == pebble.label.race_id {
     @fate = outcome
   } else if outcome is :full | :refused {
     why = if outcome == :full { "The shelf is full." } else { "The browser wouldn't save it." }
-    toasts.show("Stone no. {pebble.named.stone} wasn't kept. {why}", kind: :warning)
+    toasts.show("Stone no. {pebble.label.stone} wasn't kept. {why}", kind: :warning)
   }
 
   shelf.note_change()
 }
 
 fn fate_of(pebble: Fresh) -> Fate {
-  match (await store.keep(pebble.named, pebble.contents) catch _ { return :refused }) {
+  match (await store.keep(pebble.label, pebble.contents) catch _ { return :refused }) {
     :kept(went) => :kept(went?.stone)
     :full => :full
   }

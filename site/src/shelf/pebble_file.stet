@@ -14,8 +14,8 @@ pub data Contents { pebble: Pebble, picture: List<u8> }
 
 Contents is Bytes
 
-pub fn write(named: Label, contents: Contents) -> List<u8> {
-  sealed(bytes.encode(named)) + sealed(bytes.encode(contents))
+pub fn write(label: Label, contents: Contents) -> List<u8> {
+  sealed(bytes.encode(label)) + sealed(bytes.encode(contents))
 }
 
 // Each of these two returns none if its part is damaged.
@@ -27,14 +27,14 @@ pub fn contents_in(file: [u8]) -> Contents? {
 
 // The rock's bytes are passed on as they are, damaged or not.
 pub fn with_mark(file: [u8], is_favorite: Bool) -> List<u8>? {
-  named = Label { ..(try label_in(file)), is_favorite }
-  sealed(bytes.encode(named)) + (try after_first_part(file))
+  label = Label { ..(try label_in(file)), is_favorite }
+  sealed(bytes.encode(label)) + (try after_first_part(file))
 }
 
 // What's read back is exactly what was written.
-pub proof fn reads_back(named: Label, contents: Contents) {
-  claim if write(named, contents) returns file {
-    label_in(file) == named and identical(contents_in(file), some(contents))
+pub proof fn reads_back(label: Label, contents: Contents) {
+  claim if write(label, contents) returns file {
+    label_in(file) == label and identical(contents_in(file), some(contents))
   }
 }
 
@@ -42,8 +42,8 @@ pub proof fn reads_back(named: Label, contents: Contents) {
 pub proof fn mark_keeps_rock(file: [u8], is_favorite: Bool) {
   claim if with_mark(file, is_favorite) returns marked and marked is some(saved) {
     after_first_part(saved) == after_first_part(file)
-      and label_in(file) is some(named)
-      and label_in(saved) == Label { ..named, is_favorite }
+      and label_in(file) is some(label)
+      and label_in(saved) == Label { ..label, is_favorite }
   }
 }
 

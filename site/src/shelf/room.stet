@@ -7,11 +7,11 @@ pub const place_count = 12
 pub type Place = empty | labeled(Label) | unlabeled
 
 pub fn Place.label(self) -> Label? {
-  if self is :labeled(known) { known } else { none }
+  if self is :labeled(label) { label } else { none }
 }
 
 spec fn can_take_new(place: Place) -> Bool {
-  place is :empty or (place is :labeled(known) and not known.is_favorite)
+  place is :empty or (place is :labeled(label) and not label.is_favorite)
 }
 
 // Either nothing is lost, or every place is taken and this is the oldest that isn't a favorite.
@@ -34,23 +34,23 @@ pub fn place_for_new(places: [Place]) -> Int? {
 
   if places.find(:empty) is some(free) { return free }
 
-  ordinary = places.filter_map(place => place.label()).filter(known => not known.is_favorite)
-  places.find(:labeled(try ordinary.min_by(known => known.serial)))
+  ordinary = places.filter_map(place => place.label()).filter(label => not label.is_favorite)
+  places.find(:labeled(try ordinary.min_by(label => label.serial)))
 }
 
 pub fn next_serial(places: [Place]) -> Int {
   claim every place in places {
-    if place is :labeled(known) { known.serial < result }
+    if place is :labeled(label) { label.serial < result }
   }
 
   var next = 1
   for place in places {
-    if place is :labeled(known) { next = max(next, known.serial + 1) }
+    if place is :labeled(label) { next = max(next, label.serial + 1) }
   }
 
   next
 }
 
 pub fn place_of(race_id: Str, places: [Place]) -> Int? {
-  places.find_where(place => place is :labeled(known) and known.race_id == race_id)
+  places.find_where(place => place is :labeled(label) and label.race_id == race_id)
 }

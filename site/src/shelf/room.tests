@@ -36,7 +36,7 @@ test "the twelve places agree with a plain list" (steps: List<Step>) {
         chosen = Int(pick) % model.size
         at = place_of(model[chosen].0, places) else panic("it's on the shelf")
         model[chosen].1 = step is :mark(_)
-        if edit places[at] is :labeled(known) { known.is_favorite = step is :mark(_) }
+        if edit places[at] is :labeled(label) { label.is_favorite = step is :mark(_) }
         if step is :remove(_) {
           model.remove(chosen)
           places[at] = :empty
@@ -44,7 +44,7 @@ test "the twelve places agree with a plain list" (steps: List<Step>) {
       }
     }
 
-    labels = places.filter_map(place => place.label()).sorted_by(known => known.serial)
-    expect labels.map(known => (known.race_id, known.is_favorite)) == model
+    labels = places.filter_map(place => place.label()).sorted_by(label => label.serial)
+    expect labels.map(label => (label.race_id, label.is_favorite)) == model
   }
 }

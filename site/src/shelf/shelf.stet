@@ -40,7 +40,7 @@ pub action mark(at: Int, race_id: Text, is_favorite: Bool) {
 pub action ask_to_remove(one: Shelved) {
   queue if running
 
-  name = one.named.map(named => "this pebble of stone no. {named.stone}") else "this damaged pebble"
+  name = one.label.map(label => "this pebble of stone no. {label.stone}") else "this damaged pebble"
   is_sure = await dialog.confirm(
     "Remove {name}?",
     detail: "It will be gone for good. Its race stays in your record.",
@@ -50,8 +50,8 @@ pub action ask_to_remove(one: Shelved) {
   )
 
   if not is_sure { return }
-  await change(() => await store.remove(one.at, one.named?.race_id))
-  if not @was_refused { keeping.note_removal(one.named?.race_id) }
+  await change(() => await store.remove(one.at, one.label?.race_id))
+  if not @was_refused { keeping.note_removal(one.label?.race_id) }
 }
 
 fn change(work: fn() fails store.Refused) {

@@ -41,7 +41,7 @@ pub view Shelf() {
           "The shelf is empty. Finish a race, win or lose, and its pebble is kept here."
         </p>
         :found(pebbles) => <ul aria-label="Pebbles, newest first">
-          for one in pebbles key (one.at, one.named?.race_id) { <Place one={one}/> }
+          for one in pebbles key (one.at, one.label?.race_id) { <Place one={one}/> }
         </ul>
       }
     </div>
@@ -59,29 +59,29 @@ view Record() {
 }
 
 view Place(one: Shelved) {
-  name = one.named.map(named => "stone no. {named.stone}") else "the unknown stone"
+  name = one.label.map(label => "stone no. {label.stone}") else "the unknown stone"
 
   <li>
-    if one.named is some(named) and one.contents is some(contents) {
-      <button class="pebble plain" on.click={take_down(named, contents)}>
+    if one.label is some(label) and one.contents is some(contents) {
+      <button class="pebble plain" on.click={take_down(label, contents)}>
         <canvas
           width={portrait.size}
           height={portrait.size}
           aria-hidden="true"
           on.mount={paint(element, contents.picture)}
         ></canvas>
-        <strong>"Stone no. {named.stone}"</strong>
+        <strong>"Stone no. {label.stone}"</strong>
       </button>
     } else {
       <div class="pebble damaged">
         <span><Icon name={icons.triangle_alert}/>"Damaged"</span>
         <strong>
-          if one.named is some(named) { "Stone no. {named.stone}" } else { "Unknown stone" }
+          if one.label is some(label) { "Stone no. {label.stone}" } else { "Unknown stone" }
         </strong>
       </div>
     }
     <div class="tag">
-      if one.named is some(named) { <p>{locale.moment_date(named.raced_at)}</p> }
+      if one.label is some(label) { <p>{locale.moment_date(label.raced_at)}</p> }
       if one.contents is some(contents) {
         finders = claims.finders_in(contents.pebble.claims)
         <p>{verdict(finders)}</p>
@@ -90,12 +90,12 @@ view Place(one: Shelved) {
         <p>"Its saved copy can't be opened."</p>
       }
       <footer>
-        if one.named is some(named) {
+        if one.label is some(label) {
           <button
             class="favorite"
             aria-label="Favorite, {name}"
-            aria-pressed={named.is_favorite}
-            on.click={shelf.mark(one.at, named.race_id, not named.is_favorite)}
+            aria-pressed={label.is_favorite}
+            on.click={shelf.mark(one.at, label.race_id, not label.is_favorite)}
           >
             <Icon name={icons.star}/>"Favorite"
           </button>
@@ -108,8 +108,8 @@ view Place(one: Shelved) {
   </li>
 }
 
-fn take_down(named: Label, contents: Contents) {
-  game.take_down(named.stone, contents.pebble)
+fn take_down(label: Label, contents: Contents) {
+  game.take_down(label.stone, contents.pebble)
   shelf.close()
 }
 

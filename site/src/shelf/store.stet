@@ -13,7 +13,7 @@ pub data Refused {}
 pub type Keeping = kept(went: Label?) | full
 
 // `at` is its place. Whichever of its two parts is damaged is none.
-pub data Shelved { at: Int, named: Label?, contents: Contents? }
+pub data Shelved { at: Int, label: Label?, contents: Contents? }
 
 // `files` has the bytes that are in each place.
 type Snapshot { places: List<Place>, files: List<List<u8>> }
@@ -33,14 +33,14 @@ pub fn newest_first() -> List<Shelved> {
   for at, place in found.places {
     if place is :empty { continue }
     contents = if place is :unlabeled { none } else { pebble_file.contents_in(found.files[at]) }
-    pebbles.push(Shelved { at, named: place.label(), contents })
+    pebbles.push(Shelved { at, label: place.label(), contents })
   }
 
-  pebbles.sort_by(one => -(one.named?.serial else 0))
+  pebbles.sort_by(one => -(one.label?.serial else 0))
   pebbles
 }
 
-pub fn keep(named: Label, contents: Contents) -> Keeping {
+pub fn keep(label: Label, contents: Contents) -> Keeping {
   // Its one write goes to a gap, or else over the oldest of twelve that isn't a favorite.
   claim put.calls.size <= 1
   claim before put(at, _) {
@@ -52,9 +52,9 @@ pub fn keep(named: Label, contents: Contents) -> Keeping {
   claim never uses Storage.set_file except [put]
 
   places = (await read_all()).places
-  if room.place_of(named.race_id, places) is not none { return :kept(none) }
+  if room.place_of(label.race_id, places) is not none { return :kept(none) }
   at = room.place_for_new(places) else return :full
-  await put(at, pebble_file.write(Label { ..named, serial: room.next_serial(places) }, contents))
+  await put(at, pebble_file.write(Label { ..label, serial: room.next_serial(places) }, contents))
   :kept(places[at].label())
 }
 
@@ -94,7 +94,7 @@ fn read_place(at: Int) -> (Place, List<u8>) {
 fn place_with(file: File?) -> (Place, List<u8>) {
   there = file else return (:empty, [])
   saved = await Files.read_bytes(there) else return (:unlabeled, [])
-  (pebble_file.label_in(saved).map(named => Place.labeled(named)) else :unlabeled, saved)
+  (pebble_file.label_in(saved).map(label => Place.labeled(label)) else :unlabeled, saved)
 }
 
 fn put(at: Int, saved: [u8]) {
