@@ -73,9 +73,7 @@ fn start_keeping() {
 action keep(pebble: Fresh) {
   queue if running
 
-  await store.with_lock(() => settle(pebble, await fate_of(pebble))) catch _ {
-    settle(pebble, :refused)
-  }
+  await store.with_lock(() => settle(pebble, await fate_of(pebble)), () => settle(pebble, :refused))
 }
 
 // The workbench may have moved on while the pebble was being saved.
@@ -92,7 +90,7 @@ fn settle(pebble: Fresh, outcome: Fate) {
 }
 
 fn fate_of(pebble: Fresh) -> Fate {
-  match (await store.keep(pebble.label, pebble.contents) catch _ { return :refused }) {
+  match (await store.keep(pebble.label, pebble.contents)) {
     :kept(went) => :kept(went?.stone)
     :full => :full
   }

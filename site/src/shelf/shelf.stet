@@ -56,10 +56,7 @@ pub action ask_to_remove(one: Shelved) {
 
 fn change(work: fn() fails store.Refused) {
   @was_refused = false
-  await store.with_lock(() => await work() catch _ { @was_refused = true }) catch _ {
-    @was_refused = true
-  }
-
+  await store.with_lock(work, () => @was_refused = true)
   note_change()
 }
 
@@ -67,9 +64,8 @@ task read_shelf {
   run while @is_open
   restart on @changes
 
-  await store.with_lock(() => @listing = await read_listing()) catch _ { @listing = :unavailable }
-}
-
-fn read_listing() -> Listing {
-  :found(await store.newest_first() catch _ { return :unavailable })
+  await store.with_lock(
+    () => @listing = :found(await store.newest_first()),
+    () => @listing = :unavailable,
+  )
 }
