@@ -4,7 +4,7 @@ import ./race_clock
 import ./rules/racer { Racer }
 import ./rules/standings
 import ./scoreboard { Scoreboard }
-import ./shelf/keeping { Fate }
+import ./shelf/keeping
 import ./shelf/shelf_view { ShelfButton }
 import ./show/tour { Stop }
 
@@ -24,10 +24,10 @@ pub view Results() {
         "This is the very stone that you flew over. Drag it, or use the arrows, to turn it."
       </p>
     </div>
-    if keeping.fate is some(fate) {
+    if keeping.workbench_fate is some(fate) {
       <div class="fate">
-        <p role="status">{fate_words(fate)}</p>
-        if fate is :full | :refused {
+        <p role="status">{fate.words()}</p>
+        if keeping.can_try_again {
           <button on.click={keeping.keep_this_one()}>"Keep this one"</button>
         }
       </div>
@@ -44,16 +44,6 @@ pub view Results() {
   <p class="eye-caption" role="status">
     if game.latest.eye_shown is some(stop) { <span>{caption(stop)}</span> }
   </p>
-}
-
-fn fate_words(fate: Fate) -> Text {
-  match fate {
-    :kept(none) => "Kept on your shelf."
-    :kept(some(went)) => "Kept on your shelf. Stone no. {went} went to make room."
-    :full => "The shelf is full. Remove or unmark a pebble first."
-    :refused => "This pebble wasn't kept. The browser wouldn't save it."
-    :unanswered => "This pebble isn't kept yet. The browser is still saving it."
-  }
 }
 
 fn caption(stop: Stop) -> Text {

@@ -4,6 +4,7 @@ import router
 import widgets/toasts
 import ../rules/claims
 import ../stone_numbers { StoneNumber }
+import ./fate { Fate, words_for_lost }
 import ./label { Label }
 import ./outcomes
 import ./pebble_file { Contents }
@@ -14,84 +15,69 @@ import ./store
 // The verdict waits this long for the browser's answer.
 const patience = 10s
 
-pub type Fate = kept(went: StoneNumber?) | full | refused | unanswered
+// A pebble that's fresh from its race, and not one that was taken down from the shelf.
+type Fresh { label: Label, contents: Contents, fate: Fate }
 
-type Fresh { label: Label, contents: Contents }
+var on_workbench: Fresh? = none
 
-// This is none once another pebble has taken the workbench, or a race has started.
-var fresh: Fresh? = none
-
-// This is none until the first try to keep it is over, or has taken too long.
-pub var fate: Fate? = none
-pub live is_awaited = @fresh is not none and @fate is none
-
-// The races whose pebbles the browser hasn't answered for, on the workbench or not.
-var being_saved = Set<Text>()
+// This is none if there's no fresh pebble on the workbench.
+pub live workbench_fate = @on_workbench?.fate
+pub live is_awaited = @workbench_fate is some(:awaited)
+pub live can_try_again = @workbench_fate is some(:not_kept(_))
 
 task stop_waiting {
   run while @is_awaited
 
   await sleep(patience)
-  @fate = :unanswered
+  if edit @on_workbench is some(fresh) { fresh.fate = :overdue }
 }
 
+// A save goes on after its pebble has left the workbench.
 task ask_before_leaving {
-  run while @being_saved.size > 0 or @fate is some(:full | :refused)
+  run while keep.running or @can_try_again
 
   await router.ask_before_leaving("Your pebble isn't kept yet. Leave anyway?")
 }
 
 pub fn finish_race(stone: StoneNumber, take contents: Contents) {
-  race_id = page.uuid()
-  record.count(race_id, outcomes.outcome_of(claims.finders_in(contents.pebble.claims)))
-  @fresh = Fresh { label: Label { race_id, stone, raced_at: Clock.now() }, contents }
-  start_keeping()
+  label = Label { race_id: page.uuid(), stone, raced_at: Clock.now() }
+  record.count(label.race_id, outcomes.outcome_of(claims.finders_in(contents.pebble.claims)))
+  @on_workbench = Fresh { label, contents, fate: :awaited }
+  keep(label, contents)
 }
 
 pub fn keep_this_one() {
   record.save_again()
-  start_keeping()
+
+  // Saves take turns and this pebble's first is over, so one that's running is an earlier press's.
+  if @on_workbench is some(fresh) and not keep.running { keep(fresh.label, fresh.contents) }
 }
 
 // The workbench stops saying that its pebble is on the shelf, once it isn't.
 pub fn note_removal(race_id: Text?) {
-  if @fate is some(:kept(_)) and @fresh?.label.race_id == race_id { leave_workbench() }
+  if @workbench_fate is some(:kept(_)) and @on_workbench?.label.race_id == race_id {
+    leave_workbench()
+  }
 }
 
-pub fn leave_workbench() {
-  @fresh = none
-  @fate = none
-}
+pub fn leave_workbench() { @on_workbench = none }
 
-fn start_keeping() {
-  pebble = @fresh else return
-  if @being_saved.has(pebble.label.race_id) { return }
-  @being_saved.add(pebble.label.race_id)
-  keep(pebble)
-}
-
-action keep(pebble: Fresh) {
+action keep(label: Label, contents: Contents) {
   queue if running
 
-  await store.with_lock(() => settle(pebble, await fate_of(pebble)), () => settle(pebble, :refused))
+  await store.with_lock(
+    () => settle(label, await store.keep(label, contents)),
+    () => settle(label, :not_kept(:refused)),
+  )
 }
 
 // The workbench may have moved on while the pebble was being saved.
-fn settle(pebble: Fresh, outcome: Fate) {
-  @being_saved.swap_remove(pebble.label.race_id)
-  if @fresh?.label.race_id == pebble.label.race_id {
-    @fate = outcome
-  } else if outcome is :full | :refused {
-    why = if outcome == :full { "The shelf is full." } else { "The browser wouldn't save it." }
-    toasts.show("Stone no. {pebble.label.stone} wasn't kept. {why}", kind: :warning)
+fn settle(label: Label, answer: Fate) {
+  if edit @on_workbench is some(fresh) and fresh.label.race_id == label.race_id {
+    fresh.fate = answer
+  } else if answer is :not_kept(obstacle) {
+    toasts.show(words_for_lost(label.stone, obstacle), kind: :warning)
   }
 
   shelf.note_change()
-}
-
-fn fate_of(pebble: Fresh) -> Fate {
-  match (await store.keep(pebble.label, pebble.contents)) {
-    :kept(went) => :kept(went?.stone)
-    :full => :full
-  }
 }

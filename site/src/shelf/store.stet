@@ -1,6 +1,7 @@
 // The shelf as the browser keeps it, with one file for each of its twelve places. A new pebble is
 // written over the one that it replaces, so the older goes only if the newer has really been kept.
 import browser
+import ./fate { Fate }
 import ./label { Label }
 import ./pebble_file { Contents }
 import ./room { Place, place_count }
@@ -9,8 +10,6 @@ pub const folder = "shelf/"
 
 // The browser wouldn't read or write the shelf, which is as it was.
 pub data Refused {}
-
-pub type Keeping = kept(went: Label?) | full
 
 // A pebble as the page lists it. `at` is its place, and whichever of its parts is damaged is none.
 pub data Shelved { at: Int, label: Label?, contents: Contents? }
@@ -45,7 +44,7 @@ pub fn newest_first() -> List<Shelved> {
   pebbles
 }
 
-pub fn keep(label: Label, contents: Contents) -> Keeping {
+pub fn keep(label: Label, contents: Contents) -> Fate {
   // Its one write goes to a gap, or else over the oldest of twelve that isn't a favorite.
   claim put.calls.size <= 1
   claim before put(at, _) {
@@ -59,9 +58,9 @@ pub fn keep(label: Label, contents: Contents) -> Keeping {
 
   places = (await read_all()).map(place_with)
   if room.place_of(label.race_id, places) is not none { return :kept(none) }
-  at = room.place_for_new(places) else return :full
+  at = room.place_for_new(places) else return :not_kept(:full)
   await put(at, pebble_file.write(Label { ..label, serial: room.next_serial(places) }, contents))
-  :kept(places[at].label())
+  :kept(places[at].label()?.stone)
 }
 
 // These two do nothing if another tab has taken the pebble out of that place.
