@@ -1,12 +1,11 @@
 import ./game
 import ./input
 import ./race_clock
-import ./rules/racer { Racer }
-import ./rules/standings
 import ./scoreboard { Scoreboard }
 import ./shelf/keeping
 import ./shelf/shelf_view { ShelfButton }
 import ./show/tour { Stop }
+import ./verdict { verdict }
 
 pub view Results() {
   live unclaimed = game.latest.finders.count(finder => finder is none)
@@ -53,21 +52,3 @@ fn caption(stop: Stop) -> Text {
     :unclaimed(_) => "Nobody found this one"
   }
 }
-
-pub fn verdict(finders: [Racer?]) -> Text {
-  match Racer.all.filter(racer => standings.is_winner(racer, finders)) {
-    [] => "The agate keeps its eyes"
-    [:you] => "You win!"
-    [winner] => "{winner.label} wins"
-    winners => {
-      names = winners.map(racer => racer.label)
-      "{names[..names.size - 1].join(", ")} and {names[names.size - 1]} tie"
-    }
-  }
-}
-
-expect verdict([none, none]) == "The agate keeps its eyes"
-expect verdict([:you, :flint, :you]) == "You win!"
-expect verdict([:flint, none, none]) == "Flint wins"
-expect verdict([:garnet, :you]) == "You and Garnet tie"
-expect verdict([:garnet, :flint, :emery]) == "Emery, Garnet and Flint tie"

@@ -4,6 +4,7 @@ import ./render/camera { Point }
 import ./render/raster { Raster }
 import ./rules/bands
 import ./rules/race { Race }
+import ./rules/racer { Racer }
 import ./show/hints { Hints }
 import ./show/marks
 import ./show/show { Input, Show }

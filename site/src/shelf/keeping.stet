@@ -4,12 +4,12 @@ import router
 import widgets/toasts
 import ../rules/claims
 import ../stone_numbers { StoneNumber }
+import ./changes
 import ./fate { Fate, words_for_lost }
 import ./label { Label }
 import ./outcomes
 import ./pebble_file { Contents }
 import ./record
-import ./shelf
 import ./store
 
 // The verdict waits this long for the browser's answer.
@@ -79,5 +79,5 @@ fn settle(label: Label, answer: Fate) {
     toasts.show(words_for_lost(label.stone, obstacle), kind: :warning)
   }
 
-  shelf.note_change()
+  changes.note()
 }

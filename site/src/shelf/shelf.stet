@@ -1,7 +1,7 @@
 // What the page knows about the shelf. It's only read while it's open, so it never slows a race.
-import storage
 import widgets/dialog
 import ../input
+import ./changes
 import ./keeping
 import ./store { Shelved }
 
@@ -12,12 +12,6 @@ pub var listing = Listing.loading
 
 // Whether the browser refused the latest mark or removal.
 pub var was_refused = false
-
-// This counts the changes that have been made to the shelf, by this tab or another.
-var changes = 0
-live other_tabs = storage.watch(store.folder, on.outside_change: note_change())
-
-pub fn note_change() { @changes += 1 }
 
 // The page doesn't hear of a key that's let go while the shelf is open.
 pub fn open() {
@@ -57,12 +51,12 @@ pub action ask_to_remove(one: Shelved) {
 fn change(work: fn() fails store.Refused) {
   @was_refused = false
   await store.with_lock(work, () => @was_refused = true)
-  note_change()
+  changes.note()
 }
 
 task read_shelf {
   run while @is_open
-  restart on @changes
+  restart on changes.count
 
   await store.with_lock(
     () => @listing = :found(await store.newest_first()),

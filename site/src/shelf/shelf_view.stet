@@ -5,10 +5,10 @@ import widgets/dialog
 import ../game
 import ../input
 import ../keys
-import ../results { verdict }
 import ../rules/claims
 import ../rules/standings
 import ../show/portrait
+import ../verdict { verdict }
 import ./label { Label }
 import ./pebble_file { Contents }
 import ./record
