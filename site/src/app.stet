@@ -32,7 +32,7 @@ view Page() {
     on.pointerup={input.release_pointer(event)}
     on.pointercancel={input.release_pointer(event)}
   >
-    <Stage key={game.round}/>
+    <Stage key={game.scene_number}/>
     match game.latest.phase {
       :waiting => if not game.has_started { <Welcome/> }
       :racing => <Dashboard/>

@@ -19,10 +19,11 @@ pub var stone_number: StoneNumber = requested_stone() else stone_numbers.draw()
 // A link that's copied at any moment opens the stone that was on the screen.
 tested claim requested_stone() == @stone_number
 
-// Each round gets a new canvas and a new Tumbler.
-pub var round = 0
+// A scene is one race, from its welcome to its workbench, or one look at a pebble from the shelf.
+// Each gets a new canvas and a new Tumbler.
+pub var scene_number = 0
 
-// A round has either a race, or this pebble from the shelf.
+// This is the scene's pebble, if it's from the shelf.
 pub var taken_down: Pebble? = none
 pub var has_started = false
 pub var is_paused = false
@@ -53,21 +54,21 @@ pub fn tumble_another() {
   tumble_again()
 }
 
-pub fn tumble_again() { begin_round(none) }
+pub fn tumble_again() { begin_scene(none) }
 
 // As on any workbench, the buttons then start a race without going back to the welcome.
 pub fn take_down(number: StoneNumber, take kept: Pebble) {
   @stone_number = number
   start()
-  begin_round(kept)
+  begin_scene(kept)
 }
 
-fn begin_round(take kept: Pebble?) {
+fn begin_scene(take kept: Pebble?) {
   @taken_down = kept
-  input.begin_round()
+  input.begin_scene()
   keeping.leave_workbench()
   @latest = Status {}
-  @round += 1
+  @scene_number += 1
 }
 
 // The page doesn't hear of a key that's let go during a pause, so a pause lets go of them all.

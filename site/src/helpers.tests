@@ -39,7 +39,7 @@ pub fn is_diving(tab: BrowserTab) -> Bool {
   tab.name_of(css("canvas")) == "Your grain diving into the agate"
 }
 
-// Whether the canvas has one of the frames from the first second or so of a round on this stone.
+// Whether the canvas has one of the frames from the first second or so of a scene on this stone.
 pub fn shows_stone(tab: BrowserTab, number: Int, has_started: Bool = false) -> Bool {
   screen = vec2(640.0, 480.0)
   var machine = Tumbler(number)

@@ -35,8 +35,8 @@ pub var has_touched = false
 var grip = gestures.Pointers()
 
 // These outlast a pause or an open shelf, but not their race or pebble.
-type Round {
-  // A key or a finger that's still down from an earlier round isn't here, and does nothing.
+type SceneInput {
+  // A key or a finger that's still down from an earlier scene isn't here, and does nothing.
   pressed_keys: Set<Text> = Set(),
   fingers: Set<Int> = Set(),
   unused_drag: Point = vec2(0.0, 0.0),
@@ -44,27 +44,27 @@ type Round {
   has_unused_hint_press: Bool = false,
 }
 
-var round = Round {}
+var scene = SceneInput {}
 
-pub fn begin_round() {
+pub fn begin_scene() {
   release_all()
-  @round = Round {}
+  @scene = SceneInput {}
 }
 
 // Each call uses up the dragging and the presses of "Next eye" since the last.
 pub fn for_frame() -> Input {
   keys = vec2(strength(:right) - strength(:left), strength(:down) - strength(:up))
   aim = if keys.normalize() is some(direction) { Aim.along(direction) } else { @pointer_aim }
-  drag = replace(edit @round.unused_drag, vec2(0.0, 0.0))
-  next_eyes = replace(edit @round.unused_next_eyes, 0)
+  drag = replace(edit @scene.unused_drag, vec2(0.0, 0.0))
+  next_eyes = replace(edit @scene.unused_next_eyes, 0)
   Input { aim, dive: @diving_pointers.size > 0 or is_held(:dive), drag, next_eyes }
 }
 
-pub fn ask_for_next_eye() { @round.unused_next_eyes += 1 }
+pub fn ask_for_next_eye() { @scene.unused_next_eyes += 1 }
 
-pub fn ask_for_hint() { @round.has_unused_hint_press = true }
+pub fn ask_for_hint() { @scene.has_unused_hint_press = true }
 
-pub fn take_hint_press() -> Bool { replace(edit @round.has_unused_hint_press, false) }
+pub fn take_hint_press() -> Bool { replace(edit @scene.has_unused_hint_press, false) }
 
 fn is_held(command: Command) -> Bool { @held_keys.any(code => command_for(code) == command) }
 
@@ -74,13 +74,13 @@ fn strength(command: Command) -> F64 {
 
 // The page calls this for every key, even one that has nothing to steer yet.
 pub fn notice_key(event: KeyEvent) {
-  if not event.repeat { @round.pressed_keys.add(event.code) }
+  if not event.repeat { @scene.pressed_keys.add(event.code) }
 }
 
 // Steering by the keys takes over from the mouse, until that moves again.
 pub fn press_key(event: KeyEvent) {
   command = command_for(event.code) else return
-  if event.ctrl or event.meta or event.alt or not @round.pressed_keys.has(event.code) { return }
+  if event.ctrl or event.meta or event.alt or not @scene.pressed_keys.has(event.code) { return }
   event.prevent_default()
   @held_keys.add(event.code)
   if command != :dive { @pointer_aim = :nowhere }
@@ -111,7 +111,7 @@ pub fn press_pointer(event: PointerEvent, phase: Phase) {
   // A finger on the stone has no button to miss, and may stay down for the whole race.
   if event.touch {
     add_touch_controls()
-    @round.fingers.add(event.id)
+    @scene.fingers.add(event.id)
   }
 
   if phase == :finished { @grip.press(event) } else if not event.touch { hold_dive(event) }
@@ -120,10 +120,10 @@ pub fn press_pointer(event: PointerEvent, phase: Phase) {
 }
 
 pub fn move_pointer(event: PointerEvent, phase: Phase) {
-  if @grip.move(event) is some(motion) { @round.unused_drag += vec2(motion.dx, motion.dy) }
+  if @grip.move(event) is some(motion) { @scene.unused_drag += vec2(motion.dx, motion.dy) }
 
   at = vec2(event.x, event.y)
-  if @round.fingers.has(event.id) and @thumb is none and phase != :finished {
+  if @scene.fingers.has(event.id) and @thumb is none and phase != :finished {
     @thumb = Thumb { id: event.id, start: at }
   }
 
@@ -137,7 +137,7 @@ pub fn move_pointer(event: PointerEvent, phase: Phase) {
 pub fn release_pointer(event: PointerEvent) {
   @grip.cancel(event)
   @diving_pointers.swap_remove(event.id)
-  @round.fingers.swap_remove(event.id)
+  @scene.fingers.swap_remove(event.id)
   if @thumb?.id == event.id {
     @thumb = none
     @pointer_aim = :nowhere

@@ -44,7 +44,7 @@ fn description() -> Text {
 }
 
 fn run(canvas: HTMLCanvasElement) {
-  // A round keeps one Tumbler, and so one stone, from its first frame to its last.
+  // A scene keeps one Tumbler, and so one stone, from its first frame to its last.
   claim Tumbler.new.calls.size <= 1
 
   // It puts at most one pebble on the shelf, and one race in the record.

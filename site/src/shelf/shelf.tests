@@ -33,7 +33,7 @@ test "an empty shelf says how to fill it, and an unfinished race leaves nothing"
 }
 
 // The caption and the colors across the pebble, at each of its eyes.
-fn look_round(tab: BrowserTab) -> List<(Text, List<TestColor>)> {
+fn look_at_each_eye(tab: BrowserTab) -> List<(Text, List<TestColor>)> {
   var looks = List<(Text, List<TestColor>)>()
   for _ in 0..9 {
     colors = List.filled_by(
@@ -62,13 +62,14 @@ test "a pebble that's taken down is as it was, however often, and racing again l
 
   fly_to_end(tab)
   expect tab.is_visible("Kept on your shelf.")
-  (scores, looks, files) = (tab.texts(css(".scoreboard li")), look_round(tab), saved_files(tab))
+  (scores, looks, files) =
+    (tab.texts(css(".scoreboard li")), look_at_each_eye(tab), saved_files(tab))
   expect Set.of(looks.map(look => look.0)).size == 9 and looks[0].1 != looks[1].1
 
   tab.visit("/?stone=7")
   take_down(tab, 1)
   expect tab.address() == "/?stone=42" and tab.texts(css(".scoreboard li")) == scores
-  expect look_round(tab) == looks
+  expect look_at_each_eye(tab) == looks
   for _ in 0..2 { take_down(tab, 1) }
   expect saved_files(tab) == files
   open_shelf(tab)
@@ -81,13 +82,13 @@ test "a pebble that's taken down is as it was, however often, and racing again l
   expect clock(tab) == "3:00" and tab.is_visible("9 eyes left")
   expect shows_stone(tab, 42, has_started: true)
   fly_to_end(tab)
-  second = look_round(tab)
+  second = look_at_each_eye(tab)
   expect second != looks
   open_shelf(tab)
   expect shelved_stones(tab) == [42, 42] and tab.has_text(on_shelf(1, ".tag"), "Mar 1, 2027")
   tab.click("Close")
   take_down(tab, 2)
-  expect look_round(tab) == looks
+  expect look_at_each_eye(tab) == looks
   take_down(tab, 1)
   expect caption_shown(tab) == second[0].0
 }
@@ -113,7 +114,7 @@ test "the captions go from my earliest eye, by the unclaimed one and the first, 
   tab = open_game()
   shelve(tab, 0, 20, made: tour.eight_claims())
   take_down(tab, 1)
-  expect look_round(tab).map(look => look.0) == [
+  expect look_at_each_eye(tab).map(look => look.0) == [
     "You found this one at 2:10",
     "Garnet found this one at 1:59",
     "You found this one at 1:30",

@@ -68,8 +68,8 @@ pub fn Show.on_workbench(take race: Race) -> Show {
   claim identical(result.race, race) and result.phase() == :finished
 
   viewpoint = Tour(race.claims, Camera {}).goal(race.stone.agate)
-  round = Tour(race.claims, viewpoint)
-  Show { ..Show(race), camera: viewpoint, tour: round, has_started: true, lid_openness: 1.0 }
+  tour = Tour(race.claims, viewpoint)
+  Show { ..Show(race), camera: viewpoint, tour, has_started: true, lid_openness: 1.0 }
 }
 
 pub fn Show.start(edit self) { @has_started = true }
@@ -216,18 +216,18 @@ fn Show.spin_stone(edit self, seconds: F64) {
 fn Show.show_eye(edit self, seconds: F64) {
   @stand_back(seconds)
   if @tour is none { @tour = Tour(@race.claims, @camera) }
-  if edit @tour is some(round) { round.steer(edit @camera, @race.stone.agate, seconds) }
+  if edit @tour is some(tour) { tour.steer(edit @camera, @race.stone.agate, seconds) }
 }
 
 fn Show.handle_pebble(edit self, input: Input, seconds: F64, screen: Point) {
-  edit round = @tour else return
-  for _ in 0..input.next_eyes { round.go_on(@camera) }
+  edit tour = @tour else return
+  for _ in 0..input.next_eyes { tour.go_on(@camera) }
 
   var turn = input.drag / camera.whole_stone_on(screen).1
   if input.aim is :along(direction) { turn += direction * (1.4 * seconds) }
   if turn.length() == 0.0 { return }
   @camera.turn_stone(turn)
-  round.let_go()
+  tour.let_go()
 }
 
 // The fraction of a gap that closes in this time, whatever the frame rate.

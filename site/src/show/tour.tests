@@ -41,7 +41,7 @@ fn eye_in_front(show: Show) -> Int? {
   })
 }
 
-test "the round goes from my earliest eye, by the unclaimed one and the first, back to mine" {
+test "the tour goes from my earliest eye, by the unclaimed one and the first, back to mine" {
   var show = on_workbench(eight_claims())
   pebble = copy show.race.stone
   for eye in [8, 0, 7, 1, 5, 3, 4, 6, 2, 8, 0] {
@@ -58,7 +58,7 @@ test "the round goes from my earliest eye, by the unclaimed one and the first, b
   expect show.race.stone == pebble
 }
 
-test "with no eye of mine, the pebble first shows the first of the round, and rests there" {
+test "with no eye of mine, the pebble first shows the first of the tour, and rests there" {
   (made, first) = each((eight_claims().filter(one => one.finder != :you), 6), (List<Claim>(), 0))
   var show = on_workbench(made)
   expect eye_in_front(show) == first
@@ -78,7 +78,7 @@ test "a turn is smooth, even if the next is asked for halfway through it" {
   }
 }
 
-test "a hand takes over at once, and the round goes on from the eye that was last shown" {
+test "a hand takes over at once, and the tour goes on from the eye that was last shown" {
   var show = on_workbench(eight_claims()), untouched = on_workbench(eight_claims())
   show.advance(Input { next_eyes: 1 }, each(0.3, 2.0), screen)
   show.advance(
