@@ -4,7 +4,10 @@ import widgets/dialog
 import widgets/toasts
 import ./dashboard { Caption, Dashboard }
 import ./game
-import ./input
+import ./input/first_touch
+import ./input/keyboard
+import ./input/pointers
+import ./input/waiting
 import ./keys
 import ./results { Results }
 import ./shelf/shelf
@@ -20,17 +23,17 @@ claim never uses store.remove except [shelf.ask_to_remove]
 claim never uses store.put except [store.keep, store.mark]
 
 // Only the keys and the button ask for a hint.
-claim never uses input.ask_for_hint except [keys.press, dashboard.HintButton]
+claim never uses waiting.ask_for_hint except [keys.press, dashboard.HintButton]
 
 view Page() {
   <main
     class="dark"
-    class.touched={input.has_touched}
+    class.touched={first_touch.has_happened}
     on.keydown={keys.press(event)}
-    on.keyup={input.release_key(event)}
-    on.pointerdown={input.notice_finger(event)}
-    on.pointerup={input.release_pointer(event)}
-    on.pointercancel={input.release_pointer(event)}
+    on.keyup={keyboard.release(event)}
+    on.pointerdown={pointers.press_anywhere(event)}
+    on.pointerup={pointers.release(event)}
+    on.pointercancel={pointers.release(event)}
   >
     <Stage key={game.scene_number}/>
     match game.latest.phase {

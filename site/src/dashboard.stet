@@ -2,7 +2,8 @@
 import icons { Icon }
 import widgets/dialog
 import ./game
-import ./input
+import ./input/pointers
+import ./input/waiting
 import ./race_clock
 import ./scoreboard { Scoreboard }
 import ./sounds
@@ -39,8 +40,8 @@ pub view Dashboard() {
     </p>
     <button
       class="dive touch-only"
-      on.pointerdown={input.hold_dive(event)}
-      on.pointerleave={input.release_pointer(event)}
+      on.pointerdown={pointers.hold_dive(event)}
+      on.pointerleave={pointers.release(event)}
       on.contextmenu={event.prevent_default()}
     >
       "Dive"
@@ -52,7 +53,7 @@ pub view Dashboard() {
       aria-label="Paused"
       on.close={game.resume()}
       on.keydown={keys.press(event)}
-      on.pointerdown={input.notice_finger(event)}
+      on.pointerdown={pointers.press_anywhere(event)}
     >
       <h2>"The tumbler is paused"</h2>
       <p class="kicker">"Stone no. {game.stone_number}"</p>
@@ -67,13 +68,13 @@ pub view Dashboard() {
 view HintButton(left: Int) {
   <div
     class="hint"
-    on.pointerdown={if event.button == 0 { input.ask_for_hint() }}
+    on.pointerdown={if event.button == 0 { waiting.ask_for_hint() }}
     on.contextmenu={event.prevent_default()}
   >
     <button
       aria-label="Hint, {left} left"
       disabled={left == 0}
-      on.click={if event.click_count == 0 { input.ask_for_hint() }}
+      on.click={if event.click_count == 0 { waiting.ask_for_hint() }}
     >
       <Icon name={icons.lightbulb}/>"Hint"<b>"{left}"</b>
     </button>

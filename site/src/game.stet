@@ -1,7 +1,7 @@
 // What the page knows about the game. The race itself lives in the Tumbler, which reports here.
 import router
 import widgets/toasts
-import ./input
+import ./input/input
 import ./rules/pebble { Pebble }
 import ./rules/race { Event }
 import ./rules/racer { Racer }

@@ -1,7 +1,8 @@
 // Decides whether a key steers, runs a shortcut or is left to the browser.
 import widgets/shortcuts
 import ./game
-import ./input
+import ./input/keyboard
+import ./input/waiting
 import ./shelf/shelf
 import ./sounds
 
@@ -18,15 +19,14 @@ var listener = shortcuts.Listener()
 pub fn press(event: KeyEvent) {
   // A key in WASD's place only steers, whatever it types.
   claim if event.code is "KeyW" | "KeyA" | "KeyS" | "KeyD" {
-    input.ask_for_hint never called and sounds.toggle never called and game.pause never called
+    waiting.ask_for_hint never called and sounds.toggle never called and game.pause never called
   }
-
-  input.notice_key(event)
 
   // Outside a race Space is left alone, so that it can work the buttons. A key only turns the
   // pebble if it's pressed there, and isn't just still down from the race.
   turns_pebble = game.latest.phase == :finished and event.code != "Space" and not event.repeat
-  if game.is_tumbling or (turns_pebble and not shelf.is_open) { input.press_key(event) }
+  can_steer = game.is_tumbling or (turns_pebble and not shelf.is_open)
+  keyboard.press(event, can_steer)
 
   // The browser would close the dialog, or press a button, at each repeat of a held key.
   if event.repeat {
@@ -34,11 +34,11 @@ pub fn press(event: KeyEvent) {
     return
   }
 
-  if input.is_control(event.code) { return }
+  if keyboard.is_control(event.code) { return }
   match shortcut_for(event) {
     some(:pause) => game.pause()
     some(:mute) => sounds.toggle()
-    some(:hint) => input.ask_for_hint()
+    some(:hint) => waiting.ask_for_hint()
     none => {}
   }
 }

@@ -1,5 +1,5 @@
 import ./game
-import ./input
+import ./input/waiting
 import ./race_clock
 import ./scoreboard { Scoreboard }
 import ./shelf/keeping
@@ -32,7 +32,7 @@ pub view Results() {
       </div>
     }
     <div class="pair">
-      <button on.click={input.ask_for_next_eye()}>"Next eye"</button>
+      <button on.click={waiting.ask_for_next_eye()}>"Next eye"</button>
       <ShelfButton/>
     </div>
     <div class="again">

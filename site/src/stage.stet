@@ -11,7 +11,9 @@ import ./draw/shapes { Pen }
 import ./draw/specks
 import ./draw/workbench
 import ./game
-import ./input
+import ./input/input
+import ./input/pointers
+import ./input/waiting
 import ./render/camera { Point }
 import ./shelf/keeping
 import ./shelf/pebble_file { Contents }
@@ -28,8 +30,8 @@ pub view Stage() {
     role="img"
     aria-label={description()}
     on.mount={await run(element)}
-    on.pointerdown={input.press_pointer(event, game.latest.phase)}
-    on.pointermove={input.move_pointer(event, game.latest.phase)}
+    on.pointerdown={pointers.press_stone(event, game.latest.phase)}
+    on.pointermove={pointers.move_on_stone(event, game.latest.phase)}
   ></canvas>
 }
 
@@ -51,7 +53,7 @@ fn run(canvas: HTMLCanvasElement) {
   claim keeping.finish_race.calls.size <= 1
 
   // A hint is only spent for a press.
-  claim before Tumbler.ask_for_hint(_) { last input.take_hint_press returned true }
+  claim before Tumbler.ask_for_hint(_) { last waiting.take_hint_press returned true }
 
   pen = canvas.get_context("2d", alpha: false) else return
   var machine = Tumbler(game.stone_number, shelved: game.taken_down)
@@ -74,7 +76,7 @@ fn run(canvas: HTMLCanvasElement) {
     if is_still and (canvas.width, canvas.height) == size_before { continue }
     if game.has_started { machine.start() }
     if not is_still {
-      if input.take_hint_press() { game.hear_answer(machine.ask_for_hint()) }
+      if waiting.take_hint_press() { game.hear_answer(machine.ask_for_hint()) }
       events = machine.advance(input.for_frame(), seconds, screen)
       game.report(machine.status(), events)
     }

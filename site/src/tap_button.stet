@@ -1,7 +1,7 @@
 // A button that any finger can tap. A browser sends no click while another finger is down, so a
 // finger acts as it lifts, and is kept from clicking as well. A stylus still clicks, though a
 // tablet sends a touchstart for it too.
-import ./input
+import ./input/first_touch
 
 pub view TapButton(on.press, children: view(), ...button) {
   var fingers = Set<Int>()
@@ -9,7 +9,7 @@ pub view TapButton(on.press, children: view(), ...button) {
   fn lift(event: PointerEvent) {
     if not @fingers.has(event.id) { return }
     @fingers.swap_remove(event.id)
-    input.add_touch_controls()
+    first_touch.add_controls()
     if 0.0 <= event.x <= event.width and 0.0 <= event.y <= event.height { on.press() }
   }
 

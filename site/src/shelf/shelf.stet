@@ -1,6 +1,6 @@
 // What the page knows about the shelf. It's only read while it's open, so it never slows a race.
 import widgets/dialog
-import ../input
+import ../input/input
 import ./changes
 import ./keeping
 import ./store { Shelved }

@@ -3,7 +3,7 @@ import icons { Icon }
 import locale
 import widgets/dialog
 import ../game
-import ../input
+import ../input/pointers
 import ../keys
 import ../rules/claims
 import ../rules/standings
@@ -25,7 +25,7 @@ pub view Shelf() {
     aria-label="Your shelf"
     on.close={shelf.close()}
     on.keydown={keys.press(event)}
-    on.pointerdown={input.notice_finger(event)}
+    on.pointerdown={pointers.press_anywhere(event)}
   >
     <header>
       <h2>"Your shelf"</h2>

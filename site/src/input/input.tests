@@ -1,5 +1,6 @@
 import test_tabs { BrowserTab, TestColor, becomes_true, css, wait }
-import ./helpers { has_dive_button, is_diving, open_game, start_race }
+import vectors { vec2 }
+import ../helpers { has_dive_button, is_diving, open_game, start_race }
 
 with test_tabs
 
