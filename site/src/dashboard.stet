@@ -1,7 +1,7 @@
 // What lies over the picture during a race.
 import icons { Icon }
-import widgets/dialog
 import ./game
+import ./game_dialog { GameDialog }
 import ./input/pointers
 import ./input/waiting
 import ./race_clock
@@ -9,7 +9,6 @@ import ./scoreboard { Scoreboard }
 import ./sounds
 import ./tap_button { TapButton }
 import ./welcome { ControlsHelp }
-import ./keys
 
 pub view Dashboard() {
   live unclaimed = game.latest.finders.count(finder => finder is none)
@@ -48,18 +47,12 @@ pub view Dashboard() {
     </button>
   </div>
   if game.is_paused {
-    <dialog.Dialog
-      class="paused"
-      aria-label="Paused"
-      on.close={game.resume()}
-      on.keydown={keys.press(event)}
-      on.pointerdown={pointers.press_anywhere(event)}
-    >
+    <GameDialog class="paused" aria-label="Paused" on.close={game.resume()}>
       <h2>"The tumbler is paused"</h2>
       <p class="kicker">"Stone no. {game.stone_number}"</p>
       <ControlsHelp/>
       <TapButton class="primary" autofocus on.press={game.resume()}>"Resume"</TapButton>
-    </dialog.Dialog>
+    </GameDialog>
   }
 }
 

@@ -1,10 +1,8 @@
 import browser
 import icons { Icon }
 import locale
-import widgets/dialog
 import ../game
-import ../input/pointers
-import ../keys
+import ../game_dialog { GameDialog }
 import ../rules/claims
 import ../rules/standings
 import ../show/portrait
@@ -20,13 +18,7 @@ pub view ShelfButton() {
 }
 
 pub view Shelf() {
-  <dialog.Dialog
-    class="shelf"
-    aria-label="Your shelf"
-    on.close={shelf.close()}
-    on.keydown={keys.press(event)}
-    on.pointerdown={pointers.press_anywhere(event)}
-  >
+  <GameDialog class="shelf" aria-label="Your shelf" on.close={shelf.close()}>
     <header>
       <h2>"Your shelf"</h2>
       <button autofocus on.click={shelf.close()}><Icon name={icons.x}/>"Close"</button>
@@ -45,7 +37,7 @@ pub view Shelf() {
         </ul>
       }
     </div>
-  </dialog.Dialog>
+  </GameDialog>
 }
 
 view Record() {
