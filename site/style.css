@@ -98,7 +98,7 @@ button.primary:hover { background: #ffd679 }
 .toasts, .toasts * { pointer-events: none }
 .toasts button { pointer-events: auto }
 
-/* game.stet gives a notice a button only so that it can take the notice back. */
+/* show_until_stopped, in notices.stet, says why these are hidden. */
 .toast > :is(kbd, button:not(.toast-dismiss)) { display: none }
 
 .paused { max-width: min(24rem, 90vw) }

@@ -1,18 +1,14 @@
 // What the page knows about the game. The race itself lives in the Tumbler, which reports here.
 import router
-import widgets/toasts
 import ./input/input
+import ./notices
 import ./rules/pebble { Pebble }
 import ./rules/race { Event }
-import ./rules/racer { Racer }
 import ./rules/sphere
 import ./shelf/keeping
-import ./show/hints { Answer }
 import ./show/status { Status }
 import ./sounds
 import ./stone_numbers { StoneNumber }
-
-const notice_time = 3s
 
 pub var stone_number: StoneNumber = requested_stone() else stone_numbers.draw()
 
@@ -97,33 +93,15 @@ pub fn report(news: Status, events: [Event]) {
   @latest = news
   for event in events {
     match event {
-      :claimed(_, finder) => announce_claim(finder)
+      :claimed(_, finder) => {
+        notices.announce_claim(finder)
+        sounds.chime(finder == :you)
+      }
       :knocked(place) =>
         sounds.knock(sphere.ease(1.2, 0.2, sphere.distance(place, news.player_place)))
       :flung(_) => {}
     }
   }
-}
-
-var says_no_gold = false
-
-pub fn hear_answer(answer: Answer) {
-  if answer != :ignored { @says_no_gold = answer == :no_gold_showing }
-}
-
-// Only a toast that has a button goes when its caller is stopped. style.css hides the button.
-task announce_no_hint {
-  run while @says_no_gold
-
-  words = "No unclaimed eye shows any gold yet. You keep your hint."
-  _ = await toasts.show_with_button(words, "OK", duration: notice_time)
-  @says_no_gold = false
-}
-
-fn announce_claim(finder: Racer) {
-  kind: toasts.Kind = if finder == :you { :success } else { :info }
-  toasts.show("{finder.label} claimed an eye.", kind: kind, duration: notice_time)
-  sounds.chime(finder == :you)
 }
 
 pub live is_tumbling = @latest.phase == :racing and not @is_paused

@@ -14,6 +14,7 @@ import ./game
 import ./input/input
 import ./input/pointers
 import ./input/waiting
+import ./notices
 import ./render/camera { Point }
 import ./shelf/keeping
 import ./shelf/pebble_file { Contents }
@@ -76,7 +77,7 @@ fn run(canvas: HTMLCanvasElement) {
     if is_still and (canvas.width, canvas.height) == size_before { continue }
     if game.has_started { machine.start() }
     if not is_still {
-      if waiting.take_hint_press() { game.hear_answer(machine.ask_for_hint()) }
+      if waiting.take_hint_press() { notices.answer_hint_press(machine.ask_for_hint()) }
       events = machine.advance(input.for_frame(), seconds, screen)
       game.report(machine.status(), events)
     }

@@ -1,11 +1,11 @@
 // What becomes of the pebble that a race has just left on the workbench.
 import page
 import router
-import widgets/toasts
+import ../notices
 import ../rules/claims
 import ../stone_numbers { StoneNumber }
 import ./changes
-import ./fate { Fate, words_for_lost }
+import ./fate { Fate }
 import ./label { Label }
 import ./outcomes
 import ./pebble_file { Contents }
@@ -76,7 +76,7 @@ fn settle(label: Label, answer: Fate) {
   if edit @on_workbench is some(fresh) and fresh.label.race_id == label.race_id {
     fresh.fate = answer
   } else if answer is :not_kept(obstacle) {
-    toasts.show(words_for_lost(label.stone, obstacle), kind: :warning)
+    notices.announce_lost_pebble(label.stone, obstacle)
   }
 
   changes.note()
