@@ -6,6 +6,7 @@ import ./rules/pebble { Pebble }
 import ./rules/race { Event }
 import ./rules/sphere
 import ./shelf/keeping
+import ./shelf/shelf
 import ./show/status { Status }
 import ./sounds
 import ./stone_numbers { StoneNumber }
@@ -64,6 +65,7 @@ fn begin_scene(take kept: Pebble?) {
   input.begin_scene()
   keeping.leave_workbench()
   @latest = Status {}
+  @is_lid_fully_open = false
   @scene_number += 1
 }
 
@@ -82,11 +84,18 @@ task pause_when_away {
   }
 }
 
+// Whether the Tumbler has reached the workbench. `latest` may not say so yet.
+var is_lid_fully_open = false
+
 // The verdict only shows once the workbench can say where its pebble stands.
-pub fn holds_back_verdict(news: Status) -> Bool { news.phase == :finished and keeping.is_awaited }
+live is_verdict_held_back = @is_lid_fully_open and keeping.is_awaited
+
+// Painting holds up a save, so the picture also stands still while the verdict waits for one.
+pub live is_still = @is_paused or shelf.is_open or @is_verdict_held_back
 
 pub fn report(news: Status, events: [Event]) {
-  if holds_back_verdict(news) { return }
+  @is_lid_fully_open = news.phase == :finished
+  if @is_verdict_held_back { return }
 
   // Steering that's left over from the race would turn the pebble away from its first eye.
   if news.phase == :finished and @latest.phase != :finished { input.release_all() }

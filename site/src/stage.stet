@@ -1,15 +1,6 @@
 // The canvas, and the loop that advances and draws the tumbler on it.
 import browser
-import vectors { vec2 }
-import ./budget { Budget }
-import ./draw/arrow
-import ./draw/barrel
-import ./draw/flags
-import ./draw/grains
-import ./draw/rock { RockLayer }
-import ./draw/shapes { Pen }
-import ./draw/specks
-import ./draw/workbench
+import ./easel { Easel }
 import ./game
 import ./input/input
 import ./input/pointers
@@ -18,9 +9,7 @@ import ./notices
 import ./render/camera { Point }
 import ./shelf/keeping
 import ./shelf/pebble_file { Contents }
-import ./shelf/shelf
-import ./show/names { Area }
-import ./tumbler { Frame, Tumbler }
+import ./tumbler { Tumbler }
 
 // A hidden tab gets no frames, so a long gap counts as a short one.
 const longest_frame_ms = 250.0
@@ -56,79 +45,45 @@ fn run(canvas: HTMLCanvasElement) {
   // A hint is only spent for a press.
   claim before Tumbler.ask_for_hint(_) { last waiting.take_hint_press returned true }
 
-  pen = canvas.get_context("2d", alpha: false) else return
+  var easel = Easel.for_canvas(canvas) else return
   var machine = Tumbler(game.stone_number, shelved: game.taken_down)
-  var layer = RockLayer(1, 1), allowance = Budget()
-  var is_race_over = game.taken_down is not none
+  var has_pebble_to_keep = game.taken_down is none
   var last_frame = await Window.next_frame()
   loop {
-    invariant keeping.finish_race.calls.size <= (if is_race_over { 1 } else { 0 })
+    invariant keeping.finish_race.calls.size <= (if has_pebble_to_keep { 0 } else { 1 })
 
-    now = await Window.next_frame()
-    seconds = min(now - last_frame, longest_frame_ms) / 1000.0
-    last_frame = now
-    size_before = (canvas.width, canvas.height)
-    screen = fit_to_window(canvas, pen)
-
-    // Painting holds up a save, so the picture also stands still while the verdict waits for one.
-    is_still = game.is_paused or shelf.is_open or game.holds_back_verdict(machine.status())
+    seconds = seconds_since(edit last_frame, await Window.next_frame())
+    was_wiped = easel.fit_to_window()
 
     // A still picture only has to be drawn again if a new size has wiped it.
-    if is_still and (canvas.width, canvas.height) == size_before { continue }
-    if game.has_started { machine.start() }
-    if not is_still {
-      if waiting.take_hint_press() { notices.answer_hint_press(machine.ask_for_hint()) }
-      events = machine.advance(input.for_frame(), seconds, screen)
-      game.report(machine.status(), events)
-    }
+    if game.is_still and not was_wiped { continue }
+    if not game.is_still { play(edit machine, seconds, easel.screen) }
 
-    if not is_race_over and game.latest.phase is :opening | :finished {
-      is_race_over = true
-      left = Contents { pebble: machine.pebble(), picture: machine.portrait() }
-      keeping.finish_race(game.stone_number, left)
+    // This happens once in a race, as the lid opens.
+    if has_pebble_to_keep and game.latest.phase is :opening | :finished {
+      has_pebble_to_keep = false
+      keep_pebble(machine)
     }
 
     // The arrow has to clear this frame's advice and notices, and not the last one's.
     await next_draw()
-    began = Clock.monotonic()
-    frame = machine.frame(screen, allowance.sharpness(screen, pixel_density()), covers: covers())
-    draw(pen, frame, edit layer, screen)
-    allowance.record(Clock.monotonic() - began)
+    easel.paint(edit machine)
   }
 }
 
-// Where the page lies over the canvas, which fills the window.
-fn covers() -> List<Area> {
-  document.query_selector_all(".advice span, .toast, .tally, .dashboard button").map(element => {
-    box = element.get_bounding_client_rect()
-    Area { left: box.left, top: box.top, right: box.right, bottom: box.bottom }
-  })
+fn seconds_since(edit last_frame: F64, now: F64) -> F64 {
+  min(now - replace(edit last_frame, now), longest_frame_ms) / 1000.0
 }
 
-fn pixel_density() -> F64 { min(window.device_pixel_ratio, 2.0) }
-
-// Returns the canvas's size in CSS pixels, and sets the pen to draw in those.
-fn fit_to_window(canvas: HTMLCanvasElement, pen: Pen) -> Point {
-  screen = vec2(F64(max(canvas.client_width, 1)), F64(max(canvas.client_height, 1)))
-  density = pixel_density()
-  (width, height) = ((screen.x * density).to_int_clamped(), (screen.y * density).to_int_clamped())
-  if canvas.width != width or canvas.height != height {
-    canvas.width = width
-    canvas.height = height
-  }
-
-  pen.set_transform(density, 0, 0, density, 0, 0)
-  screen
+// Gives the Tumbler what the player has done since the last frame, and reports what came of it.
+fn play(edit machine: Tumbler, seconds: F64, screen: Point) {
+  if game.has_started { machine.start() }
+  if waiting.take_hint_press() { notices.answer_hint_press(machine.ask_for_hint()) }
+  events = machine.advance(input.for_frame(), seconds, screen)
+  game.report(machine.status(), events)
 }
 
-fn draw(pen: Pen, frame: Frame, edit layer: RockLayer, screen: Point) {
-  marks = frame.marks
-  if marks.lid_openness < 1.0 { barrel.draw(pen, screen, marks.seconds) }
-  if marks.lid_openness > 0.0 { workbench.draw(pen, screen, marks.lid_openness) }
-  layer.draw(pen, frame, screen)
-  for speck in marks.specks { specks.draw(pen, speck) }
-  for flag in marks.flags { flags.draw(pen, flag) }
-  for grain in marks.grains { grains.draw(pen, grain, marks.seconds) }
-  if marks.arrow is some(hint) { arrow.draw(pen, hint) }
-  for name in marks.names { grains.draw_name(pen, name) }
+fn keep_pebble(machine: Tumbler) {
+  left = Contents { pebble: machine.pebble(), picture: machine.portrait() }
+  keeping.finish_race(game.stone_number, left)
 }

@@ -1,4 +1,5 @@
 import test_tabs { BoundingBox, BrowserTab, css, wait }
+import vectors { vec2 }
 import ./helpers { clock, open_game }
 import ./rules/racer { Racer }
 
