@@ -11,7 +11,7 @@ import ./draw/shapes { Pen }
 import ./draw/specks
 import ./draw/workbench
 import ./render/camera { Point }
-import ./show/names { Area }
+import ./show/area { Area }
 import ./tumbler { Frame, Tumbler }
 
 pub type Easel {
@@ -45,7 +45,7 @@ pub fn Easel.fit_to_window(edit self) -> Bool {
 
 pub fn Easel.paint(edit self, edit machine: Tumbler) {
   began = Clock.monotonic()
-  frame = machine.frame(@screen, @allowance.sharpness(@screen, pixel_density()), covers: covers())
+  frame = machine.frame(@screen, @allowance.sharpness(@screen, pixel_density()), covers())
   draw(@pen, frame, edit @layer, @screen)
   @allowance.record(Clock.monotonic() - began)
 }

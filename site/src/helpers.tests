@@ -46,7 +46,7 @@ pub fn shows_stone(tab: BrowserTab, number: Int, has_started: Bool = false) -> B
   if has_started { machine.start() }
   for _ in 0..5 {
     _ = machine.advance(Input {}, 0.25, screen)
-    if shows_frame(tab, machine.frame(screen, 1.0)) { return true }
+    if shows_frame(tab, machine.frame(screen, 1.0, [])) { return true }
   }
 
   false

@@ -163,7 +163,7 @@ fn boxes_on_workbench(show: Show, screen: Point) -> List<BoundingBox> {
     BoundingBox { x: at.x, y: at.y, width: 1.0, height: 1.0 }
   })
 
-  flags = marks.marks_of(show, Hints(), screen, Raster()).flags.map(flag => BoundingBox {
+  flags = marks.marks_of(show, Hints(), screen, Raster(), []).flags.map(flag => BoundingBox {
     x: flag.top.x + min(flag.side, 0.0) * marks.longest_flag,
     y: flag.top.y - marks.flag_height,
     width: marks.longest_flag,

@@ -2,9 +2,9 @@
 import ./render/camera { Point }
 import ./rules/pebble { Pebble }
 import ./rules/race { Event, Race, follows_from, is_pebble_of }
+import ./show/area { Area }
 import ./show/hints { Answer, Hints, are_spent_from }
 import ./show/marks { Marks }
-import ./show/names { Area }
 import ./show/portrait
 import ./show/scenery { Scenery }
 import ./show/show { Input, Show }
@@ -69,7 +69,7 @@ export fn Tumbler.ask_for_hint(edit self) -> Answer {
 
 // The picture gets `sharpness` pixels across for each of the screen's. `covers` has the parts of
 // the page that will lie over it.
-export fn Tumbler.frame(edit self, screen: Point, sharpness: F64, covers: [Area] = []) -> Frame {
+export fn Tumbler.frame(edit self, screen: Point, sharpness: F64, covers: [Area]) -> Frame {
   claim if result.marks.arrow is some(arrow) { uncovering.is_clear(arrow, covers) }
   claim identical(@show, old @show) and result.pixels == @scenery.picture.bytes
   claim Scenery.paint.calls.size == 1
@@ -82,7 +82,7 @@ export fn Tumbler.frame(edit self, screen: Point, sharpness: F64, covers: [Area]
     pixels: picture.bytes,
     width: picture.width,
     height: picture.height,
-    marks: marks.marks_of(@show, @hints, screen, picture, covers: covers),
+    marks: marks.marks_of(@show, @hints, screen, picture, covers),
   }
 }
 

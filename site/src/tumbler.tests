@@ -45,7 +45,7 @@ test "no handling, on any screen, panics or takes a grain or the camera off the 
 
     viewpoint = machine.show.camera
     expect viewpoint.ahead.cross(viewpoint.place).length().is_near(1.0, 1e-6)
-    frame = machine.frame(screen, 0.02)
+    frame = machine.frame(screen, 0.02, [])
     expect frame.pixels.size == 4 * frame.width * frame.height > 0
   }
 }
@@ -70,7 +70,7 @@ test "a pebble that's put back on the workbench looks just as it did, at each of
   expect shelved.status().finders == raced.status().finders
   expect shelved.portrait() == raced.portrait()
   for _ in 0..9 {
-    (first, again) = (raced.frame(screen, 1.0), shelved.frame(screen, 1.0))
+    (first, again) = (raced.frame(screen, 1.0, []), shelved.frame(screen, 1.0, []))
     expect again.pixels == first.pixels and again.marks.flags == first.marks.flags
     expect shelved.status().eye_shown == raced.status().eye_shown
     _ = raced.advance(Input { next_eyes: 1 }, 2.0, screen)
@@ -105,7 +105,7 @@ fn fly(edit machine: Tumbler, input: Input, seconds: F64) {
 
 // Which way the arrow points on the screen, to within 15°.
 fn arrow_shown(edit machine: Tumbler) -> Text {
-  arrow = machine.frame(phone, 0.05).marks.arrow else return "no arrow"
+  arrow = machine.frame(phone, 0.05, []).marks.arrow else return "no arrow"
   if arrow.way.x > 0.966 { "right" } else if arrow.way.x < -0.966 { "left" } else { "{arrow.way}" }
 }
 
@@ -159,7 +159,7 @@ test "the arrow turns beside the ring, and whoever follows it gets other advice 
   _ = machine.ask_for_hint()
   fly(edit machine, Input { aim: :along(vec2(0.6, each(0.8, -0.8))) }, 1.0)
   while machine.status().advice == some(:follow_arrow) {
-    drawn = machine.frame(phone, 0.05).marks
+    drawn = machine.frame(phone, 0.05, []).marks
     arrow = drawn.arrow else panic("the advice says that there's an arrow")
     player = drawn.grains.first_where(grain => grain.racer == :you) else panic("the player shows")
     tail = arrow.at - arrow.way * arrow.half_length

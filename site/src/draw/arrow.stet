@@ -1,5 +1,5 @@
 import vectors { vec2 }
-import ../show/marks { ArrowMark }
+import ../show/figures { ArrowMark }
 import ./shapes { Pen, fill, polygon, stroke }
 
 const gold = "#ffc933"

@@ -2,7 +2,7 @@ import browser
 import math { tau }
 import vectors { vec2 }
 import extra/space { direction }
-import ../show/marks { GrainMark }
+import ../show/figures { GrainMark }
 import ../show/names { NameMark, name_width }
 import ./shapes { Pen, fill, polygon, stroke }
 

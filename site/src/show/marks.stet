@@ -2,38 +2,20 @@
 import vectors { vec2 }
 import ../render/camera { Lens, Point, Projected }
 import ../render/raster { Raster }
-import ../rules/grain { Motion }
 import ../rules/race { Flag }
 import ../rules/racer { Racer }
 import ../rules/sphere { Vec }
+import ./area { Area }
 import ./dust { Speck, Stuff }
+import ./figures { ArrowMark, GrainMark }
 import ./hints { Hints }
-import ./names { Area, NameMark }
+import ./names { NameMark }
 import ./show { Show }
 import ./uncovering
 
 // These are in pixels.
 pub const flag_height = 20.0
 pub const longest_flag = 70.0
-
-// In each of these, `scale` is how many pixels a stone's radius would span at that distance.
-pub data GrainMark { racer: Racer, at: Point, shadow: Point, scale: F64, motion: Motion, bite: F64 }
-
-pub fn GrainMark.size(self) -> F64 { 0.014 * @scale }
-
-// Only the player's grain has a ring.
-pub fn GrainMark.ring_radius(self) -> F64 { 1.9 * @size() }
-
-// How far the drawing goes from its middle, to the edge of its ring or of its longest corner.
-pub fn GrainMark.reach(self) -> F64 {
-  if @racer == :you { @ring_radius() + 3.0 } else { 1.15 * @size() + 2.0 }
-}
-
-// A hint's arrow lies just outside the player's ring. `way` has a length of 1.
-pub data ArrowMark { at: Point, way: Point, half_length: F64 }
-
-// How far the drawing goes from its middle, with its dark edge.
-pub fn ArrowMark.reach(self) -> F64 { @half_length + 3.0 }
 
 // A flag stands on `top`, and flies to the right if `side` is 1, or to the left if it's -1.
 pub data FlagMark { finder: Racer, foot: Point, top: Point, side: F64 }
@@ -53,13 +35,7 @@ pub data Marks {
 // The picture may have more or fewer pixels than the screen that the lens is for.
 type Viewer { lens: Lens, picture: read Raster, picture_scale: F64 }
 
-pub fn marks_of(
-  show: Show,
-  hints: Hints,
-  screen: Point,
-  picture: Raster,
-  covers: [Area] = [],
-) -> Marks {
+pub fn marks_of(show: Show, hints: Hints, screen: Point, picture: Raster, covers: [Area]) -> Marks {
   claim if result.arrow is some(arrow) { uncovering.is_clear(arrow, covers) }
 
   viewer = Viewer {
@@ -151,5 +127,5 @@ fn arrow_mark(
   // A phone's ring is tiny, so the arrow doesn't shrink as far.
   half_length = 9.0 + 0.25 * player.ring_radius()
   at = player.at + way * (player.reach() + 3.0 + half_length)
-  uncovering.uncovered(ArrowMark { at, way, half_length }, names.area_of(player), covers, screen)
+  uncovering.uncovered(ArrowMark { at, way, half_length }, player.area(), covers, screen)
 }

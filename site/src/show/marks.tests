@@ -10,7 +10,8 @@ test "at the start the player is in the middle, with Emery to the left and Garne
   show.start()
   show.advance(Input { aim: :along(vec2(0.0, 0.0)) }, 2.0, screen)
   painted.paint(show, screen, 0.5)
-  grains = marks_of(show, Hints(), screen, painted.picture).grains.sorted_by(grain => grain.at.x)
+  grains =
+    marks_of(show, Hints(), screen, painted.picture, []).grains.sorted_by(grain => grain.at.x)
   expect grains.map(grain => grain.racer)[..3] == [Racer.emery, Racer.you, Racer.garnet]
   expect grains[1].at.x.is_near(400.0, 1.0) and grains[1].at.y < grains[1].shadow.y
 }
@@ -19,7 +20,7 @@ test "at the start the player is in the middle, with Emery to the left and Garne
 fn check_flags(show: Show) -> Int {
   var painted = Scenery()
   painted.paint(show, screen, 2.0)
-  shown = marks_of(show, Hints(), screen, painted.picture).flags
+  shown = marks_of(show, Hints(), screen, painted.picture, []).flags
   var in_front = 0
   for eye, finder in show.race.finders {
     point = show.race.stone.point(show.race.stone.agate.eyes[eye])
@@ -54,6 +55,6 @@ test "every racer's flags have their name, the player's included" {
   show = Show(race.with_eyes_claimed(Race(5, 3), 5))
 
   // Nothing is painted, so no rock is in the way.
-  expect marks_of(show, Hints(), screen, Raster()).flags.map(flag => flag.finder)
+  expect marks_of(show, Hints(), screen, Raster(), []).flags.map(flag => flag.finder)
     == [Racer.you, :emery, :garnet, :flint, :you]
 }

@@ -1,8 +1,8 @@
 // Where each rival's name goes on the screen during a race.
-import vectors { vec2 }
 import ../render/camera { Point }
 import ../rules/racer { Racer }
-import ./marks { ArrowMark, GrainMark }
+import ./area { Area }
+import ./figures { ArrowMark, GrainMark }
 
 // Each name gets this many pixels, with its dark edge.
 pub const name_width = 56.0
@@ -11,20 +11,7 @@ const name_height = 20.0
 // Nearness is measured from this far above a grain, so that level grains don't keep trading sides.
 const upward_bias = 3.0
 
-pub data Area { left: F64, top: F64, right: F64, bottom: F64 }
 pub data NameMark { racer: Racer, area: Area }
-
-pub fn Area.center(self) -> Point { vec2(@left + @right, @top + @bottom) / 2.0 }
-
-pub fn Area.overlaps(self, other: Area) -> Bool {
-  @left < other.right and other.left < @right and @top < other.bottom and other.top < @bottom
-}
-
-pub fn area_of(grain: GrainMark) -> Area { square(grain.at, grain.reach()) }
-
-pub fn square(at: Point, reach: F64) -> Area {
-  Area { left: at.x - reach, top: at.y - reach, right: at.x + reach, bottom: at.y + reach }
-}
 
 pub fn place(grains: [GrainMark], screen: Point, arrow: ArrowMark? = none) -> List<NameMark> {
   // Each rival that's drawn has one name.
@@ -33,7 +20,7 @@ pub fn place(grains: [GrainMark], screen: Point, arrow: ArrowMark? = none) -> Li
 
   // No grain covers a name, and nor does another name.
   claim every name in result {
-    every grain in grains { not name.area.overlaps(area_of(grain)) }
+    every grain in grains { not name.area.overlaps(grain.area()) }
   }
 
   claim every later in 0..result.size {
@@ -42,14 +29,14 @@ pub fn place(grains: [GrainMark], screen: Point, arrow: ArrowMark? = none) -> Li
 
   // Nor does a hint's arrow.
   claim if arrow is some(shown) {
-    every name in result { not name.area.overlaps(square(shown.at, shown.reach())) }
+    every name in result { not name.area.overlaps(shown.area()) }
   }
 
   var placed = List<NameMark>()
   for grain in grains {
     if grain.racer == :you { continue }
-    var taken = grains.map(area_of) + placed.map(name => name.area)
-    if arrow is some(shown) { taken.push(square(shown.at, shown.reach())) }
+    var taken = grains.map(other => other.area()) + placed.map(name => name.area)
+    if arrow is some(shown) { taken.push(shown.area()) }
     placed.push(NameMark { racer: grain.racer, area: clear_area(grain, taken, screen) })
   }
 
@@ -61,7 +48,7 @@ pub fn place(grains: [GrainMark], screen: Point, arrow: ArrowMark? = none) -> Li
 fn clear_area(grain: GrainMark, taken: [Area], screen: Point) -> Area {
   claim every other in taken { not result.overlaps(other) }
 
-  usual = above(area_of(grain), grain.at.x)
+  usual = above(grain.area(), grain.at.x)
   choices = taken.flat_map(other => [above(other, grain.at.x), below(other, grain.at.x)])
   clear = choices.filter(area => not taken.any(other => area.overlaps(other)))
   best = clear.min_by(area => {

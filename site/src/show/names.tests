@@ -1,3 +1,5 @@
+import vectors { vec2 }
+
 const screen = vec2(1280.0, 800.0)
 
 // Grains that are this close together get in the way of each other's names.
@@ -43,7 +45,7 @@ test "however the grains crowd, each name is clear of the rest, and next to its 
     }
 
     // Between a name and its grain, there's no gap that it would fit in.
-    in_the_way = others + grains.map(area_of)
+    in_the_way = others + grains.map(grain => grain.area())
     for pixels in 1..(own.at.y - at.y).abs().to_int_clamped() {
       shift = F64(if own.at.y > at.y { pixels } else { -pixels })
       nearer = Area { ..name.area, top: name.area.top + shift, bottom: name.area.bottom + shift }

@@ -50,7 +50,7 @@ test "the tour goes from my earliest eye, by the unclaimed one and the first, ba
       == (claim_on(eye, eight_claims()).map(made => Stop.claimed(made)) else Stop.unclaimed(4))
 
     middle = show.camera.lens(screen).center
-    flags = marks.marks_of(show, Hints(), screen, Raster()).flags
+    flags = marks.marks_of(show, Hints(), screen, Raster(), []).flags
     expect flags.count(flag => (flag.foot - middle).length() < 0.01) == if eye == 4 { 0 } else { 1 }
     next_eye(edit show)
   }

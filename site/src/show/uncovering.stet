@@ -2,11 +2,11 @@
 // room for it in ordinary flight, but a knock or larger text can bring the two together.
 import vectors { vec2 }
 import ../render/camera { Point }
-import ./marks { ArrowMark }
-import ./names { Area, square }
+import ./area { Area }
+import ./figures { ArrowMark }
 
 pub fn is_clear(arrow: ArrowMark, covers: [Area]) -> Bool {
-  covers.all(cover => not square(arrow.at, arrow.reach()).overlaps(cover))
+  covers.all(cover => not arrow.area().overlaps(cover))
 }
 
 // A covered arrow takes the nearest place that's clear of the ring too, on the screen if it can.

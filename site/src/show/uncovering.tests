@@ -1,5 +1,5 @@
 const screen = vec2(320.0, 568.0)
-const ring = square(vec2(160.0, 340.0), 12.0)
+const ring = area.square(vec2(160.0, 340.0), 12.0)
 const pointing_down = ArrowMark { at: vec2(160.0, 367.0), way: vec2(0.0, 1.0), half_length: 12.0 }
 
 fn place_under(covers: [Area]) -> Point { uncovered(pointing_down, ring, covers, screen).at }
