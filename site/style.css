@@ -90,9 +90,6 @@ button.primary:hover { background: #ffd679 }
 .hint { display: grid; pointer-events: auto; touch-action: none }
 .hint b { color: var(--gold); font-variant-numeric: tabular-nums }
 .hint button:disabled { pointer-events: none }
-.advice { inset: auto 0 1rem; text-align: center; font-size: 1.1rem }
-.advice span { display: inline-block; padding: 0.45em 1.1em; border-radius: 1.2em; background: var(--glass) }
-.advice .urgent { background: #9c3420 }
 .dashboard .dive { right: 0.5rem; bottom: 0.5rem; width: 6rem; height: 6rem; border: 3px solid var(--gold); border-radius: 50%; font-size: 1.2rem; touch-action: none }
 .toasts { --toasts-inset: 4rem 0.9rem auto auto; max-width: 15rem }
 .toasts, .toasts * { pointer-events: none }
@@ -153,20 +150,19 @@ dialog.shelf {
 .tag [aria-pressed="true"] svg { fill: currentColor }
 .shelf [role="alert"] { grid-column: 1 / -1; color: #ff9d85 }
 
+/* --dive-room is how much of the screen's side the Dive button takes, if there is one. */
+main { --dive-room: 0rem }
 .touch-only { display: none }
+.touched { --dive-room: 7rem }
 .touched .touch-only { display: block }
 
 @media (pointer: coarse) {
+  main { --dive-room: 7rem }
   .touch-only { display: block }
   .mouse-only { display: none }
 }
 
-@media (pointer: coarse) and (orientation: landscape) {
-  .advice { inset-inline: 7rem }
-}
-
 @media (orientation: landscape) {
-  .touched .advice { inset-inline: 7rem }
   .switches { max-width: calc(100% - 12.9rem); flex-wrap: wrap; justify-content: end }
 }
 
@@ -196,21 +192,31 @@ dialog.shelf {
   .sheet { inset: auto 1.5rem 1.5rem 0.75rem; translate: none; width: auto; max-height: 50% }
   .eye-caption { inset: 0.3rem auto auto 50% }
   .switches { flex-direction: column }
-  .advice { bottom: 7.5rem; font-size: 0.95rem }
   .toasts { --toasts-inset: 11rem 0.9rem auto auto }
 }
 
-/* On a short screen, the advice and the notices keep out of the middle, where a hint's arrow is. */
+/* On a short screen, the notices keep out of the middle, where a hint's arrow is. */
 @media (max-width: 900px) and (max-height: 700px) {
   .toasts { max-width: 12.5rem; font-size: 0.85rem }
   .toast { gap: 0.2em; margin-top: 0.25rem; padding-block: 0.15em; padding-inline-end: 0.2em }
 }
 
+/* The advice is centered near the bottom. It's beside Dive on a wide screen, and above it on a tall one. */
+.advice { inset: auto var(--dive-room) 1rem; text-align: center; font-size: 1.1rem }
+.advice span { display: inline-block; padding: 0.45em 1.1em; border-radius: 1.2em; background: var(--glass) }
+.advice .urgent { background: #9c3420 }
+
+@media (orientation: portrait) {
+  .advice { inset: auto 0 7.5rem; font-size: 0.95rem }
+}
+
+/* On a short screen it drops to the very bottom, left of Dive's corner, to leave room for a hint's
+   arrow. That's only in flight, since the captions that follow a race have no arrow to avoid. */
 @media (orientation: portrait) and (max-height: 700px) {
-  .tally ~ .advice { inset: auto 7rem 0 0 }
-  .tally ~ .advice span { padding-inline: 0.7em }
+  .advice.in-flight { inset: auto 7rem 0 0 }
+  .advice.in-flight span { padding-inline: 0.7em }
 }
 
 @media (orientation: landscape) and (max-height: 480px) {
-  .dashboard .tally ~ .advice { inset: auto 7rem 0 clamp(0rem, 100% - 31rem, 7rem); font-size: 0.95rem }
+  .advice.in-flight { inset: auto 7rem 0 clamp(0rem, 100% - 31rem, 7rem); font-size: 0.95rem }
 }

@@ -32,7 +32,7 @@ pub view Dashboard() {
       <TapButton on.press={game.pause()}><Icon name={icons.pause}/>"Pause"</TapButton>
       <HintButton left={game.latest.hints_left}/>
     </div>
-    <p class="advice" role="status">
+    <p class="advice in-flight" role="status">
       if game.latest.advice is some(advice) {
         <span class.urgent={advice == :shadow}>{advice.words}</span>
       }
