@@ -11,14 +11,9 @@ import ./sight { Sight }
 import ./sphere { Vec, distance, unit, vec }
 import ./stone { Stone, is_down_to_pupil, is_worn_from }
 
-part no_peeking
+part awarding, fairness, knocking, no_peeking
 
 pub const race_seconds = 180.0
-
-// A grain has to dive this near to an open pupil to claim its eye.
-const claiming_reach = 0.07
-
-const seconds_between_knocks = 1.5
 
 // Emery keeps to herself, Garnet is a claim jumper, and Flint seldom looks up.
 const tempers = [
@@ -38,10 +33,10 @@ pub type Race {
   // There's a grain for each racer, in the order of `Racer.all`.
   pub readonly grains: List<Grain>,
 
-  // There's an item for each of the agate's eyes.
+  // Both of these say who found what, and a claim below keeps them in step. `finders` has an item
+  // for each of the agate's eyes, so that a step or a frame can look one up without a search.
+  // `claims` has the order and the times too, which is what "Next eye" shows and a pebble saves.
   pub readonly finders: List<Racer?>,
-
-  // These are in the order that they were made.
   pub readonly claims: List<Claim> = [],
   pub readonly knocks: List<Knock> = [],
   pub readonly seconds: F64 = 0.0,
@@ -140,40 +135,6 @@ pub fn Race.flags(self) -> List<Flag> {
   flags
 }
 
-// An eye keeps its first finder, and is never claimed while its pupil is buried.
-pub spec fn are_claims_fair(later: Race, earlier: Race) -> Bool {
-  later.finders.size == earlier.finders.size and every eye in 0..later.finders.size {
-    later.finders[eye] == earlier.finders[eye]
-      or (earlier.finders[eye] is none and is_down_to_pupil(later.stone, eye))
-  }
-}
-
-// An eye that's just been claimed went to the nearest of the grains that are diving on it.
-pub spec fn are_new_finders_nearest(later: Race, earlier: Race) -> Bool {
-  every eye, found_by in later.finders {
-    if found_by is some(finder) and earlier.finders.get(eye) is some(none) {
-      pupil_of(later, eye) is some(pupil) and is_nearest_diver(finder, later.grains, pupil)
-    }
-  }
-}
-
-pub spec fn pupil_of(race: Race, eye: Int) -> Vec? {
-  race.stone.agate.globe.places.get(try race.stone.agate.eyes.get(eye))
-}
-
-pub spec fn is_nearest_diver(racer: Racer, grains: [Grain], pupil: Vec) -> Bool {
-  dive_gap(racer, grains, pupil) is some(gap) and every other: Racer {
-    if dive_gap(other, grains, pupil) is some(other_gap) { gap <= other_gap }
-  }
-}
-
-// How far a racer is from a pupil, or none if it isn't diving within reach of it.
-pub spec fn dive_gap(racer: Racer, grains: [Grain], pupil: Vec) -> F64? {
-  grain = try grains.get(Int(racer))
-  gap = distance(grain.place, pupil)
-  if grain.motion is :diving and gap <= claiming_reach { gap } else { none }
-}
-
 // Rock only ever wears away, the bands inside it never move, and claims are fair. Nothing changes
 // once the race is over, so the pebble is the very one that was flown over.
 pub spec fn follows_from(later: Race, earlier: Race) -> Bool {
@@ -239,47 +200,6 @@ fn Race.has_ticked(self, times_a_second: F64, seconds: F64) -> Bool {
   (@seconds * times_a_second).floor() > ((@seconds - seconds) * times_a_second).floor()
 }
 
-// Most knocks fall anywhere, but some fall in a grain's path, and the player gets more of those.
-fn Race.send_knocks(edit self) {
-  lands_at = @seconds + knock.warning_seconds
-  if @seconds < F64(@knocks_sent) * seconds_between_knocks or lands_at > race_seconds - 15.0 {
-    return
-  }
-
-  aim = match @knocks_sent % 8 {
-    2 => ahead_of(@grains[1 + @rng.below(@grains.size - 1)])
-    6 => ahead_of(@grain(:you))
-    else => sphere.random_place(edit @rng)
-  }
-
-  @knocks.push(Knock { number: @knocks_sent, place: knock.peak_near(@stone, aim), lands_at })
-  @knocks_sent += 1
-}
-
-fn ahead_of(grain: Grain) -> Vec { unit(grain.place + grain.velocity * 2.6) }
-
-// A knock is kept for a while after it lands, as its stone flies off.
-fn Race.land_knocks(edit self) {
-  claim is_worn_from(@stone, old @stone) and identical(@finders, old @finders)
-
-  now = @seconds
-  @knocks.retain(each_knock => now < each_knock.lands_at + knock.warning_seconds)
-  at = @knocks.find_where(due => not due.has_landed and now >= due.lands_at) else return
-  @knocks[at].has_landed = true
-  landing = @knocks[at]
-  knock.strike(edit @stone, landing.place)
-  @events.push(:knocked(landing.place))
-  fling_grains(landing, edit @grains, edit @events)
-}
-
-fn fling_grains(landing: Knock, edit grains: List<Grain>, edit events: List<Event>) {
-  for racer in Racer.all {
-    if not landing.covers(grains[Int(racer)].place) { continue }
-    grains[Int(racer)].fling_away_from(landing.place)
-    events.push(:flung(racer))
-  }
-}
-
 // The slurry does little at first, so the crags last long enough to be flown through.
 fn Race.grind(edit self, seconds: F64) {
   claim is_worn_from(@stone, old @stone) and identical(self, Race { ..old self, stone: @stone })
@@ -292,67 +212,4 @@ fn Race.grind(edit self, seconds: F64) {
   if @has_ticked(10.0, seconds) {
     @stone.polish(0.006 * @progress().powi(3), 0.6 * @progress().powi(4))
   }
-}
-
-fn Race.settle_claims(edit self) {
-  claim is_worn_from(@stone, old @stone) and are_claims_fair(self, old self)
-  claim are_new_finders_nearest(self, old self)
-  claim identical(self, Race {
-    ..old self,
-    stone: @stone,
-    finders: @finders,
-    claims: @claims,
-    events: @events,
-  })
-
-  // The last thin cap flakes off, and shows the whole eye.
-  for pupil in @award_eyes() { @stone.shear(pupil, 0.2, 0.0) }
-}
-
-// Returns the places of the eyes that it awards. It leaves the stone alone, so an eye can't pass
-// for open because of the cap that its own claim flakes off.
-fn Race.award_eyes(edit self) -> List<Vec> {
-  claim identical(self, Race { ..old self, finders: @finders, claims: @claims, events: @events })
-  claim are_claims_fair(self, old self) and are_new_finders_nearest(self, old self)
-  claim every eye in 0..@finders.size { not is_owed(self, eye) }
-
-  var pupils = List<Vec>()
-  for eye in 0..@finders.size {
-    invariant are_finders_of(@finders, @claims)
-
-    if @finders[eye] is not none or not @stone.is_eye_open(eye) { continue }
-    place = @stone.agate.eye_place(eye)
-    finder = nearest_diver(@grains, place) else continue
-    made = Claim { eye, finder, seconds_left: @seconds_left() }
-    claims.record(made, edit @claims, edit @finders)
-    @events.push(:claimed(eye, finder))
-    pupils.push(place)
-  }
-
-  pupils
-}
-
-// A grain is diving on this open eye, and nobody has been given it.
-spec fn is_owed(race: Race, eye: Int) -> Bool {
-  race.finders.get(eye) is some(none)
-    and is_down_to_pupil(race.stone, eye)
-    and pupil_of(race, eye) is some(pupil)
-    and any racer: Racer { dive_gap(racer, race.grains, pupil) is not none }
-}
-
-// It doesn't matter who did the digging.
-fn nearest_diver(grains: [Grain], pupil: Vec) -> Racer? {
-  claim if result is some(finder) { can_claim(grains[Int(finder)], pupil) }
-  claim if result is some(finder) { is_nearest_diver(finder, grains, pupil) }
-  claim if result is none {
-    every racer: Racer { dive_gap(racer, grains, pupil) is none }
-  }
-
-  Racer.all
-    .filter(racer => can_claim(grains[Int(racer)], pupil))
-    .min_by(racer => distance(grains[Int(racer)].place, pupil))
-}
-
-fn can_claim(grain: Grain, pupil: Vec) -> Bool {
-  grain.is_diving() and distance(grain.place, pupil) <= claiming_reach
 }

@@ -82,15 +82,6 @@ pub fn with_buried_rock_changed(take race: Race) -> Race {
   }
 }
 
-test "drilling over an eye takes more than one dive, and then claims it" {
-  var race = calm_race()
-  put_near_eye(edit race, :you, 0.0)
-  run(edit race, Controls { ..hover, dive: true }, 5)
-  expect race.finders[0] is none
-  run(edit race, Controls { ..hover, dive: true }, 10)
-  expect race.finders[0] == Racer.you
-}
-
 test "a rival finishes a dig that the player has left, and the eye is the rival's" {
   var race = Race { ..Race(5, 5), knocks_sent: 1000 }
   race.rivals.retain(((racer, _)) => racer == :garnet)
@@ -107,45 +98,6 @@ test "a rival sees a cut that's near it, and not one that's far off" {
   put_near_eye(edit race, :emery, 0.8)
   expect race.sight_of(:flint).patches.any(patch => patch.band == bands.pupil)
   expect race.sight_of(:emery) == Sight {}
-}
-
-test "an open eye is only claimed by diving on it" {
-  var race = calm_race()
-  open_eye(edit race)
-  put_near_eye(edit race, :you, 0.09)
-  race.step(dive, 0.01)
-  put_near_eye(edit race, :you, 0.05)
-  race.step(hover, 0.01)
-  expect race.finders[0] is none
-  race.step(dive, 0.01)
-  expect race.finders[0] == Racer.you and race.events == [:claimed(0, :you)]
-  race.step(dive, 0.01)
-  expect race.events.is_empty()
-}
-
-test "of two divers the nearer one claims the eye, and a nearer skimmer doesn't count" {
-  var race = calm_race()
-  put_near_eye(edit race, :you, 0.05)
-  put_near_eye(edit race, :emery, 0.0)
-  put_near_eye(edit race, :flint, 0.02)
-  for racer in [Racer.you, Racer.flint] { race.grains[Int(racer)].fly(dive, 0.01) }
-  expect nearest_diver(race.grains, race.stone.agate.eye_place(0)) == Racer.flint
-}
-
-test "a knock gives three seconds' warning, cuts its peak, and flings only a grain that's under it" {
-  is_under = each(true, false)
-  var race = Race(5, 4)
-  race.step(hover, 0.1)
-  place = race.knocks[0].place
-  before = race.stone.radius_under(place)
-  offset = sphere.bearing(place, sphere.north) * (if is_under { 0.22 } else { 0.25 })
-  race.grains[0] = Grain(unit(place + offset), place)
-  for _ in 0..29 { race.step(hover, 0.1) }
-  expect not race.knocks[0].has_landed and race.stone.radius_under(place) > before - 0.001
-  race.step(hover, 0.11)
-  expect race.events.has(:knocked(place)) and race.stone.radius_under(place) < before - 0.04
-  expect race.events.has(:flung(:you)) == is_under
-  expect (race.grain(:you).motion is :dazed(_)) == is_under
 }
 
 test "the lid opens after three minutes, on a stone that's smooth and has no rind left" {
@@ -189,18 +141,6 @@ test "a rival's grain flies by its plan, just as the player's would with those c
   }
 }
 
-test "a drill that's off center claims the eye as soon as it uncovers the pupil's edge" {
-  var race = Race { ..calm_race(), stone: Stone(Agate(7, 6)) }
-  put_near_eye(edit race, :you, 0.065)
-  around = race.stone.agate.globe.spots_within(0.1, race.stone.agate.eye_place(0))
-  while not around.any(spot => race.stone.exposed_band(spot) == bands.pupil) {
-    expect race.finders[0] is none and not race.is_over()
-    race.step(dive, 0.1)
-  }
-
-  expect race.finders[0] == Racer.you
-}
-
 // The same dive is made over the first eye, and over rock of the same shape with no eye in it.
 test "a dive cuts the same hole whoever makes it, and whatever is buried under it" {
   var player = calm_race(), other = calm_race()
@@ -216,13 +156,4 @@ test "a dive cuts the same hole whoever makes it, and whatever is buried under i
   other.grind(0.1)
   expect other.stone.heights == player.stone.heights
   expect player.stone.heights != calm_race().stone.heights
-}
-
-test "a knock flings a rival just as it does the player" {
-  var race = calm_race()
-  for racer in Racer.all { put_near_eye(edit race, racer, 0.22) }
-  race.knocks.push(Knock { number: 0, place: race.stone.agate.eye_place(0), lands_at: 0.0 })
-  race.land_knocks()
-  expect race.grain(:you).motion is :dazed(_)
-  expect race.grains.all(grain => grain == race.grain(:you))
 }
