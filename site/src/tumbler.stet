@@ -1,5 +1,6 @@
 // The page's one handle on the race and its picture. All that's behind it runs as Wasm.
 import ./render/camera { Point }
+import ./rules/globe { full_detail }
 import ./rules/pebble { Pebble }
 import ./rules/race { Event, Race, follows_from, is_pebble_of }
 import ./show/area { Area }
@@ -10,9 +11,6 @@ import ./show/scenery { Scenery }
 import ./show/show { Input, Show }
 import ./show/status { Status }
 import ./show/uncovering
-
-// The stone has 40,962 spots at this detail.
-const detail = 6
 
 // The hints are kept beside the show, so that nothing which moves the race can read them.
 pub unique type Tumbler { show: Show, scenery: Scenery, hints: Hints = Hints() }
@@ -27,13 +25,13 @@ pub data Frame { pixels: List<u8>, width: Int, height: Int, marks: Marks }
 export fn Tumbler.new(seed: Int, shelved: Pebble? = none) -> Tumbler {
   claim result.hints.left == 3
   claim match shelved {
-    none => identical(result.show.race, Race(seed, detail))
+    none => identical(result.show.race, Race(seed, full_detail))
     some(kept) => result.show.race.is_over() and is_pebble_of(kept, result.show.race)
   }
 
   show = match shelved {
-    none => Show(Race(seed, detail))
-    some(kept) => Show.on_workbench(Race.finished(seed, detail, kept))
+    none => Show(Race(seed, full_detail))
+    some(kept) => Show.on_workbench(Race.finished(seed, full_detail, kept))
   }
 
   Tumbler { show, scenery: Scenery() }

@@ -82,7 +82,7 @@ test "a pebble that's put back on the workbench looks just as it did, at each of
 // every pebble on anyone's shelf would change, and the old way of growing an agate has to be kept
 // for them.
 test "a stone's number gives the agate that it always has" {
-  solid = agate.Agate(42, detail)
+  solid = agate.Agate(42, full_detail)
   var size = 0.0, levels = 0.0
   for spot, place in solid.globe.places {
     weight = F64(spot % 7) + place.x

@@ -16,6 +16,13 @@ pub type Globe {
 
 const most_regions = 320
 
+// The page's stones have this detail, and tests use less to be quick. A saved pebble has a height
+// for each spot, so changing it would make every one of them unreadable.
+pub const full_detail = 6
+
+// An icosahedron has 12 corners, and each split adds one for every edge.
+pub const full_spot_count = 10 * 4.pow(full_detail) + 2
+
 // Starts with an icosahedron, and splits each triangle in four `detail` times.
 pub fn Globe.new(detail: Int) -> Globe {
   var places = icosahedron_corners(), triangles = icosahedron_faces(places)

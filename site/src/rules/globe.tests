@@ -20,3 +20,7 @@ test "the searches agree with looking at every spot" (seed: u32, hundredths: u8)
   expect globe.spots_within(reach, center).sorted() == near
   expect globe.nearest_spot(center) == spots.min_by(spot => distance(globe.places[spot], center))
 }
+
+test "a globe at full detail has the 40,962 spots that a saved pebble does" {
+  expect Globe(full_detail).places.size == full_spot_count == 40_962
+}

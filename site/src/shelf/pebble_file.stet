@@ -2,15 +2,13 @@
 // two parts has its own checksum, so a pebble whose rock is damaged still has its age and its mark.
 import bytes { Bytes }
 import crc
+import ../rules/globe { full_spot_count }
 import ../rules/pebble { Pebble }
 import ../show/portrait
 import ./label { Label }
 
-// A stone has this many spots, at the detail that the page uses.
-pub const spot_count = 40_962
-
 pub data Contents { pebble: Pebble, picture: List<u8> }
-  where pebble.heights.size == spot_count and picture.size == 4 * portrait.size * portrait.size
+  where pebble.heights.size == full_spot_count and picture.size == 4 * portrait.size * portrait.size
 
 Contents is Bytes
 

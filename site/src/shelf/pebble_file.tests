@@ -9,7 +9,8 @@ pub fn label_for(stone: Int, is_favorite: Bool = false) -> Label {
 
 // No two of these heights are the same, and each uses every bit that it has.
 pub fn contents_with(made: [Claim]) -> Contents {
-  heights: List<Height> = List.filled_by(spot_count, spot => 0.03 + F64(spot).sqrt() / 70_001.0)
+  heights: List<Height> =
+    List.filled_by(full_spot_count, spot => 0.03 + F64(spot).sqrt() / 70_001.0)
   picture = List.filled(4 * portrait.size * portrait.size, u8(200))
   Contents { pebble: Pebble { heights, claims: made }, picture }
 }
