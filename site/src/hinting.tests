@@ -264,3 +264,16 @@ test "on a small phone, an arrow that points up is in view while two claims are 
   arrow = arrow_box(tab, width, height)
   expect is_all_in_view(tab, arrow, width, height) and arrow.y + arrow.height < 0.6 * F64(height)
 }
+
+test "the first race in README.md goes as it says" {
+  set_time_limit(5m)
+  tab = open_game(address: "/?stone=7")
+  expect tab.is_visible("Stone no. 7")
+  tab.press("enter")
+  wait(2s)
+  expect helpers.clock(tab) == "3:00" and hints_shown(tab) == "3"
+  tab.press("h")
+  expect hints_shown(tab) == "2" and has_arrow(tab)
+  helpers.fly_to_end(tab)
+  expect tab.is_visible("Kept on your shelf.") and tab.is_visible("Next eye")
+}
